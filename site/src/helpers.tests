@@ -1,3 +1,9 @@
 import ./cards { Card, read_cards }
+import ./combos { Combo }
 
 pub fn cards_of(text: Str) -> List<Card> { read_cards(text) else panic("those aren't cards") }
+
+pub fn combo_of(text: Str) -> Combo {
+  [a, b] = cards_of(text) else panic("those aren't two cards")
+  Combo.from_cards(a, b) else panic("that's one card twice")
+}
