@@ -1,0 +1,45 @@
+import ./helpers { cards_of, combo_of }
+
+fn draws(combo: Str, board: Str) -> List<Draw> { find_draws(combo_of(combo), cards_of(board)) }
+
+test "a flush draw needs a card of one's own" {
+  expect draws("Ah2h", "Kh9h4s") == [:flush]
+  expect draws("As2h", "Kh9h4h") == [:flush]
+  expect draws("As2s", "Kh9h4h7h") == []
+}
+
+test "a backdoor flush draw needs two cards to come" {
+  expect draws("As2s", "Kh9h4s") == [:backdoor_flush]
+  expect draws("As2s", "Kh9h4s7d") == []
+}
+
+test "straight draws go by how many ranks complete them" {
+  expect draws("8s7s", "9h6d2c") == [:open_ended]
+  expect draws("9s7s", "Jh8d5c") == [:open_ended]
+  expect draws("8s5s", "9h6d2c") == [:gutshot]
+  expect draws("AsJs", "KhQd2c") == [:gutshot]
+  expect draws("As2s", "3h4d9c") == [:gutshot]
+  expect draws("As2s", "KhQd7c") == []
+}
+
+test "a straight that the board would give everyone isn't a draw" {
+  expect draws("3s2s", "6h7d8c9h") == []
+  expect draws("Js2s", "6h7d8c9h") == [:gutshot]
+}
+
+test "draws overlap with each other, and with made hands" {
+  expect draws("QhJh", "Th9h2s") == [:flush_and_straight, :flush, :open_ended, :overcards]
+  expect draws("Ah4h", "Kh9h4s") == [:flush]
+  expect draws("QhJh", "Th9h8s") == [:flush]
+}
+
+test "nobody draws to a hand that's no better than their own" {
+  expect draws("QhJh", "Th9h2h") == []
+  expect draws("QdJd", "Th9c8s") == []
+  expect draws("9h9s", "9d4h4s2h") == []
+  expect draws("AdAc", "Th7h2s") == []
+}
+
+test "there are no draws before the flop or on the river" {
+  expect draws("QhJh", each("", "Th", "Th9h", "Th9h2s3c4d")) == []
+}
