@@ -1,9 +1,14 @@
 import ./cards { Card, read_cards }
 import ./combos { Combo }
+import ./known { Known }
 
 pub fn cards_of(text: Str) -> List<Card> { read_cards(text) else panic("those aren't cards") }
 
 pub fn combo_of(text: Str) -> Combo {
   [a, b] = cards_of(text) else panic("those aren't two cards")
   Combo.from_cards(a, b) else panic("that's one card twice")
+}
+
+pub fn known_of(board: Str, opponent: Str = "") -> Known {
+  Known.from_cards(cards_of(board), cards_of(opponent)) else panic("those cards can't be dealt")
 }
