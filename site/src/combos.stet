@@ -21,7 +21,7 @@ pub type ComboId = Int where 0 <= it < id_limit
 // No two combinations share an id, though some ids belong to none.
 pub fn Combo.id(self) -> ComboId { @high.place() * deck_size + @low.place() }
 
-pub fn Combo.cards(self) -> List<Card> { [@high, @low] }
+pub fn Combo.and_board(self, board: [Card]) -> List<Card> { [@high, @low] + board }
 pub fn Combo.code(self) -> Text { @high.code() + @low.code() }
 
 spec fn lists_ids_below(combos: [Combo], limit: Int) -> Bool {

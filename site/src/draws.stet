@@ -16,7 +16,7 @@ pub table Draw       | label: Str {
 pub fn find_draws(combo: Combo, board: [Card]) -> List<Draw> {
   if board.size is not 3..=4 { return [] }
 
-  cards = combo.cards() + board
+  cards = combo.and_board(board)
   category = best_category(cards)
   suited = if Category.flush.is_above(category) { longest_own_suit(combo, cards) } else { 0 }
   outs = if Category.straight.is_above(category) { straight_outs(cards, board).size } else { 0 }

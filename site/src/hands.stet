@@ -34,9 +34,9 @@ pub table Hand          | label: Str                 | category: Category? | usu
 }
 
 pub fn best_hand(combo: Combo, board: [Card]) -> Hand {
-  claim (result.category else best_category(board)) == best_category(combo.cards() + board)
+  claim (result.category else best_category(board)) == best_category(combo.and_board(board))
 
-  value = poker.value(combo.cards() + board)
+  value = poker.value(combo.and_board(board))
   if value.category != :high_card and differs_only_in_kickers(value, poker.value(board)) {
     return :on_board
   }

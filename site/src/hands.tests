@@ -57,7 +57,7 @@ test "a hand that nothing beats is never called weak" {
 
   for board in boards {
     possible = all_combos().filter(combo => not board.has(combo.high) and not board.has(combo.low))
-    values = possible.map(combo => poker.value(combo.cards() + board))
+    values = possible.map(combo => poker.value(combo.and_board(board)))
     best = values.max_by(value => (Int(value.category), value.ranks))
     for i, combo in possible {
       if values[i] == best { expect best_hand(combo, board).strength(board) != :weak }
