@@ -1,0 +1,41 @@
+/* There's no gap or padding, so that the pointer's position gives its cell exactly. */
+.chart {
+  display: grid;
+  grid-template: repeat(13, minmax(0, 1fr)) / repeat(13, minmax(0, 1fr));
+  aspect-ratio: 1;
+  container-type: inline-size;
+  user-select: none;
+  -webkit-user-select: none;
+}
+
+.chart.painting { touch-action: none }
+.chart.painting, .chart.painting .cell { cursor: crosshair }
+
+.cell {
+  position: relative;
+  display: flex;
+  flex-direction: column;
+  align-items: center;
+  justify-content: center;
+  gap: 0;
+  min-width: 0;
+  min-height: 0;
+  margin: 1px;
+  padding: 0;
+  border-radius: 0.9cqw;
+  background: var(--panel);
+  color: var(--soft-ink);
+  line-height: 1.15;
+  transition: opacity 120ms;
+}
+
+.cell.pair { background: var(--raised) }
+.cell.painted { color: white }
+.cell.blocked b { text-decoration: line-through }
+.cell:hover { filter: brightness(1.25) }
+.cell[aria-current="true"] { outline: 1px solid white }
+.cell:focus-visible { outline: 2px solid white; outline-offset: 0; z-index: 1 }
+
+b, small { position: relative; color: inherit }
+b { font-size: max(2.45cqw, 10px); font-weight: 600 }
+small { font-size: max(1.85cqw, 8px); opacity: 0.85; font-variant-numeric: tabular-nums }

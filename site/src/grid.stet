@@ -1,0 +1,86 @@
+// The thirteen-by-thirteen chart, which is painted by pointer or by keyboard.
+import ./brush
+import ./chart { Paint }
+import ./combos { Cell, chart_side }
+import ./paint_bar { PaintBar }
+import ./session
+import ./stroke { Point, cell_after_key, cells_between }
+import ./totals { Tally, Total, tally_by_cell }
+
+type Drag { pointer: Int, paint: Paint, at: Point }
+
+var drag: Drag? = none
+var chosen = Cell.at(1)
+
+fn point_of(event: PointerEvent) -> Point {
+  side = F64(chart_side)
+  Point { x: event.x / event.width * side, y: event.y / event.height * side }
+}
+
+fn press(event: PointerEvent) {
+  if event.button != 0 { return }
+  @chosen = point_of(event).cell() else return
+  paint = brush.tool.paint else return
+  @drag = Drag { pointer: event.id, paint, at: point_of(event) }
+  session.paint(@chosen.combos(), paint)
+}
+
+fn move(event: PointerEvent) {
+  if @drag is some(held) and held.pointer == event.id {
+    crossed = cells_between(held.at, point_of(event))
+    session.paint(crossed.flat_map(cell => cell.combos()), held.paint)
+    @drag = Drag { ..held, at: point_of(event) }
+  }
+}
+
+fn release() { @drag = none }
+
+// A key or a screen reader clicks with no pointer, so `press` never hears of it.
+fn activate(cell: Cell) {
+  @chosen = cell
+  if brush.tool.paint is some(paint) { session.paint(cell.combos(), paint) }
+}
+
+fn step(event: KeyEvent) {
+  @chosen = cell_after_key(@chosen, event.key) else return
+  event.prevent_default()
+  Window.focus("cell-{@chosen.index()}")
+}
+
+pub view Grid() {
+  live remaining = tally_by_cell(Total {}, session.holdings, session.chart)
+
+  <div
+    class="chart"
+    class.painting={brush.tool.paint is not none}
+    role="group"
+    aria-label="Starting hands"
+    on.pointerdown={press(event)}
+    on.pointermove={move(event)}
+    on.pointerup={release()}
+    on.pointercancel={release()}
+    on.keydown={step(event)}
+  >
+    for index, left in @remaining key index { <Square cell={Cell.at(index)} left={left}/> }
+  </div>
+}
+
+view Square(cell: Cell, left: Tally) {
+  live count = left.count(:chart)
+
+  <button
+    id="cell-{cell.index()}"
+    class="plain cell {cell.shape().name}"
+    class.painted={left.count(:range) > 0}
+    class.blocked={@count == 0}
+    aria-label={cell.name()}
+    aria-description="{@count} left: {left.raise} raise, {left.call} call, {left.fold} fold"
+    aria-current={cell == @chosen}
+    tabindex={if cell == @chosen { 0 } else { -1 }}
+    on.click={if event.click_count == 0 { activate(cell) }}
+  >
+    <PaintBar tally={left} whole={@count}/>
+    <b>{cell.name()}</b>
+    <small>"{@count}"</small>
+  </button>
+}

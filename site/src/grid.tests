@@ -1,0 +1,37 @@
+import test_tabs { css, open_tab }
+import ./page_helpers { painted_cells, painted_counts }
+
+with test_tabs
+
+test "the cells' counts come to 1,326" {
+  tab = open_tab("/")
+  counts = tab.texts(css(".cell small"))
+  expect counts.size == 169
+  expect counts.filter_map(text => text.to_int()).sum() == 1326
+}
+
+test "a click paints a cell with the tool that's in hand" {
+  tab = open_tab("/")
+  for target in ["AA", "AA", "Call tool", "AKs", "Fold tool", "72o"] { tab.click(target) }
+  expect painted_counts(tab) == ["6", "4", "12"]
+  for target in ["AA", "Erase tool", "72o", "Inspect tool", "AKs", "QQ"] { tab.click(target) }
+  expect painted_counts(tab) == ["0", "4", "6"]
+  expect painted_cells(tab) == "AA AKs"
+}
+
+test "a quick drag paints every cell that it crosses, and stops when it's let go" {
+  tab = open_tab("/")
+  tab.point_at("AKs", 10, 10)
+  tab.pointer_down()
+  tab.point_at("ATs", 10, 10)
+  tab.pointer_up()
+  tab.hover("22")
+  expect painted_cells(tab) == "AKs AQs AJs ATs"
+}
+
+test "the arrows move about the chart, and Enter paints" {
+  tab = open_tab("/")
+  tab.focus("AKs")
+  for key in ["up", "down", "enter", "end", "right", "enter"] { tab.press(key) }
+  expect painted_cells(tab) == "KK K2s"
+}

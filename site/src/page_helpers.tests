@@ -1,0 +1,6 @@
+import test_tabs { BrowserTab, css }
+
+// The combinations that raise, call and fold.
+pub fn painted_counts(tab: BrowserTab) -> List<Text> { tab.texts(css(".tools small")) }
+
+pub fn painted_cells(tab: BrowserTab) -> Text { tab.texts(css(".cell.painted b")).join(" ") }
