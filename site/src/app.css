@@ -1,4 +1,15 @@
-.page { max-width: 1500px; margin: 0 auto; padding: 0 20px 32px }
+.page { max-width: 1500px; margin: 0 auto; padding: 0 20px 16px }
 header { display: flex; align-items: center; gap: 16px; min-height: 56px }
 h1 { margin: 0; font-size: 22px; white-space: nowrap }
-.easel { display: grid; gap: 10px; max-width: 600px }
+
+main {
+  display: grid;
+  grid-template-columns: clamp(440px, 100dvh - 270px, 50%) minmax(0, 720px);
+  align-items: start;
+  justify-content: center;
+  gap: 20px;
+}
+
+/* The chart stays in view, so that it can light up for any total. */
+.easel { position: sticky; top: 8px }
+.easel, .findings { display: grid; grid-template-columns: minmax(0, 1fr); gap: 10px }

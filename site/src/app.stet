@@ -1,5 +1,7 @@
 // Poker Range Painter: paint actions on starting hands, and see what each holds on a board.
+import widgets/toasts
 import ./brush { Tools }
+import ./felt { Felt }
 import ./grid { Grid }
 
 view Page() {
@@ -10,6 +12,10 @@ view Page() {
         <Tools/>
         <Grid/>
       </section>
+      <div class="findings">
+        <Felt/>
+      </div>
     </main>
+    <toasts.ToastList/>
   </div>
 }

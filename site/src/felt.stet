@@ -1,0 +1,110 @@
+// The table, where the known cards are picked from the deck.
+import widgets/toasts
+import ./card_face { CardFace }
+import ./cards { Card, Suit, ace }
+import ./known { Zone }
+import ./session
+
+var asked_for = Zone.board
+
+// The zone that the next card goes to.
+live target = if session.known.is_full(@asked_for) { Zone.board } else { @asked_for }
+
+fn pick(card: Card) {
+  if session.known.has(card) {
+    take_back(card)
+  } else if session.known.is_full(@target) {
+    toasts.show("There's no room for that card. Click one on the table to take it back.")
+  } else {
+    session.add_card(@target, card)
+  }
+}
+
+// The next card that's picked goes to the zone that this one leaves.
+fn take_back(card: Card) {
+  @asked_for = if session.known.board.has(card) { :board } else { :opponent }
+  session.remove_card(card)
+}
+
+table deal_label(board_size: Int) -> Str {
+  0..=2 => "Deal flop"
+  3     => "Deal turn"
+  4     => "Deal river"
+  else  => "New flop"
+}
+
+pub view Felt() {
+  <section class="felt" aria-label="Known cards">
+    <div class="zones">
+      <Slots zone={:board}/>
+      <div class="dealer">
+        <button class="primary small" on.click={session.deal()}>
+          {deal_label(session.known.board.size)}
+        </button>
+        <button
+          class="ghost small"
+          disabled={session.known.board.is_empty()}
+          on.click={session.clear_board()}
+        >
+          "Clear board"
+        </button>
+      </div>
+      <Slots zone={:opponent}/>
+    </div>
+    <Deck/>
+  </section>
+}
+
+view Slots(zone: Zone) {
+  live cards = session.known.cards_in(zone)
+
+  <div class="zone zone-{zone.name}">
+    <h2>{zone.label}</h2>
+    <div class="slots" tabindex="-1">
+      for card in @cards key card.place() {
+        <button
+          class="plain slot"
+          aria-label="Take back the {card.name()}"
+          on.click={take_back(card)}
+        >
+          <CardFace card={card} is_large={true}/>
+        </button>
+      }
+      for place in @cards.size..zone.capacity {
+        <button
+          class="plain slot vacant"
+          class.next={zone == @target and place == @cards.size}
+          aria-label="Pick {zone.name} card {place + 1}"
+          on.click={@asked_for = zone}
+        >
+          {slot_label(zone, place)}
+        </button>
+      }
+    </div>
+  </div>
+}
+
+table slot_label(zone: Zone, place: Int) -> Str {
+  :opponent | _ => "+"
+  :board    | 3 => "turn"
+  :board    | 4 => "river"
+  :board    | _ => "flop"
+}
+
+view Deck() {
+  <div class="deck" role="group" aria-label="Deck, to pick a card for the {@target.name}">
+    for suit in reverse Suit.all {
+      for rank in reverse 2..=ace {
+        card = Card { rank, suit }
+        <button
+          class="plain"
+          aria-label={card.name()}
+          aria-pressed={session.known.has(card)}
+          on.click={pick(card)}
+        >
+          <CardFace card={card}/>
+        </button>
+      }
+    }
+  </div>
+}

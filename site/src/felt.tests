@@ -1,0 +1,50 @@
+import test_tabs { BrowserTab, css, open_tab }
+import ./page_helpers { painted_counts, pick_cards }
+
+with test_tabs
+
+fn combos_left(tab: BrowserTab) -> Int {
+  tab.texts(css(".cell small")).filter_map(text => text.to_int()).sum()
+}
+
+fn board(tab: BrowserTab) -> List<Text> { tab.texts(css(".zone-board .face")) }
+
+test "a known card takes its combinations out of the counts, until it's taken back" {
+  tab = open_tab("/")
+  tab.press_in("AA", "enter")
+  pick_cards(tab, "AsAh7d")
+  expect board(tab) == ["A ♠", "A ♥", "7 ♦"]
+  expect combos_left(tab) == 1176 and painted_counts(tab) == ["1", "0", "0"]
+  pick_cards(tab, "Ad")
+  expect tab.texts(css(".cell.blocked b")) == ["AA"]
+  tab.click("Take back the ace of spades")
+  pick_cards(tab, "Ah")
+  expect board(tab) == ["7 ♦", "A ♦"] and painted_counts(tab) == ["3", "0", "0"]
+  tab.click("Clear board")
+  expect combos_left(tab) == 1326 and painted_counts(tab) == ["6", "0", "0"]
+}
+
+test "the opponent takes two cards, and the picks then go back to the board" {
+  tab = open_tab("/")
+  tab.click("Pick opponent card 1")
+  pick_cards(tab, "AsKs2c")
+  expect tab.texts(css(".zone-opponent .face")) == ["A ♠", "K ♠"] and board(tab) == ["2 ♣"]
+  expect combos_left(tab) == 1176
+}
+
+test "a sixth board card is refused, with a reason" {
+  tab = open_tab("/")
+  pick_cards(tab, "2c3c4c5c6c7c")
+  expect board(tab) == ["2 ♣", "3 ♣", "4 ♣", "5 ♣", "6 ♣"]
+  expect tab.has_text(css(".toast"), "no room")
+}
+
+test "the dealer goes a street at a time, and then starts over" {
+  tab = open_tab("/")
+  pick_cards(tab, "As")
+  for (button, size) in [("Deal flop", 3), ("Deal turn", 4), ("Deal river", 5), ("New flop", 3)] {
+    expect board(tab).first() == "A ♠"
+    tab.click(button)
+    expect board(tab).size == size
+  }
+}
