@@ -1,5 +1,6 @@
 // Poker Range Painter: paint actions on starting hands, and see what each holds on a board.
 import widgets/toasts
+import ./breakdown { Breakdown }
 import ./brush { Tools }
 import ./felt { Felt }
 import ./grid { Grid }
@@ -14,6 +15,7 @@ view Page() {
       </section>
       <div class="findings">
         <Felt/>
+        <Breakdown/>
       </div>
     </main>
     <toasts.ToastList/>

@@ -9,3 +9,19 @@ pub fn painted_cells(tab: BrowserTab) -> Text { tab.texts(css(".cell.painted b")
 pub fn pick_cards(tab: BrowserTab, codes: Str) {
   for card in cards_of(codes) { tab.click(card.name()) }
 }
+
+// Paints by keyboard, which needs no layout.
+pub fn paint_cells(tab: BrowserTab, tool: Str, cells: Str) {
+  tab.click("{tool} tool")
+  for cell in cells.words() { tab.press_in(cell, "enter") }
+}
+
+// A range that's small enough to count by hand, on K♥ 9♥ 4♠.
+pub fn set_up_small_study(tab: BrowserTab) {
+  paint_cells(tab, "Raise", "AA KK AKs")
+  paint_cells(tab, "Call", "QJs 33")
+  paint_cells(tab, "Fold", "T9s 72o")
+  pick_cards(tab, "Kh9h4s")
+}
+
+pub fn rows(tab: BrowserTab, table: Str) -> List<Text> { tab.texts(css(".{table} tbody tr")) }

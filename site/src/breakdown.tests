@@ -1,0 +1,53 @@
+import test_tabs { css, open_tab }
+import ./page_helpers { pick_cards, rows, set_up_small_study }
+
+with test_tabs
+
+test "with no cards known, the chart holds 1,326 combinations" {
+  tab = open_tab("/")
+  expect tab.texts(css(".hands thead tr"))
+    == ["Best hand Share of range Raise Call Fold Range Chart"]
+  expect rows(tab, "hands") == [
+    "Pocket pair 0% 0 0 0 0 78",
+    "Miss, ace high 0% 0 0 0 0 192",
+    "Miss 0% 0 0 0 0 1,056",
+    "All hands 0% 0 0 0 0 1,326",
+  ]
+  expect tab.is_visible("Draws are counted on the flop and the turn.")
+}
+
+test "each action's best hands and draws are counted" {
+  tab = open_tab("/")
+  set_up_small_study(tab)
+  expect rows(tab, "hands") == [
+    "Set 8% 3 0 0 3 9",
+    "Two pair 0% 0 0 0 0 27",
+    "Overpair 16% 6 0 0 6 6",
+    "Top pair 8% 3 0 0 3 120",
+    "Second pair 8% 0 0 3 3 138",
+    "Low pair 16% 0 6 0 6 156",
+    "Miss, ace high 0% 0 0 0 0 144",
+    "Miss 43% 0 4 12 16 576",
+    "All hands 100% 12 10 15 37 1,176",
+  ]
+
+  // Two of 11 hearts draw to a flush, and QJ, QT and JT to a straight. A backdoor draw is one of
+  // those hearts with one of 38 other cards, or two of 12 spades.
+  expect rows(tab, "draws") == [
+    "Flush + straight draw 3% 0 1 0 1 3",
+    "Flush draw 3% 0 1 0 1 55",
+    "Gutshot 11% 0 4 0 4 48",
+    "Backdoor flush draw 41% 4 4 7 15 484",
+  ]
+}
+
+test "the range is compared with the opponent once both cards are known" {
+  tab = open_tab("/")
+  set_up_small_study(tab)
+  tab.click("Pick opponent card 1")
+  pick_cards(tab, "As")
+  expect rows(tab, "standings") == []
+  pick_cards(tab, "Kd")
+  expect rows(tab, "standings")
+    == ["Ahead 13% 4 0 0 4 31", "Tied 3% 1 0 0 1 6", "Behind 83% 0 10 15 25 1,044"]
+}
