@@ -4,6 +4,7 @@ import ./breakdown { Breakdown }
 import ./brush { Tools }
 import ./felt { Felt }
 import ./grid { Grid }
+import ./spotlight { Caption }
 
 view Page() {
   <div class="page dark">
@@ -12,6 +13,7 @@ view Page() {
       <section class="easel" aria-label="Chart">
         <Tools/>
         <Grid/>
+        <div class="caption-slot"><Caption/></div>
       </section>
       <div class="findings">
         <Felt/>

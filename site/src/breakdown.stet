@@ -6,7 +6,8 @@ import ./hands { Hand }
 import ./holdings { Standing, opponent_value }
 import ./paint_bar { PaintBar }
 import ./session
-import ./totals { Group, Scope, Tally, tally }
+import ./spotlight { Figure }
+import ./totals { Group, Scope, Tally, Total, tally }
 import ./wording { group_label, percent }
 
 pub view Breakdown() {
@@ -83,7 +84,7 @@ view Totals(title: Str, groups: List<Group>) {
     view cell(row, field) {
       group = groups.get(row.place) else return
       if Scope.from_name(field) is some(scope) {
-        {row.tally.count(scope).with_commas()}
+        <Figure total={Total { group, scope }} count={row.tally.count(scope)}/>
       } else if field == "share" {
         <span class="share">
           <span class="track"><PaintBar tally={row.tally} whole={@range_size}/></span>

@@ -32,8 +32,10 @@
 .cell.pair { background: var(--raised) }
 .cell.painted { color: white }
 .cell.blocked b { text-decoration: line-through }
-.cell:hover { filter: brightness(1.25) }
 .cell[aria-current="true"] { outline: 1px solid white }
+.cell.lit { background: #3b4448; color: white; outline: 2px solid var(--gold); outline-offset: -2px }
+.cell.dim { opacity: 0.25 }
+.cell:hover { filter: brightness(1.25) }
 .cell:focus-visible { outline: 2px solid white; outline-offset: 0; z-index: 1 }
 
 b, small { position: relative; color: inherit }

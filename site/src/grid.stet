@@ -4,6 +4,7 @@ import ./chart { Paint }
 import ./combos { Cell, chart_side }
 import ./paint_bar { PaintBar }
 import ./session
+import ./spotlight
 import ./stroke { Point, cell_after_key, cells_between }
 import ./totals { Tally, Total, tally_by_cell }
 
@@ -61,17 +62,28 @@ pub view Grid() {
     on.pointercancel={release()}
     on.keydown={step(event)}
   >
-    for index, left in @remaining key index { <Square cell={Cell.at(index)} left={left}/> }
+    for index, left in @remaining key index {
+      <Square
+        cell={Cell.at(index)}
+        left={left}
+        lit={spotlight.lit_cells.map(cells => cells[index])}
+      />
+    }
   </div>
 }
 
-view Square(cell: Cell, left: Tally) {
+// `left` is what the known cards leave of the cell, and `lit` is its part of the total that's lit.
+view Square(cell: Cell, left: Tally, lit: Tally?) {
   live count = left.count(:chart)
+  live is_lit = lit is some(part) and part != Tally {}
+  live shown = if @is_lit and lit is some(part) { part } else { left }
 
   <button
     id="cell-{cell.index()}"
     class="plain cell {cell.shape().name}"
     class.painted={left.count(:range) > 0}
+    class.lit={@is_lit}
+    class.dim={lit is not none and not @is_lit}
     class.blocked={@count == 0}
     aria-label={cell.name()}
     aria-description="{@count} left: {left.raise} raise, {left.call} call, {left.fold} fold"
@@ -79,8 +91,10 @@ view Square(cell: Cell, left: Tally) {
     tabindex={if cell == @chosen { 0 } else { -1 }}
     on.click={if event.click_count == 0 { activate(cell) }}
   >
-    <PaintBar tally={left} whole={@count}/>
+    <PaintBar tally={@shown} whole={@count}/>
     <b>{cell.name()}</b>
-    <small>"{@count}"</small>
+    <small>
+      if @is_lit { "{@shown.count(:chart)}/{@count}" } else { "{@count}" }
+    </small>
   </button>
 }

@@ -1,0 +1,46 @@
+import test_tabs { BrowserTab, css, open_tab }
+import ./page_helpers { painted_counts, pick_cards, set_up_small_study }
+
+with test_tabs
+
+fn lit_texts(tab: BrowserTab) -> List<Text> { tab.texts(css(".cell.lit")) }
+
+test "pointing at a total lights the cells behind it, with each one's part" {
+  tab = open_tab("/")
+  set_up_small_study(tab)
+  tab.hover("Range: Backdoor flush draw, 15")
+  expect lit_texts(tab) == ["AA 3/6", "AKs 1/3", "QJs 1/4", "T9s 1/3", "33 3/6", "72o 6/12"]
+  expect tab.is_visible("15 combos in 6 cells")
+  tab.hover("Chart: Set, 9")
+  expect lit_texts(tab) == ["KK 3/3", "99 3/3", "44 3/3"]
+  tab.hover(css("h1"))
+  expect lit_texts(tab) == []
+}
+
+test "a pinned total stays lit, and follows the cards until its row goes" {
+  tab = open_tab("/")
+  set_up_small_study(tab)
+  tab.click("Call: Gutshot, 4")
+  pick_cards(tab, "Qc")
+  expect lit_texts(tab) == ["QJs 3/3"]
+  pick_cards(tab, "2c")
+  expect tab.count(css(".cell.lit, .cell.dim")) == 0
+}
+
+test "a second click unpins" {
+  tab = open_tab("/")
+  set_up_small_study(tab)
+  tab.click("Call: Gutshot, 4")
+  expect tab.count(css(".cell.dim")) == 168
+  tab.click("Call: Gutshot, 4")
+  expect tab.count(css(".cell.dim")) == 0
+}
+
+test "a pinned total can be painted, without the other suits in its cells" {
+  tab = open_tab("/")
+  set_up_small_study(tab)
+  tab.click("Range: Flush draw, 1")
+  tab.click("Make these Raise")
+  expect painted_counts(tab) == ["13", "9", "15"] and lit_texts(tab) == []
+  expect tab.attribute("QJs", "aria-description") == "4 left: 1 raise, 3 call, 0 fold"
+}
