@@ -31,3 +31,11 @@ body { background: var(--room); color: var(--ink) }
 }
 
 .swatch { display: inline-block; flex: none; width: 10px; height: 10px; border-radius: 3px; background: var(--paint) }
+
+/* And anything that stands for a strength takes its color from here. */
+.band-strong { --band: var(--gold) }
+.band-medium { --band: #c9a2ee }
+.band-drawing { --band: #7cc7e8 }
+.band-weak { --band: #627076 }
+
+.dot { display: inline-block; flex: none; width: 8px; height: 8px; border-radius: 50%; background: var(--band) }

@@ -5,6 +5,7 @@ import ./brush { Tools }
 import ./felt { Felt }
 import ./grid { Grid }
 import ./spotlight { Caption }
+import ./verdict_cards { VerdictCards }
 
 view Page() {
   <div class="page dark">
@@ -17,6 +18,7 @@ view Page() {
       </section>
       <div class="findings">
         <Felt/>
+        <VerdictCards/>
         <Breakdown/>
       </div>
     </main>

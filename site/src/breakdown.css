@@ -10,6 +10,7 @@ p { margin: 0; padding: 7px 12px; color: var(--soft-ink); font-size: 12px }
 .totals :global(thead th:nth-child(n + 3)) { width: 54px; padding-right: 9px }
 .hands :global(tbody tr:last-child) { font-weight: 700 }
 
+.name { display: flex; align-items: center; gap: 7px }
 .share { display: flex; align-items: center; gap: 4px }
 .track { position: relative; flex: 1; height: 10px; border-radius: 3px; background: var(--raised) }
 small { width: 34px; color: var(--soft-ink); text-align: right; font-variant-numeric: tabular-nums }

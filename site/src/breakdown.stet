@@ -91,8 +91,15 @@ view Totals(title: Str, groups: List<Group>) {
           <small>{percent(row.tally.count(:range), @range_size)}</small>
         </span>
       } else {
-        {row.label}
+        <span class="name"><StrengthDot group={group}/>{row.label}</span>
       }
     }
   </data_table.Table>
+}
+
+view StrengthDot(group: Group) {
+  if group is :hand(hand) and session.known.has_flop() {
+    strength = hand.strength(session.known.board)
+    <span class="dot band-{strength.name}" role="img" aria-label={strength.label}></span>
+  }
 }
