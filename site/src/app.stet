@@ -4,6 +4,7 @@ import ./breakdown { Breakdown }
 import ./brush { Tools }
 import ./felt { Felt }
 import ./grid { Grid }
+import ./inspector { Inspector }
 import ./spotlight { Caption }
 import ./verdict_cards { VerdictCards }
 
@@ -15,6 +16,7 @@ view Page() {
         <Tools/>
         <Grid/>
         <div class="caption-slot"><Caption/></div>
+        <Inspector cell={grid.current}/>
       </section>
       <div class="findings">
         <Felt/>

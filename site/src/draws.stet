@@ -3,13 +3,14 @@ import ./cards { Card, Rank, ace }
 import ./combos { Combo }
 import ./poker { Category, best_category, straight_top }
 
-pub table Draw       | label: Str {
-  flush_and_straight | "Flush + straight draw"
-  flush              | "Flush draw"
-  open_ended         | "Open-ended draw"
-  gutshot            | "Gutshot"
-  overcards          | "Two overcards"
-  backdoor_flush     | "Backdoor flush draw"
+// From the best to the worst.
+pub table Draw       | label: Str              | short_label: Str {
+  flush_and_straight | "Flush + straight draw" | "combo draw"
+  flush              | "Flush draw"            | "flush draw"
+  open_ended         | "Open-ended draw"       | "open-ended"
+  gutshot            | "Gutshot"               | "gutshot"
+  overcards          | "Two overcards"         | "overcards"
+  backdoor_flush     | "Backdoor flush draw"   | "backdoor"
 }
 
 // There are draws only on the flop and the turn, where the board is out and a card is to come.

@@ -12,6 +12,9 @@ type Drag { pointer: Int, paint: Paint, at: Point }
 
 var drag: Drag? = none
 var chosen = Cell.at(1)
+var hovered: Cell? = none
+
+pub live current = @hovered else @chosen
 
 fn point_of(event: PointerEvent) -> Point {
   side = F64(chart_side)
@@ -27,6 +30,7 @@ fn press(event: PointerEvent) {
 }
 
 fn move(event: PointerEvent) {
+  @hovered = point_of(event).cell()
   if @drag is some(held) and held.pointer == event.id {
     crossed = cells_between(held.at, point_of(event))
     session.paint(crossed.flat_map(cell => cell.combos()), held.paint)
@@ -44,6 +48,7 @@ fn activate(cell: Cell) {
 
 fn step(event: KeyEvent) {
   @chosen = cell_after_key(@chosen, event.key) else return
+  @hovered = none
   event.prevent_default()
   Window.focus("cell-{@chosen.index()}")
 }
@@ -60,6 +65,7 @@ pub view Grid() {
     on.pointermove={move(event)}
     on.pointerup={release()}
     on.pointercancel={release()}
+    on.pointerleave={@hovered = none}
     on.keydown={step(event)}
   >
     for index, left in @remaining key index {

@@ -1,0 +1,31 @@
+.inspector { padding: 6px 8px 8px; container-type: inline-size }
+header { display: flex; align-items: baseline; gap: 8px; margin: 0 2px 5px; color: var(--soft-ink); font-size: 13px }
+h2 { margin: 0; color: var(--ink); font: 700 15px var(--font-sans) }
+small { margin-left: auto; font-size: 12px }
+
+/* There's always room for twelve, so that the page doesn't jump from one cell to the next. */
+.combos { display: grid; grid-template: repeat(3, minmax(34px, auto)) / repeat(4, minmax(0, 1fr)); gap: 4px }
+
+.combo {
+  display: flex;
+  align-items: center;
+  gap: 5px;
+  min-height: 0;
+  padding: 2px 2px 2px 4px;
+  border-radius: 6px;
+  background: var(--paint, var(--raised));
+  color: white;
+  text-align: left;
+  white-space: normal;
+}
+
+.combo:enabled:hover { filter: brightness(1.2) }
+.combo:disabled { background: none; opacity: 0.4 }
+.combo.lit { outline: 2px solid var(--gold); outline-offset: -1px }
+.two-cards { display: grid; flex: none; grid-template: 25px / 22px 22px; gap: 1px; font-size: 12.5px }
+.holds { display: grid; font-size: 11px; font-weight: 400; line-height: 1.15 }
+
+@container (width < 470px) {
+  .combos { grid-template: repeat(4, minmax(34px, auto)) / repeat(3, minmax(0, 1fr)) }
+  small { display: none }
+}

@@ -1,0 +1,34 @@
+import test_tabs { css, open_tab }
+import ./page_helpers { paint_cells, painted_counts, set_up_small_study }
+
+with test_tabs
+
+test "a cell is expanded into its suits, with what each one holds" {
+  tab = open_tab("/")
+  set_up_small_study(tab)
+  paint_cells(tab, "Inspect", "A4s")
+  expect tab.is_visible("3 of 4 combos left")
+  expect tab.texts(css(".combo"))
+    == ["A ♠ 4 ♠ Blocked", "A ♥ 4 ♥ Low pair flush draw", "A ♦ 4 ♦ Low pair", "A ♣ 4 ♣ Low pair"]
+}
+
+test "one combination can be painted, but not a blocked one" {
+  tab = open_tab("/")
+  set_up_small_study(tab)
+  paint_cells(tab, "Inspect", "A4s")
+  tab.click("Call tool")
+  tab.click(css(".combo:nth-child(2)"))
+  expect painted_counts(tab) == ["12", "11", "15"]
+  expect tab.is_disabled(css(".combo:nth-child(1)"))
+  tab.click("Call: Flush draw, 2")
+  expect tab.texts(css(".combo.lit .two-cards")) == ["A ♥ 4 ♥"]
+}
+
+test "it follows the pointer, and then goes back to the cell that was last clicked" {
+  tab = open_tab("/")
+  tab.click("QQ")
+  tab.hover("72o")
+  expect tab.texts(css(".inspector h2")) == ["72o"]
+  tab.hover(css(".inspector h2"))
+  expect tab.texts(css(".inspector h2")) == ["QQ"]
+}
