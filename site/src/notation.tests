@@ -1,0 +1,63 @@
+fn tidy(text: Str) -> Text {
+  combos = Set.of(read_range(text))
+  write_range(combo => combos.has(combo))
+}
+
+test "each form stands for the right number of combinations" {
+  sizes = [
+    ("", 0),
+    ("QQ", 6),
+    ("AKs", 4),
+    ("AKo", 12),
+    ("AK", 16),
+    ("AhKh", 1),
+    ("TT+", 30),
+    ("K9s+", 16),
+    ("AQ+", 32),
+    ("A5s-A2s", 16),
+    ("22-44", 18),
+    ("T9s-65s", 20),
+    ("KQ-KT", 48),
+    ("22+ A2+ K2+ Q2+ J2+ T2+ 92+ 82+ 72+ 62+ 52+ 42+ 32", 1326),
+  ]
+  for (text, size) in sizes { expect read_range(text).size == size }
+}
+
+test "a range is written in its shortest runs" {
+  expect tidy("qq,KK\nAA  kas, 55 44") == "QQ+, 55-44, AKs"
+  expect tidy("T9s-87s, 9dAh, KJ+") == "KJs+, T9s, 98s, 87s, KJo+, Ah9d"
+  expect tidy("AsKs AhKh AdKd AcKc AcKc") == "AKs"
+}
+
+test "a word that isn't a hand is named" {
+  word = each(
+    "A",
+    "AAs",
+    "AKx",
+    "AhAh",
+    "Ah",
+    "AhKhQh",
+    "1010",
+    "+",
+    "AK++",
+    "22-",
+    "A5s-A2o",
+    "AKs-72s",
+    "AK-AQs",
+    "A♥",
+    "AK♥",
+    "AA:0.5",
+  )
+  expect (read_range("KK, {word}").size.with_commas() catch e { e.word }) == word
+}
+
+test "any range reads back as it was written" (
+  cells: List<Cell>,
+  loose: List<Combo>,
+  is_inverted: Bool,
+) {
+  picked = Set.of(cells.flat_map(cell => cell.combos()) + loose)
+  text = write_range(combo => picked.has(combo) != is_inverted)
+  expected = combos.all_combos().filter(combo => picked.has(combo) != is_inverted)
+  expect read_range(text).sorted_by(combo => combo.id()) == expected
+}
