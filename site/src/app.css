@@ -4,7 +4,7 @@ h1 { margin: 0; font-size: 22px; white-space: nowrap }
 
 main {
   display: grid;
-  grid-template-columns: clamp(440px, 100dvh - 270px, 50%) minmax(0, 720px);
+  grid-template-columns: clamp(440px, 100dvh - 312px, 50%) minmax(0, 720px);
   align-items: start;
   justify-content: center;
   gap: 20px;

@@ -76,8 +76,7 @@ fn columns(title: Str) -> List<data_table.Column> {
 }
 
 view Totals(title: Str, groups: List<Group>) {
-  live table =
-    data_table.table(count_rows(groups), row => row.label, columns(title), is_paged: false)
+  live table = data_table.table(count_rows(groups), row => row.label, columns(title))
   live range_size = tally(:everything, session.holdings, session.chart).count(:range)
 
   <data_table.Table table={@table} label={title} cards={false} class="totals">

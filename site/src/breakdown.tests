@@ -51,3 +51,13 @@ test "the range is compared with the opponent once both cards are known" {
   expect rows(tab, "standings")
     == ["Ahead 13% 4 0 0 4 31", "Tied 3% 1 0 0 1 6", "Behind 83% 0 10 15 25 1,044"]
 }
+
+test "no column is cut off, on a laptop or a phone" {
+  tab = open_tab("/")
+  set_up_small_study(tab)
+  for width in [1360, 920, 360] {
+    tab.resize(width, 800)
+    expect not tab.overflows_horizontally(css(".hands .totals"))
+    expect not tab.overflows_horizontally(css("html"))
+  }
+}

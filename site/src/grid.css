@@ -33,8 +33,9 @@
 .cell.painted { color: white }
 .cell.blocked b { text-decoration: line-through }
 .cell[aria-current="true"] { outline: 1px solid white }
-.cell.lit { background: #3b4448; color: white; outline: 2px solid var(--gold); outline-offset: -2px }
-.cell.dim { opacity: 0.25 }
+.cell.lit { background: #3b4448; color: white }
+.cell.lit::after { content: ""; position: absolute; inset: 0; border: 2px solid var(--gold); border-radius: inherit }
+.cell.dim { opacity: 0.32 }
 .cell:hover { filter: brightness(1.25) }
 .cell:focus-visible { outline: 2px solid white; outline-offset: 0; z-index: 1 }
 

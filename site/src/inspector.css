@@ -9,6 +9,7 @@ small { margin-left: auto; font-size: 12px }
 .combo {
   display: flex;
   align-items: center;
+  justify-content: start;
   gap: 5px;
   min-height: 0;
   padding: 2px 2px 2px 4px;

@@ -2,7 +2,7 @@
 .note { grid-column: 1 / -1; margin: 0; color: var(--soft-ink); text-align: center }
 .note.panel { padding: 18px }
 
-article { padding: 5px; border-top: 3px solid var(--paint); font-size: 13px }
+article { padding: 5px; font-size: 13px }
 article :global(.figure) { height: 21px }
 h2 { margin: 0; font: 700 14px var(--font-sans) }
 .verdict { display: flex; align-items: center; gap: 5px; margin: 0; padding: 0 7px; font: 600 16px / 24px var(--font-heading) }
