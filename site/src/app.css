@@ -1,6 +1,4 @@
 .page { max-width: 1500px; margin: 0 auto; padding: 0 20px 16px }
-header { display: flex; align-items: center; gap: 16px; min-height: 56px }
-h1 { margin: 0; font-size: 22px; white-space: nowrap }
 
 main {
   display: grid;

@@ -1,16 +1,19 @@
 // Poker Range Painter: paint actions on starting hands, and see what each holds on a board.
 import widgets/toasts
+import widgets/tooltips
 import ./breakdown { Breakdown }
 import ./brush { Tools }
+import ./commands
 import ./felt { Felt }
 import ./grid { Grid }
 import ./inspector { Inspector }
 import ./spotlight { Caption }
+import ./top_bar { TopBar }
 import ./verdict_cards { VerdictCards }
 
 view Page() {
-  <div class="page dark">
-    <header><h1>"Poker Range Painter"</h1></header>
+  <div class="page dark" on.keydown={commands.press(event)}>
+    <TopBar/>
     <main>
       <section class="easel" aria-label="Chart">
         <Tools/>
@@ -25,5 +28,6 @@ view Page() {
       </div>
     </main>
     <toasts.ToastList/>
+    <tooltips.Tooltips/>
   </div>
 }

@@ -22,23 +22,28 @@ fn point_of(event: PointerEvent) -> Point {
 }
 
 fn press(event: PointerEvent) {
-  if event.button != 0 { return }
+  is_second_finger = @drag is some(held) and held.pointer != event.id
+  if event.button != 0 or is_second_finger { return }
   @chosen = point_of(event).cell() else return
   paint = brush.tool.paint else return
   @drag = Drag { pointer: event.id, paint, at: point_of(event) }
-  session.paint(@chosen.combos(), paint)
+  session.extend_stroke(@chosen.combos(), paint)
 }
 
 fn move(event: PointerEvent) {
   @hovered = point_of(event).cell()
   if @drag is some(held) and held.pointer == event.id {
     crossed = cells_between(held.at, point_of(event))
-    session.paint(crossed.flat_map(cell => cell.combos()), held.paint)
+    session.extend_stroke(crossed.flat_map(cell => cell.combos()), held.paint)
     @drag = Drag { ..held, at: point_of(event) }
   }
 }
 
-fn release() { @drag = none }
+fn release(event: PointerEvent) {
+  if @drag?.pointer != event.id { return }
+  @drag = none
+  session.end_step()
+}
 
 // A key or a screen reader clicks with no pointer, so `press` never hears of it.
 fn activate(cell: Cell) {
@@ -63,8 +68,8 @@ pub view Grid() {
     aria-label="Starting hands"
     on.pointerdown={press(event)}
     on.pointermove={move(event)}
-    on.pointerup={release()}
-    on.pointercancel={release()}
+    on.pointerup={release(event)}
+    on.pointercancel={release(event)}
     on.pointerleave={@hovered = none}
     on.keydown={step(event)}
   >

@@ -1,4 +1,5 @@
 // The study that's open. Other files can change it only by the functions here.
+import extra/undo { History }
 import ./cards { Card, deck }
 import ./chart { Paint }
 import ./combos { Combo }
@@ -8,15 +9,59 @@ import ./study { Study }
 
 var study = Study {}
 
+// The study as the last step left it. That's behind `study` only in the middle of a stroke.
+var settled = Study {}
+var history = History<Study>.new(max_steps: 200)
+
 pub live chart = @study.chart
 pub live known = @study.known
 pub live holdings = find_holdings(@known)
+pub live can_undo = @history.can_undo()
+pub live can_redo = @history.can_redo()
 
-pub fn paint(combos: [Combo], color: Paint) { @study.chart.paint(combos, color) }
+// Makes one step, for Undo, of all that has changed since the last.
+pub fn end_step() {
+  if @study == @settled { return }
+  @history.record(@settled)
+  settle()
+}
 
-pub fn add_card(zone: Zone, card: Card) { @study.known.add(zone, card) }
-pub fn remove_card(card: Card) { @study.known.remove(card) }
-pub fn clear_board() { @study.known.clear_board() }
+fn settle() { @settled = @study }
+
+pub fn step_back() {
+  end_step()
+  if @history.undo(edit @study) { settle() }
+}
+
+pub fn step_forward() {
+  end_step()
+  if @history.redo(edit @study) { settle() }
+}
+
+// The caller ends the step when the stroke is over.
+pub fn extend_stroke(combos: [Combo], color: Paint) {
+  if combos.any(combo => @chart.paint_of(combo) != color) { @study.chart.paint(combos, color) }
+}
+
+pub fn paint(combos: [Combo], color: Paint) {
+  @study.chart.paint(combos, color)
+  end_step()
+}
+
+pub fn add_card(zone: Zone, card: Card) {
+  @study.known.add(zone, card)
+  end_step()
+}
+
+pub fn remove_card(card: Card) {
+  @study.known.remove(card)
+  end_step()
+}
+
+pub fn clear_board() {
+  @study.known.clear_board()
+  end_step()
+}
 
 // Deals the rest of the flop, the turn or the river. After the river, it deals a new flop.
 pub fn deal() {
@@ -25,4 +70,6 @@ pub fn deal() {
     unseen = deck.filter(card => not @known.has(card))
     @study.known.add(:board, unseen[Random.below(unseen.size)])
   }
+
+  end_step()
 }

@@ -1,0 +1,56 @@
+import test_tabs { css, open_blank_tab, open_tab }
+import ./page_helpers { paint_cells, painted_cells, painted_counts }
+
+with test_tabs
+
+test "Undo takes back a step at a time, and painting the same color twice isn't one" {
+  tab = open_tab("/")
+  paint_cells(tab, "Call", "AA AA")
+  tab.click("Deal flop")
+  tab.click("Undo")
+  expect tab.count(css(".zone-board .face")) == 0 and painted_cells(tab) == "AA"
+  tab.click("Undo")
+  expect painted_cells(tab) == "" and tab.is_disabled("Undo")
+  tab.click("Redo")
+  paint_cells(tab, "Call", "KK")
+  expect painted_cells(tab) == "AA KK" and tab.is_disabled("Redo")
+}
+
+test "a stroke is one step, even if it's let go off the chart" {
+  tab = open_tab("/")
+  tab.click("22")
+  tab.point_at("AQo", 10, 10)
+  tab.pointer_down()
+  tab.point_at("AKo", 10, 10)
+  tab.point_at("Raise tool", 10, 10)
+  tab.pointer_up()
+  tab.hover("77")
+  expect painted_cells(tab) == "AA AKo AQo 22"
+  tab.click("Undo")
+  expect painted_cells(tab) == "22"
+}
+
+test "a second finger doesn't disturb a stroke, and a canceled one can be undone" {
+  tab = open_blank_tab()
+  tab.add_touch_screen()
+  tab.visit("/")
+  tab.finger_down("AA", 10, 10)
+  tab.finger_down("22", 10, 10, finger: 2)
+  tab.finger_up(finger: 2)
+  tab.finger_move("AQs", 10, 10)
+  tab.cancel_touch()
+  expect painted_cells(tab) == "AA AKs AQs"
+  tab.click("Undo")
+  expect painted_cells(tab) == ""
+}
+
+test "the keys pick tools, undo, redo and deal" {
+  tab = open_tab("/")
+  tab.focus("AKs")
+  for key in ["f", "enter", "down", "c", "enter", "ctrl+z"] { tab.press(key) }
+  expect painted_counts(tab) == ["0", "0", "4"]
+  tab.press("ctrl+shift+z")
+  expect painted_counts(tab) == ["0", "6", "4"]
+  tab.press("d")
+  expect tab.count(css(".zone-board .face")) == 3
+}
