@@ -1,4 +1,5 @@
 // The study that's open. Other files can change it only by the functions here.
+import storage
 import extra/undo { History }
 import ./cards { Card, deck }
 import ./chart { Paint }
@@ -7,10 +8,12 @@ import ./holdings { find_holdings }
 import ./known { Zone, flop_size }
 import ./study { Study }
 
-var study = Study {}
+live saved = storage.slot("poker-range-study", Study {}, on.outside_change: follow_other_tab())
+
+var study = @saved.value
 
 // The study as the last step left it. That's behind `study` only in the middle of a stroke.
-var settled = Study {}
+var settled = @saved.value
 var history = History<Study>.new(max_steps: 200)
 
 pub live chart = @study.chart
@@ -26,7 +29,16 @@ pub fn end_step() {
   settle()
 }
 
-fn settle() { @settled = @study }
+fn settle() {
+  @settled = @study
+  @saved.set(@study)
+}
+
+// The history goes too, or Undo would erase the other tab's work.
+fn follow_other_tab() {
+  (@study, @settled) = (@saved.value, @saved.value)
+  @history.clear()
+}
 
 pub fn step_back() {
   end_step()

@@ -1,5 +1,5 @@
 import test_tabs { css, open_blank_tab, open_tab }
-import ./page_helpers { paint_cells, painted_cells, painted_counts }
+import ./page_helpers { paint_cells, painted_cells, painted_counts, set_up_small_study }
 
 with test_tabs
 
@@ -53,4 +53,29 @@ test "the keys pick tools, undo, redo and deal" {
   expect painted_counts(tab) == ["0", "6", "4"]
   tab.press("d")
   expect tab.count(css(".zone-board .face")) == 3
+}
+
+test "the study outlasts a reload, and so does an Undo" {
+  tab = open_tab("/")
+  set_up_small_study(tab)
+  paint_cells(tab, "Raise", "22")
+  tab.click("Undo")
+  tab.reload()
+  expect painted_counts(tab) == ["12", "10", "15"]
+}
+
+test "two tabs share the study, and neither's Undo erases the other's work" {
+  (first, second) = (open_tab("/"), open_tab("/"))
+  paint_cells(first, "Raise", "AA")
+  paint_cells(second, "Call", "KK")
+  expect painted_cells(first) == "AA KK" and first.is_disabled("Undo")
+  second.click("Undo")
+  expect painted_cells(first) == "AA"
+}
+
+test "painting goes on when the browser can't save" {
+  tab = open_tab("/")
+  tab.set_storage_full(true)
+  paint_cells(tab, "Raise", "AA KK")
+  expect painted_cells(tab) == "AA KK"
 }
