@@ -1,10 +1,10 @@
-import test_tabs { css, open_tab }
-import ./page_helpers { pick_cards, rows, set_up_small_study }
+import test_tabs { css }
+import ./page_helpers { open_blank_study, pick_cards, rows, set_up_small_study }
 
 with test_tabs
 
 test "with no cards known, the chart holds 1,326 combinations" {
-  tab = open_tab("/")
+  tab = open_blank_study()
   expect tab.texts(css(".hands thead tr"))
     == ["Best hand Share of range Raise Call Fold Range Chart"]
   expect rows(tab, "hands") == [
@@ -17,7 +17,7 @@ test "with no cards known, the chart holds 1,326 combinations" {
 }
 
 test "each action's best hands and draws are counted" {
-  tab = open_tab("/")
+  tab = open_blank_study()
   set_up_small_study(tab)
   expect rows(tab, "hands") == [
     "Set 8% 3 0 0 3 9",
@@ -42,7 +42,7 @@ test "each action's best hands and draws are counted" {
 }
 
 test "the range is compared with the opponent once both cards are known" {
-  tab = open_tab("/")
+  tab = open_blank_study()
   set_up_small_study(tab)
   tab.click("Pick opponent card 1")
   pick_cards(tab, "As")
@@ -53,7 +53,7 @@ test "the range is compared with the opponent once both cards are known" {
 }
 
 test "no column is cut off, on a laptop or a phone" {
-  tab = open_tab("/")
+  tab = open_blank_study()
   set_up_small_study(tab)
   for width in [1360, 920, 360] {
     tab.resize(width, 800)

@@ -1,5 +1,5 @@
-import test_tabs { BrowserTab, css, open_tab }
-import ./page_helpers { painted_counts, pick_cards }
+import test_tabs { BrowserTab, css }
+import ./page_helpers { open_blank_study, painted_counts, pick_cards }
 
 with test_tabs
 
@@ -10,7 +10,7 @@ fn combos_left(tab: BrowserTab) -> Int {
 fn board(tab: BrowserTab) -> List<Text> { tab.texts(css(".zone-board .face")) }
 
 test "a known card takes its combinations out of the counts, until it's taken back" {
-  tab = open_tab("/")
+  tab = open_blank_study()
   tab.press_in("AA", "enter")
   pick_cards(tab, "AsAh7d")
   expect board(tab) == ["A ♠", "A ♥", "7 ♦"]
@@ -25,7 +25,7 @@ test "a known card takes its combinations out of the counts, until it's taken ba
 }
 
 test "the opponent takes two cards, and the picks then go back to the board" {
-  tab = open_tab("/")
+  tab = open_blank_study()
   tab.click("Pick opponent card 1")
   pick_cards(tab, "AsKs2c")
   expect tab.texts(css(".zone-opponent .face")) == ["A ♠", "K ♠"] and board(tab) == ["2 ♣"]
@@ -33,14 +33,14 @@ test "the opponent takes two cards, and the picks then go back to the board" {
 }
 
 test "a sixth board card is refused, with a reason" {
-  tab = open_tab("/")
+  tab = open_blank_study()
   pick_cards(tab, "2c3c4c5c6c7c")
   expect board(tab) == ["2 ♣", "3 ♣", "4 ♣", "5 ♣", "6 ♣"]
   expect tab.has_text(css(".toast"), "no room")
 }
 
 test "the dealer goes a street at a time, and then starts over" {
-  tab = open_tab("/")
+  tab = open_blank_study()
   pick_cards(tab, "As")
   for (button, size) in [("Deal flop", 3), ("Deal turn", 4), ("Deal river", 5), ("New flop", 3)] {
     expect board(tab).first() == "A ♠"

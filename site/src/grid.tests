@@ -1,17 +1,17 @@
-import test_tabs { css, open_tab }
-import ./page_helpers { painted_cells, painted_counts }
+import test_tabs { css }
+import ./page_helpers { open_blank_study, painted_cells, painted_counts }
 
 with test_tabs
 
 test "the cells' counts come to 1,326" {
-  tab = open_tab("/")
+  tab = open_blank_study()
   counts = tab.texts(css(".cell small"))
   expect counts.size == 169
   expect counts.filter_map(text => text.to_int()).sum() == 1326
 }
 
 test "a click paints a cell with the tool that's in hand" {
-  tab = open_tab("/")
+  tab = open_blank_study()
   for target in ["AA", "AA", "Call tool", "AKs", "Fold tool", "72o"] { tab.click(target) }
   expect painted_counts(tab) == ["6", "4", "12"]
   for target in ["AA", "Erase tool", "72o", "Inspect tool", "AKs", "QQ"] { tab.click(target) }
@@ -20,7 +20,7 @@ test "a click paints a cell with the tool that's in hand" {
 }
 
 test "a quick drag paints every cell that it crosses, and stops when it's let go" {
-  tab = open_tab("/")
+  tab = open_blank_study()
   tab.point_at("AKs", 10, 10)
   tab.pointer_down()
   tab.point_at("ATs", 10, 10)
@@ -30,7 +30,7 @@ test "a quick drag paints every cell that it crosses, and stops when it's let go
 }
 
 test "the arrows move about the chart, and Enter paints" {
-  tab = open_tab("/")
+  tab = open_blank_study()
   tab.focus("AKs")
   for key in ["up", "down", "enter", "end", "right", "enter"] { tab.press(key) }
   expect painted_cells(tab) == "KK K2s"

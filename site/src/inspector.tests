@@ -1,10 +1,10 @@
-import test_tabs { css, open_tab }
-import ./page_helpers { paint_cells, painted_counts, set_up_small_study }
+import test_tabs { css }
+import ./page_helpers { open_blank_study, paint_cells, painted_counts, set_up_small_study }
 
 with test_tabs
 
 test "a cell is expanded into its suits, with what each one holds" {
-  tab = open_tab("/")
+  tab = open_blank_study()
   set_up_small_study(tab)
   paint_cells(tab, "Inspect", "A4s")
   expect tab.is_visible("3 of 4 combos left")
@@ -13,7 +13,7 @@ test "a cell is expanded into its suits, with what each one holds" {
 }
 
 test "one combination can be painted, but not a blocked one" {
-  tab = open_tab("/")
+  tab = open_blank_study()
   set_up_small_study(tab)
   paint_cells(tab, "Inspect", "A4s")
   tab.click("Call tool")
@@ -25,7 +25,7 @@ test "one combination can be painted, but not a blocked one" {
 }
 
 test "it follows the pointer, and then goes back to the cell that was last clicked" {
-  tab = open_tab("/")
+  tab = open_blank_study()
   tab.click("QQ")
   tab.hover("72o")
   expect tab.texts(css(".inspector h2")) == ["72o"]

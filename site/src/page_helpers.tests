@@ -1,4 +1,5 @@
-import test_tabs { BrowserTab, css }
+import test_tabs { BrowserTab, css, open_blank_tab }
+import ./examples { Example }
 import ./helpers { cards_of }
 
 // The combinations that raise, call and fold.
@@ -25,3 +26,15 @@ pub fn set_up_small_study(tab: BrowserTab) {
 }
 
 pub fn rows(tab: BrowserTab, table: Str) -> List<Text> { tab.texts(css(".{table} tbody tr")) }
+
+pub fn open_blank_study() -> BrowserTab {
+  tab = open_blank_tab()
+  tab.store(:local, "poker-range-study", `{}`)
+  tab.visit("/")
+  tab
+}
+
+pub fn open_example(tab: BrowserTab, example: Example) {
+  tab.click("Examples")
+  tab.click(css("[role=menuitem] b", text: example.title))
+}

@@ -4,11 +4,16 @@ import extra/undo { History }
 import ./cards { Card, deck }
 import ./chart { Paint }
 import ./combos { Combo }
+import ./examples { Example }
 import ./holdings { find_holdings }
 import ./known { Zone, flop_size }
 import ./study { Study }
 
-live saved = storage.slot("poker-range-study", Study {}, on.outside_change: follow_other_tab())
+live saved = storage.slot(
+  "poker-range-study",
+  Example.bare_calls.study(),
+  on.outside_change: follow_other_tab(),
+)
 
 var study = @saved.value
 
@@ -48,6 +53,11 @@ pub fn step_back() {
 pub fn step_forward() {
   end_step()
   if @history.redo(edit @study) { settle() }
+}
+
+pub fn open(other: Study) {
+  @study = other
+  end_step()
 }
 
 // The caller ends the step when the stroke is over.

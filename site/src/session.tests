@@ -1,10 +1,12 @@
 import test_tabs { css, open_blank_tab, open_tab }
-import ./page_helpers { paint_cells, painted_cells, painted_counts, set_up_small_study }
+import ./page_helpers {
+  open_blank_study, paint_cells, painted_cells, painted_counts, set_up_small_study,
+}
 
 with test_tabs
 
 test "Undo takes back a step at a time, and painting the same color twice isn't one" {
-  tab = open_tab("/")
+  tab = open_blank_study()
   paint_cells(tab, "Call", "AA AA")
   tab.click("Deal flop")
   tab.click("Undo")
@@ -17,7 +19,7 @@ test "Undo takes back a step at a time, and painting the same color twice isn't 
 }
 
 test "a stroke is one step, even if it's let go off the chart" {
-  tab = open_tab("/")
+  tab = open_blank_study()
   tab.click("22")
   tab.point_at("AQo", 10, 10)
   tab.pointer_down()
@@ -34,6 +36,7 @@ test "a second finger doesn't disturb a stroke, and a canceled one can be undone
   tab = open_blank_tab()
   tab.add_touch_screen()
   tab.visit("/")
+  tab.tap("New")
   tab.finger_down("AA", 10, 10)
   tab.finger_down("22", 10, 10, finger: 2)
   tab.finger_up(finger: 2)
@@ -45,7 +48,7 @@ test "a second finger doesn't disturb a stroke, and a canceled one can be undone
 }
 
 test "the keys pick tools, undo, redo and deal" {
-  tab = open_tab("/")
+  tab = open_blank_study()
   tab.focus("AKs")
   for key in ["f", "enter", "down", "c", "enter", "ctrl+z"] { tab.press(key) }
   expect painted_counts(tab) == ["0", "0", "4"]
@@ -56,7 +59,7 @@ test "the keys pick tools, undo, redo and deal" {
 }
 
 test "the study outlasts a reload, and so does an Undo" {
-  tab = open_tab("/")
+  tab = open_blank_study()
   set_up_small_study(tab)
   paint_cells(tab, "Raise", "22")
   tab.click("Undo")
@@ -65,7 +68,7 @@ test "the study outlasts a reload, and so does an Undo" {
 }
 
 test "two tabs share the study, and neither's Undo erases the other's work" {
-  (first, second) = (open_tab("/"), open_tab("/"))
+  (first, second) = (open_blank_study(), open_tab("/"))
   paint_cells(first, "Raise", "AA")
   paint_cells(second, "Call", "KK")
   expect painted_cells(first) == "AA KK" and first.is_disabled("Undo")
@@ -74,7 +77,7 @@ test "two tabs share the study, and neither's Undo erases the other's work" {
 }
 
 test "painting goes on when the browser can't save" {
-  tab = open_tab("/")
+  tab = open_blank_study()
   tab.set_storage_full(true)
   paint_cells(tab, "Raise", "AA KK")
   expect painted_cells(tab) == "AA KK"

@@ -1,12 +1,12 @@
-import test_tabs { BrowserTab, css, open_tab }
-import ./page_helpers { painted_counts, pick_cards, set_up_small_study }
+import test_tabs { BrowserTab, css }
+import ./page_helpers { open_blank_study, painted_counts, pick_cards, set_up_small_study }
 
 with test_tabs
 
 fn lit_texts(tab: BrowserTab) -> List<Text> { tab.texts(css(".cell.lit")) }
 
 test "pointing at a total lights the cells behind it, with each one's part" {
-  tab = open_tab("/")
+  tab = open_blank_study()
   set_up_small_study(tab)
   tab.hover("Range: Backdoor flush draw, 15")
   expect lit_texts(tab) == ["AA 3/6", "AKs 1/3", "QJs 1/4", "T9s 1/3", "33 3/6", "72o 6/12"]
@@ -18,7 +18,7 @@ test "pointing at a total lights the cells behind it, with each one's part" {
 }
 
 test "a pinned total stays lit, and follows the cards until its row goes" {
-  tab = open_tab("/")
+  tab = open_blank_study()
   set_up_small_study(tab)
   tab.click("Call: Gutshot, 4")
   pick_cards(tab, "Qc")
@@ -28,7 +28,7 @@ test "a pinned total stays lit, and follows the cards until its row goes" {
 }
 
 test "a second click unpins" {
-  tab = open_tab("/")
+  tab = open_blank_study()
   set_up_small_study(tab)
   tab.click("Call: Gutshot, 4")
   expect tab.count(css(".cell.dim")) == 168
@@ -37,7 +37,7 @@ test "a second click unpins" {
 }
 
 test "a pinned total can be painted, without the other suits in its cells" {
-  tab = open_tab("/")
+  tab = open_blank_study()
   set_up_small_study(tab)
   tab.click("Range: Flush draw, 1")
   tab.click("Make these Raise")

@@ -1,11 +1,29 @@
 // The page's title, and the buttons that act on the whole study.
 import icons { Icon }
+import widgets/menus
+import ./examples { Example }
 import ./session
+import ./spotlight
+import ./study { Study }
+
+fn start_from(study: Study) {
+  spotlight.turn_off()
+  session.open(study)
+}
 
 pub view TopBar() {
   <header>
     <h1>"Poker Range Painter"</h1>
     <div class="buttons">
+      <button
+        class="ghost"
+        aria-label="New"
+        data-tip="Clear the chart and the cards"
+        on.click={start_from(Study {})}
+      >
+        <Icon name={icons.file}/><span class="wide-only">"New"</span>
+      </button>
+      <ExampleMenu/>
       <button
         class="ghost icon"
         aria-label="Undo"
@@ -26,4 +44,15 @@ pub view TopBar() {
       </button>
     </div>
   </header>
+}
+
+view ExampleMenu() {
+  <menus.Menu class="ghost">
+    view label() { "Examples" <Icon name={icons.chevron_down}/> }
+    for example in Example.all {
+      <menus.MenuItem on.click={start_from(example.study())}>
+        <span class="example"><b>{example.title}</b><small>{example.lesson}</small></span>
+      </menus.MenuItem>
+    }
+  </menus.Menu>
 }

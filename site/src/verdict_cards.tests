@@ -1,10 +1,10 @@
-import test_tabs { css, open_tab }
-import ./page_helpers { paint_cells, pick_cards, set_up_small_study }
+import test_tabs { css }
+import ./page_helpers { open_blank_study, paint_cells, pick_cards, set_up_small_study }
 
 with test_tabs
 
 test "each action gets a verdict, and a weak call is flagged until it's given a strong hand" {
-  tab = open_tab("/")
+  tab = open_blank_study()
   expect tab.count(css(".verdict")) == 0
   set_up_small_study(tab)
   expect tab.texts(css(".verdicts article")) == [
@@ -18,7 +18,7 @@ test "each action gets a verdict, and a weak call is flagged until it's given a 
 }
 
 test "a fourth heart weakens every hand without one, and the page says so" {
-  tab = open_tab("/")
+  tab = open_blank_study()
   set_up_small_study(tab)
   expect tab.texts(css(".hands .name:has(.band-strong)"))
     == ["Set", "Two pair", "Overpair", "Top pair"]

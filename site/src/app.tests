@@ -1,0 +1,38 @@
+import test_tabs { css, open_blank_tab, open_tab }
+import ./examples { Example }
+import ./page_helpers { open_example, painted_cells, painted_counts }
+
+with test_tabs
+
+test "the first visit shows an example, which can be cleared and brought back" {
+  tab = open_tab("/")
+  expect tab.texts(css(".verdict")) == ["Only strong hands", "Nothing strong", "Only weak hands"]
+  before = painted_counts(tab)
+  tab.click("New")
+  expect painted_cells(tab) == "" and tab.count(css(".zone .face")) == 0
+  tab.click("Undo")
+  expect painted_counts(tab) == before
+}
+
+test "each example shows what it says it does" {
+  tab = open_tab("/")
+  open_example(tab, Example.bluffs)
+  expect tab.texts(css(".verdict"))[0] == "Only weak hands"
+  expect tab.is_visible("Raise: Weak, no draw, 0") and tab.is_visible("Call: Set, 9")
+  open_example(tab, Example.low_flop)
+  expect tab.is_visible("Call: Straight, 8") and tab.is_visible("Range: Straight, 8")
+  expect tab.is_visible("Call: Set, 9")
+  open_example(tab, Example.river)
+
+  // Eight flushes, one set each of aces and jacks, and three each of nines, sixes and threes.
+  expect tab.is_visible("Range: Ahead, 19")
+  open_example(tab, Example.button)
+  expect tab.is_visible("Chart: All hands, 1326")
+}
+
+test "a damaged save is set aside, and the page still opens" {
+  tab = open_blank_tab()
+  tab.store(:local, "poker-range-study", each("[", `{"board":"AsAs"}`, `{"call":"ZZ"}`))
+  tab.visit("/")
+  expect tab.texts(css(".zone .face")) == ["Q ♥", "9 ♥", "8 ♣"]
+}
