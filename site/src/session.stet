@@ -2,12 +2,12 @@
 import storage
 import extra/undo { History }
 import ./cards { Card, deck }
-import ./chart { Paint }
+import ./chart { Chart, Paint }
 import ./combos { Combo }
 import ./examples { Example }
 import ./holdings { find_holdings }
 import ./known { Zone, flop_size }
-import ./study { Study }
+import ./study { Study, Written }
 
 live saved = storage.slot(
   "poker-range-study",
@@ -26,6 +26,8 @@ pub live known = @study.known
 pub live holdings = find_holdings(@known)
 pub live can_undo = @history.can_undo()
 pub live can_redo = @history.can_redo()
+
+pub fn written() -> Written { @study.written() }
 
 // Makes one step, for Undo, of all that has changed since the last.
 pub fn end_step() {
@@ -59,6 +61,8 @@ pub fn open(other: Study) {
   @study = other
   end_step()
 }
+
+pub fn replace_chart(other: Chart) { open(Study { ..@study, chart: other }) }
 
 // The caller ends the step when the stroke is over.
 pub fn extend_stroke(combos: [Combo], color: Paint) {

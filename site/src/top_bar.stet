@@ -2,6 +2,7 @@
 import icons { Icon }
 import widgets/menus
 import ./examples { Example }
+import ./range_editor { RangeEditor }
 import ./session
 import ./spotlight
 import ./study { Study }
@@ -12,6 +13,8 @@ fn start_from(study: Study) {
 }
 
 pub view TopBar() {
+  var is_editing_text = false
+
   <header>
     <h1>"Poker Range Painter"</h1>
     <div class="buttons">
@@ -42,8 +45,17 @@ pub view TopBar() {
       >
         <Icon name={icons.redo_2}/>
       </button>
+      <button
+        class="ghost"
+        aria-label="Text"
+        data-tip="Type, paste or copy the ranges"
+        on.click={@is_editing_text = true}
+      >
+        <Icon name={icons.text_cursor_input}/><span class="wide-only">"Text"</span>
+      </button>
     </div>
   </header>
+  if @is_editing_text { <RangeEditor on.close={@is_editing_text = false}/> }
 }
 
 view ExampleMenu() {

@@ -1,0 +1,56 @@
+// A dialog for typing or pasting the three ranges, or copying them to another tool.
+import widgets/dialog
+import ./chart { Paint }
+import ./notation { read_range }
+import ./session
+
+pub view RangeEditor(on.close) {
+  var draft = session.written()
+  live edited = @draft.study()
+
+  fn apply() {
+    study = @edited else return
+    session.replace_chart(study.chart)
+    on.close()
+  }
+
+  <dialog.AlertDialog aria-label="Ranges as text" on.close={on.close()}>
+    <form on.submit={apply()}>
+      <h2>"Ranges as text"</h2>
+      <p class="muted">
+        "Write hands like "
+        <code>"TT+, AQs+, A5s-A2s, KQ, 9h8h"</code>
+        ". A hand that's in two boxes takes the upper one."
+      </p>
+      <RangeField paint={:raise} text={edit @draft.raise}/>
+      <RangeField paint={:call} text={edit @draft.call}/>
+      <RangeField paint={:fold} text={edit @draft.fold}/>
+      <footer>
+        <button type="button" on.click={on.close()}>"Cancel"</button>
+        <button class="primary" disabled={@edited is none}>"Paint the chart"</button>
+      </footer>
+    </form>
+  </dialog.AlertDialog>
+}
+
+view RangeField(paint: Paint, edit text: Text) {
+  live unknown = unknown_word(@text)
+
+  <label class="paint-{paint.name}">
+    <span><span class="swatch"></span>" {paint.label}"</span>
+    <textarea
+      aria-label="{paint.label} range"
+      aria-invalid={@unknown is not none}
+      spellcheck="false"
+      value={edit @text}
+    ></textarea>
+    if @unknown is some(word) {
+      <small class="danger" role="status">"“{word}” isn't a hand or a run of hands."</small>
+    }
+  </label>
+}
+
+fn unknown_word(text: Str) -> Text? {
+  _ = read_range(text) catch e { return e.word }
+  none
+}
