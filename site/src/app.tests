@@ -1,6 +1,6 @@
 import test_tabs { css, open_blank_tab, open_tab }
 import ./examples { Example }
-import ./page_helpers { open_example, painted_cells, painted_counts }
+import ./page_helpers { open_blank_study, open_example, paint_cells, painted_cells, painted_counts }
 
 with test_tabs
 
@@ -35,4 +35,38 @@ test "a damaged save is set aside, and the page still opens" {
   tab.store(:local, "poker-range-study", each("[", `{"board":"AsAs"}`, `{"call":"ZZ"}`))
   tab.visit("/")
   expect tab.texts(css(".zone .face")) == ["Q ♥", "9 ♥", "8 ♣"]
+}
+
+test "a link carries the whole study to another browser" {
+  tab = open_tab("/")
+  open_example(tab, Example.river)
+  tab.click("Share")
+  (_, some(fragment)) = (tab.copied() else "").cut('#') else panic("no link was copied")
+  friend = open_tab("/#{fragment}", browser: "friend")
+  expect friend.texts(css("main")) == tab.texts(css("main"))
+}
+
+test "looking at a link doesn't replace one's own study" {
+  tab = open_blank_study()
+  paint_cells(tab, "Call", "22")
+  guest = open_tab("/#study=KK+////")
+  expect painted_cells(guest) == "AA KK" and painted_cells(tab) == "22"
+  paint_cells(tab, "Call", "33")
+  expect painted_cells(guest) == "AA KK"
+  guest.click("Undo")
+  expect painted_cells(guest) == "33 22"
+}
+
+test "a change to a shared study outlasts a reload" {
+  tab = open_tab("/#study=KK+////")
+  paint_cells(tab, "Call", "22")
+  expect tab.address() == "/" and tab.is_enabled("Undo")
+  tab.reload()
+  expect painted_cells(tab) == "AA KK 22"
+}
+
+test "a damaged link is refused" {
+  paint_cells(open_blank_study(), "Call", "22")
+  tab = open_tab(each("/#study=KK+/QQ", "/#study=KK+///As/AsKd2c", "/#study=K////"))
+  expect painted_cells(tab) == "22" and tab.has_text(css(".toast"), "damaged")
 }

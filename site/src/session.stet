@@ -1,4 +1,5 @@
 // The study that's open. Other files can change it only by the functions here.
+import router
 import storage
 import extra/undo { History }
 import ./cards { Card, deck }
@@ -9,17 +10,17 @@ import ./holdings { find_holdings }
 import ./known { Zone, flop_size }
 import ./study { Study, Written }
 
-live saved = storage.slot(
-  "poker-range-study",
-  Example.bare_calls.study(),
-  on.outside_change: follow_other_tab(),
-)
+live saved =
+  storage.slot("poker-range-study", Example.bare_calls.study(), on.outside_change: follow_saved())
 
 var study = @saved.value
 
 // The study as the last step left it. That's behind `study` only in the middle of a stroke.
 var settled = @saved.value
 var history = History<Study>.new(max_steps: 200)
+
+// Whether the study came from a link and is unchanged. Such a study isn't saved.
+var is_visiting = false
 
 pub live chart = @study.chart
 pub live known = @study.known
@@ -39,12 +40,33 @@ pub fn end_step() {
 fn settle() {
   @settled = @study
   @saved.set(@study)
+  if @is_visiting {
+    @is_visiting = false
+
+    // A reload would otherwise open the link again, and hide the change.
+    router.replace("/")
+  }
 }
 
-// The history goes too, or Undo would erase the other tab's work.
-fn follow_other_tab() {
-  (@study, @settled) = (@saved.value, @saved.value)
+// The history goes too, or Undo would erase another tab's work.
+fn follow_saved() {
   @history.clear()
+  if @is_visiting {
+    @history.record(@saved.value)
+  } else {
+    (@study, @settled) = (@saved.value, @saved.value)
+  }
+}
+
+pub fn visit(shared: Study) {
+  @history.record(@settled)
+  (@study, @settled, @is_visiting) = (shared, shared, true)
+}
+
+pub fn end_visit() {
+  if not @is_visiting { return }
+  @is_visiting = false
+  follow_saved()
 }
 
 pub fn step_back() {

@@ -4,6 +4,7 @@ import widgets/menus
 import ./examples { Example }
 import ./range_editor { RangeEditor }
 import ./session
+import ./sharing
 import ./spotlight
 import ./study { Study }
 
@@ -52,6 +53,14 @@ pub view TopBar() {
         on.click={@is_editing_text = true}
       >
         <Icon name={icons.text_cursor_input}/><span class="wide-only">"Text"</span>
+      </button>
+      <button
+        class="ghost"
+        aria-label="Share"
+        data-tip="Copy a link to this study"
+        on.click={sharing.copy_link()}
+      >
+        <Icon name={icons.link}/><span class="wide-only">"Share"</span>
       </button>
     </div>
   </header>
