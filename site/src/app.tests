@@ -70,3 +70,11 @@ test "a damaged link is refused" {
   tab = open_tab(each("/#study=KK+/QQ", "/#study=KK+///As/AsKd2c", "/#study=K////"))
   expect painted_cells(tab) == "22" and tab.has_text(css(".toast"), "damaged")
 }
+
+test "the guide opens and closes" {
+  tab = open_tab("/")
+  tab.click("Guide")
+  expect tab.has_text(css("dialog"), "Paint raises")
+  tab.click("Close")
+  expect tab.count(css("dialog")) == 0
+}

@@ -2,6 +2,7 @@
 import icons { Icon }
 import widgets/menus
 import ./examples { Example }
+import ./guide { Guide }
 import ./range_editor { RangeEditor }
 import ./session
 import ./sharing
@@ -15,56 +16,45 @@ fn start_from(study: Study) {
 
 pub view TopBar() {
   var is_editing_text = false
+  var shows_guide = false
 
   <header>
-    <h1>"Poker Range Painter"</h1>
+    <h1><Icon name={icons.spade}/>"Poker Range Painter"</h1>
     <div class="buttons">
-      <button
-        class="ghost"
-        aria-label="New"
+      <ExampleMenu/>
+      <BarButton
+        label="New"
         data-tip="Clear the chart and the cards"
         on.click={start_from(Study {})}
       >
-        <Icon name={icons.file}/><span class="wide-only">"New"</span>
-      </button>
-      <ExampleMenu/>
-      <button
-        class="ghost icon"
-        aria-label="Undo"
-        data-tip="Undo"
-        disabled={not session.can_undo}
-        on.click={session.step_back()}
-      >
+        <Icon name={icons.file}/>
+      </BarButton>
+      <BarButton label="Undo" disabled={not session.can_undo} on.click={session.step_back()}>
         <Icon name={icons.undo_2}/>
-      </button>
-      <button
-        class="ghost icon"
-        aria-label="Redo"
-        data-tip="Redo"
-        disabled={not session.can_redo}
-        on.click={session.step_forward()}
-      >
+      </BarButton>
+      <BarButton label="Redo" disabled={not session.can_redo} on.click={session.step_forward()}>
         <Icon name={icons.redo_2}/>
-      </button>
-      <button
-        class="ghost"
-        aria-label="Text"
-        data-tip="Type, paste or copy the ranges"
-        on.click={@is_editing_text = true}
-      >
-        <Icon name={icons.text_cursor_input}/><span class="wide-only">"Text"</span>
-      </button>
-      <button
-        class="ghost"
-        aria-label="Share"
-        data-tip="Copy a link to this study"
-        on.click={sharing.copy_link()}
-      >
-        <Icon name={icons.link}/><span class="wide-only">"Share"</span>
-      </button>
+      </BarButton>
+      <BarButton label="Text" data-tip="Type or copy the ranges" on.click={@is_editing_text = true}>
+        <Icon name={icons.text_cursor_input}/>
+      </BarButton>
+      <BarButton label="Share" data-tip="Copy a link to this study" on.click={sharing.copy_link()}>
+        <Icon name={icons.link}/>
+      </BarButton>
+      <BarButton label="Guide" on.click={@shows_guide = true}>
+        <Icon name={icons.book_open}/>
+      </BarButton>
     </div>
   </header>
   if @is_editing_text { <RangeEditor on.close={@is_editing_text = false}/> }
+  if @shows_guide { <Guide on.close={@shows_guide = false}/> }
+}
+
+// A phone has room only for the icon.
+view BarButton(label: Str, children: view(), ...button) {
+  <button class="ghost" aria-label={label} ...>
+    children()<span class="wide-only">{label}</span>
+  </button>
 }
 
 view ExampleMenu() {

@@ -1,0 +1,51 @@
+// A dialog that explains the page's terms, and lists its keys.
+import widgets/dialog
+import widgets/shortcuts
+import ./commands
+
+pub view Guide(on.close) {
+  <dialog.Dialog class="guide" aria-label="How to read the page" on.close={on.close()}>
+    <header>
+      <h2>"How to read the page"</h2>
+      <button on.click={on.close()}>"Close"</button>
+    </header>
+    <div class="parts">
+      <div><Terms/></div>
+      <div>
+        <h3>"Keys"</h3><shortcuts.Sheet commands={commands.all}/>
+        <p>"In the chart, the arrows move and Enter paints."</p>
+      </div>
+    </div>
+  </dialog.Dialog>
+}
+
+view Terms() {
+  <h3>"Combinations"</h3>
+  <p>
+    "A pair can be dealt in 6 ways, a suited hand (s) in 4 and an offsuit one (o) in 12, for 1,326 "
+    "in all. The small number in a cell is how many the known cards leave."
+  </p>
+  <h3>"Strength"</h3>
+  <ul>
+    <li><span class="dot band-strong"></span><b>" Strong"</b>" is top pair or better."</li>
+    <li>
+      <span class="dot band-medium"></span><b>" Medium"</b>" is second pair, which has just one of "
+      "the board's ranks above it. So is a straight or better that's all on the board."
+    </li>
+    <li>
+      <span class="dot band-weak"></span><b>" Weak"</b>" is anything less. It's " <b>"drawing"</b>
+      " if one more card could give it a straight or a flush."
+    </li>
+  </ul>
+  <p>
+    "A pair on the board belongs to everyone, so it adds nothing. With four to a flush or a straight "
+    "on the board, lesser hands drop a step. These are rules of thumb, and ignore kickers."
+  </p>
+  <h3>"Warnings"</h3>
+  <p>"A raise or a call with no strong hand is flagged, since an opponent can safely attack it."</p>
+  <h3>"Draws"</h3>
+  <p>
+    "A draw has to use one of your own cards. A gutshot has one rank that makes its straight, and an "
+    "open-ended draw has two or more. A backdoor draw needs both the turn and the river."
+  </p>
+}
