@@ -1,10 +1,15 @@
-.page { max-width: 1500px; margin: 0 auto; padding: 0 20px 16px }
+.page {
+  /* The chart is as large as it can be with its tools and its suits still in the window. */
+  --chart-width: clamp(500px, 100dvh - 312px, 820px);
+  max-width: calc(var(--chart-width) + 790px);
+  margin: 0 auto;
+  padding: 0 20px 16px;
+}
 
 main {
   display: grid;
-  grid-template-columns: clamp(440px, 100dvh - 312px, 50%) minmax(0, 720px);
+  grid-template-columns: min(var(--chart-width), 52%) minmax(0, 1fr);
   align-items: start;
-  justify-content: center;
   gap: 20px;
 }
 
@@ -16,7 +21,7 @@ main {
 .caption-slot { height: 40px; margin: -6px 0 }
 
 @media (width < 900px) {
-  .page { padding: 0 8px 120px }
-  main { grid-template-columns: minmax(0, 640px); gap: 10px }
+  .page { max-width: 656px; padding: 0 8px 120px }
+  main { grid-template-columns: minmax(0, 1fr); gap: 10px }
   .easel { position: static }
 }

@@ -13,10 +13,12 @@ p { margin: 0; padding: 7px 12px; color: var(--soft-ink); font-size: 12px }
 .name { display: flex; align-items: center; gap: 7px }
 .share { display: flex; align-items: center; gap: 4px }
 .track { position: relative; flex: 1; height: 10px; border-radius: 3px; background: var(--raised) }
-small { width: 34px; color: var(--soft-ink); text-align: right; font-variant-numeric: tabular-nums }
+small { width: 38px; color: var(--soft-ink); text-align: right; font-variant-numeric: tabular-nums }
 
 @container (width < 570px) {
   .totals :global(:is(th, td):nth-child(2)) { display: none }
   .totals :global(thead th:first-child) { width: auto }
   .totals :global(thead th:nth-child(n + 3)) { width: 47px }
+  .totals :global(td) { height: 34px; font-size: 13px }
+  .totals :global(.figure) { height: 30px; padding-left: 0 }
 }

@@ -9,8 +9,8 @@ test "with no cards known, the chart holds 1,326 combinations" {
     == ["Best hand Share of range Raise Call Fold Range Chart"]
   expect rows(tab, "hands") == [
     "Pocket pair 0% 0 0 0 0 78",
-    "Miss, ace high 0% 0 0 0 0 192",
-    "Miss 0% 0 0 0 0 1,056",
+    "Ace high 0% 0 0 0 0 192",
+    "King high or less 0% 0 0 0 0 1,056",
     "All hands 0% 0 0 0 0 1,326",
   ]
   expect tab.is_visible("Draws are counted on the flop and the turn.")
@@ -26,7 +26,7 @@ test "each action's best hands and draws are counted" {
     "Top pair 8% 3 0 0 3 120",
     "Second pair 8% 0 0 3 3 138",
     "Low pair 16% 0 6 0 6 156",
-    "Miss, ace high 0% 0 0 0 0 144",
+    "Ace high 0% 0 0 0 0 144",
     "Miss 43% 0 4 12 16 576",
     "All hands 100% 12 10 15 37 1,176",
   ]

@@ -43,6 +43,8 @@ view Terms() {
   </p>
   <h3>"Warnings"</h3>
   <p>"A raise or a call with no strong hand is flagged, since an opponent can safely attack it."</p>
+  <h3>"Opponent"</h3>
+  <p>"Give the opponent two cards to see which combinations are ahead of them. They block too."</p>
   <h3>"Draws"</h3>
   <p>
     "A draw has to use one of your own cards. A gutshot has one rank that makes its straight, and an "

@@ -29,7 +29,7 @@ pub table Hand          | label: Str                 | category: Category? | usu
   second_pair           | "Second pair"              | :pair               | :medium
   low_pair              | "Low pair"                 | :pair               | :weak
   on_board              | "Only the board's hand"    | none                | :weak
-  ace_high              | "Miss, ace high"           | :high_card          | :weak
+  ace_high              | "Ace high"                 | :high_card          | :weak
   miss                  | "Miss"                     | :high_card          | :weak
 }
 

@@ -4,15 +4,19 @@ h2 { margin: 0; color: var(--ink); font: 700 15px var(--font-sans) }
 small { margin-left: auto; font-size: 12px }
 
 /* There's always room for twelve, so that the page doesn't jump from one cell to the next. */
-.combos { display: grid; grid-template: repeat(3, minmax(34px, auto)) / repeat(4, minmax(0, 1fr)); gap: 4px }
+.combos { display: grid; grid-template-columns: repeat(var(--columns), minmax(0, 1fr)); gap: 4px; min-height: 110px }
+.offsuit { --columns: 4; font-size: 11px }
+.pair { --columns: 3; font-size: 13px }
+.suited { --columns: 2; font-size: 14px }
 
 .combo {
   display: flex;
   align-items: center;
   justify-content: start;
-  gap: 5px;
+  gap: 0.5em;
   min-height: 0;
-  padding: 2px 2px 2px 4px;
+  padding: 2px 2px 2px 0.45em;
+  font-size: inherit;
   border-radius: 6px;
   background: var(--paint, var(--raised));
   color: white;
@@ -23,10 +27,12 @@ small { margin-left: auto; font-size: 12px }
 .combo:enabled:hover { filter: brightness(1.2) }
 .combo:disabled { background: none; opacity: 0.4 }
 .combo.lit { outline: 2px solid var(--gold); outline-offset: -1px }
-.two-cards { display: grid; flex: none; grid-template: 25px / 22px 22px; gap: 1px; font-size: 12.5px }
-.holds { display: grid; font-size: 11px; font-weight: 400; line-height: 1.15 }
+.two-cards { display: grid; flex: none; grid-template: 2.1em / 1.75em 1.75em; gap: 1px; font-size: 1.13em }
+.holds { display: grid; font-weight: 400; line-height: 1.15 }
 
 @container (width < 470px) {
-  .combos { grid-template: repeat(4, minmax(34px, auto)) / repeat(3, minmax(0, 1fr)) }
+  .combos { min-height: 140px }
+  .offsuit { --columns: 3 }
+  .pair { --columns: 2 }
   small { display: none }
 }

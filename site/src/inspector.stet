@@ -16,7 +16,7 @@ pub view Inspector(cell: Cell) {
       <span>"{@left.size} of {cell.combos().size} combos left"</span>
       if brush.tool.paint is not none { <small>"Click one to paint just those suits"</small> }
     </header>
-    <div class="combos">
+    <div class="combos {cell.shape().name}">
       for combo in cell.combos() key combo.id() {
         <ComboButton combo={combo} holding={@left.first_where(holding => holding.combo == combo)}/>
       }

@@ -5,7 +5,11 @@ import ./poker { best_category }
 import ./totals { Group }
 
 pub fn hand_label(hand: Hand, board: [Card]) -> Text {
-  if hand == :on_board { "Board's {best_category(board).label}" } else { hand.label }
+  match hand {
+    :on_board => "Board's {best_category(board).label}"
+    :miss if board.is_empty() => "King high or less"
+    else => hand.label
+  }
 }
 
 pub fn group_label(group: Group, board: [Card]) -> Text {
