@@ -4,7 +4,7 @@ import storage
 import extra/undo { History }
 import ./cards { Card, deck }
 import ./chart { Chart, Paint }
-import ./combos { Combo }
+import ./combos { Combo, all_combos }
 import ./examples { Example }
 import ./holdings { find_holdings }
 import ./known { Zone, flop_size }
@@ -94,6 +94,11 @@ pub fn extend_stroke(combos: [Combo], color: Paint) {
 pub fn paint(combos: [Combo], color: Paint) {
   @study.chart.paint(combos, color)
   end_step()
+}
+
+// This covers blocked combinations too, so that none shows up blank on another board.
+pub fn fold_the_rest() {
+  paint(all_combos().filter(combo => @chart.paint_of(combo) == :blank), :fold)
 }
 
 pub fn add_card(zone: Zone, card: Card) {

@@ -82,3 +82,12 @@ test "painting goes on when the browser can't save" {
   paint_cells(tab, "Raise", "AA KK")
   expect painted_cells(tab) == "AA KK"
 }
+
+test "Fold the rest fills in every blank combination, and no other" {
+  tab = open_blank_study()
+  set_up_small_study(tab)
+  tab.click("Fold the rest")
+  expect painted_counts(tab) == ["12", "10", "1,154"]
+  tab.click("Clear board")
+  expect painted_counts(tab) == ["16", "10", "1,300"]
+}

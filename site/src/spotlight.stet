@@ -81,9 +81,8 @@ pub view Caption() {
         </div>
       }
     } else {
-      <p class="hint">
-        "Drag across the chart to paint. Point at any total to light its cells, or click to pin it."
-      </p>
+      <p class="hint">"Drag to paint. Point at a total to light its cells, or click to pin it."</p>
+      <button class="small rest" on.click={session.fold_the_rest()}>"Fold the rest"</button>
     }
   </div>
 }
