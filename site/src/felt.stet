@@ -91,15 +91,32 @@ table slot_label(zone: Zone, place: Int) -> Str {
   :board    | _ => "flop"
 }
 
+// The deck is a single stop for the Tab key, and the arrows move within it.
 view Deck() {
-  <div class="deck" role="group" aria-label="Deck, to pick a card for the {@target.name}">
+  var focused = Card { rank: ace, suit: :spades }
+
+  fn step(event: KeyEvent) {
+    @focused = card_after_key(@focused, event.key) else return
+    event.prevent_default()
+    Window.focus("card-{@focused.place()}")
+  }
+
+  <div
+    class="deck"
+    role="group"
+    aria-label="Deck, to pick a card for the {@target.name}"
+    on.keydown={step(event)}
+  >
     for suit in reverse Suit.all {
       for rank in reverse 2..=ace {
         card = Card { rank, suit }
         <button
+          id="card-{card.place()}"
           class="plain"
+          tabindex={if card == @focused { 0 } else { -1 }}
           aria-label={card.name()}
           aria-pressed={session.known.has(card)}
+          on.focus={@focused = card}
           on.click={pick(card)}
         >
           <CardFace card={card}/>
@@ -107,4 +124,14 @@ view Deck() {
       }
     }
   </div>
+}
+
+fn card_after_key(card: Card, key: Str) -> Card? {
+  match key {
+    "ArrowLeft" => Card { ..card, rank: min(card.rank + 1, ace) }
+    "ArrowRight" => Card { ..card, rank: max(card.rank - 1, 2) }
+    "ArrowUp" => Card { ..card, suit: Suit.all[min(Int(card.suit) + 1, 3)] }
+    "ArrowDown" => Card { ..card, suit: Suit.all[max(Int(card.suit) - 1, 0)] }
+    else => none
+  }
 }

@@ -48,3 +48,10 @@ test "the dealer goes a street at a time, and then starts over" {
     expect board(tab).size == size
   }
 }
+
+test "the arrows move about the deck, and stop at its edges" {
+  tab = open_blank_study()
+  tab.focus("king of spades")
+  for key in ["up", "down", "enter", "left", "left", "enter"] { tab.press(key) }
+  expect board(tab) == ["K ♥", "A ♥"]
+}

@@ -13,7 +13,7 @@ pub view Guide(on.close) {
       <div><Terms/></div>
       <div>
         <h3>"Keys"</h3><shortcuts.Sheet commands={commands.all}/>
-        <p>"In the chart, the arrows move and Enter paints."</p>
+        <p>"In the chart and the deck, the arrows move, and Enter paints or picks."</p>
       </div>
     </div>
   </dialog.Dialog>
