@@ -45,6 +45,11 @@ fn release(event: PointerEvent) {
   session.end_step()
 }
 
+// A long press or a Mac's Control-click would open a menu, which swallows the end of the stroke.
+fn keep_menu_shut(event: PointerEvent) {
+  if @drag is not none { event.prevent_default() }
+}
+
 // A key or a screen reader clicks with no pointer, so `press` never hears of it.
 fn activate(cell: Cell) {
   @chosen = cell
@@ -70,6 +75,7 @@ pub view Grid() {
     on.pointermove={move(event)}
     on.pointerup={release(event)}
     on.pointercancel={release(event)}
+    on.contextmenu={keep_menu_shut(event)}
     on.pointerleave={@hovered = none}
     on.keydown={step(event)}
   >

@@ -35,3 +35,10 @@ test "the arrows move about the chart, and Enter paints" {
   for key in ["up", "down", "enter", "end", "right", "enter"] { tab.press(key) }
   expect painted_cells(tab) == "KK K2s"
 }
+
+test "a right click paints nothing" {
+  tab = open_blank_study()
+  tab.right_click("AA")
+  tab.click("KK")
+  expect painted_cells(tab) == "KK"
+}
