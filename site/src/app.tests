@@ -1,4 +1,4 @@
-import test_tabs { css, open_blank_tab, open_tab }
+import test_tabs { BrowserTab, css, open_blank_tab, open_tab }
 import ./examples { Example }
 import ./page_helpers { open_blank_study, open_example, paint_cells, painted_cells, painted_counts }
 
@@ -77,4 +77,29 @@ test "the guide opens and closes" {
   expect tab.has_text(css("dialog"), "Paint raises")
   tab.click("Close")
   expect tab.count(css("dialog")) == 0
+}
+
+// Each part's width, in whole percents of the box that it's drawn in.
+fn widths(tab: BrowserTab, box: Str) -> List<Int> {
+  whole = tab.bounding_box(css(box)).width
+  parts = tab.bounding_boxes(css("{box} i")).filter(part => part.width > 0.0)
+  parts.map(part => (part.width / whole * 100.0).round().to_int_clamped(0, 100))
+}
+
+test "cells and bars are drawn in proportion, and in their actions' colors" {
+  set_time_limit(120s)
+  tab = open_tab("/#study=KK,QhJh/QsJs,QdJd,AA/72o//Kh9h4s")
+  tab.resize(1360, 860)
+  expect widths(tab, "[aria-label=QJs]") == [25, 50] and widths(tab, "[aria-label=KK]") == [100]
+  expect widths(tab, ".hands tr:last-child .track") == [17, 33, 50]
+  expect widths(tab, ".hands tr:nth-last-child(2) .track") == [4, 8, 50]
+  expect widths(tab, ".verdicts .paint-call .bands") == [75, 25]
+  expect tab.texts(css(".cell:has(.paint-raise) b")) == ["KK", "QJs"]
+  expect tab.texts(css(".cell:has(.paint-call) b")) == ["AA", "QJs"]
+  expect tab.texts(css(".cell:has(.paint-fold) b")) == ["72o"]
+}
+
+test "random clicks and typing never break the page" {
+  set_time_limit(120s)
+  open_tab("/").run_random_steps(60)
 }

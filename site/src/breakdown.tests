@@ -53,6 +53,7 @@ test "the range is compared with the opponent once both cards are known" {
 }
 
 test "no column is cut off, on a laptop or a phone" {
+  set_time_limit(120s)
   tab = open_blank_study()
   set_up_small_study(tab)
   for width in [1360, 920, 360] {

@@ -1,3 +1,5 @@
+import random
+import ./cards { deck }
 import ./helpers { cards_of, combo_of }
 
 fn draws(combo: Str, board: Str) -> List<Draw> { find_draws(combo_of(combo), cards_of(board)) }
@@ -42,4 +44,17 @@ test "nobody draws to a hand that's no better than their own" {
 
 test "there are no draws before the flop or on the river" {
   expect draws("QhJh", each("", "Th", "Th9h", "Th9h2s3c4d")) == []
+}
+
+test "on a flop, a hand is drawing exactly when some turn gives it a straight or a flush" {
+  var rng = random.new(3), shuffled = copy deck
+  for _ in 0..400 {
+    rng.shuffle(edit shuffled)
+    if best_category(shuffled[..5]).is_above(:three_of_a_kind) { continue }
+
+    combo = Combo.from_cards(shuffled[0], shuffled[1]) else panic("the deck has a card twice")
+    turns = shuffled[5..].map(turn => best_category(shuffled[..5] + [turn]))
+    is_drawing = find_draws(combo, shuffled[2..5]).any(draw => draw.needs_one_card())
+    expect is_drawing == turns.any(category => category is :straight | :flush | :straight_flush)
+  }
 }
