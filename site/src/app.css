@@ -4,6 +4,7 @@
   max-width: calc(var(--chart-width) + 790px);
   margin: 0 auto;
   padding: 0 20px 16px;
+  background: none;
 }
 
 main {

@@ -9,8 +9,6 @@ pub table Paint | label: Str {
   blank         | "Unpainted"
 }
 
-pub const actions: List<Paint> = [:raise, :call, :fold]
-
 pub type Chart { paints: List<Paint> } where paints.size == id_limit
 
 pub fn Chart.new() -> Chart { Chart { paints: List.filled(id_limit, Paint.blank) } }

@@ -1,10 +1,10 @@
 // A strip of the three actions' colors, which fills whatever it's put in.
-import ./totals { Scope, Tally }
+import ./totals { Tally, actions }
 
 // Each color is as wide as its share of `whole`.
 pub view PaintBar(tally: Tally, whole: Int) {
   <span class="paint-bar">
-    for scope in [Scope.raise, :call, :fold] {
+    for scope in actions {
       if tally.count(scope) > 0 {
         <i
           class="paint-{scope.name}"

@@ -38,6 +38,8 @@ pub table Scope | label: Str {
   chart         | "Chart"
 }
 
+pub const actions: List<Scope> = [:raise, :call, :fold]
+
 pub table covers(scope: Scope, paint: Paint) -> Bool {
   :raise | :raise                   => true
   :call  | :call                    => true

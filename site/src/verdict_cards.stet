@@ -3,7 +3,7 @@ import icons { Icon }
 import ./hands { one_card_threat }
 import ./session
 import ./spotlight { Figure }
-import ./totals { Group, Scope, Total, tally }
+import ./totals { Group, Scope, Total, actions, tally }
 import ./verdict { judge }
 import ./wording { group_label }
 
@@ -18,7 +18,7 @@ table Band | group: Group {
 pub view VerdictCards() {
   <section class="verdicts" aria-label="What each action holds">
     if session.known.has_flop() {
-      for scope in [Scope.raise, :call, :fold] { <VerdictCard scope={scope}/> }
+      for scope in actions { <VerdictCard scope={scope}/> }
       if one_card_threat(session.known.board) is some(threat) {
         <p class="note">
           "One card makes a {threat.label} here, so lesser hands count a step weaker."
