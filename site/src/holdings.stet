@@ -35,6 +35,7 @@ pub fn remaining_combos(known: Known) -> List<Combo> {
 pub fn find_holdings(known: Known) -> List<Holding> {
   claim result.map(holding => holding.combo) == remaining_combos(known)
   claim every holding in result { holding.hand == best_hand(holding.combo, known.board) }
+  claim every holding in result { holding.strength == holding.hand.strength(known.board) }
 
   strengths = Hand.all.map(hand => hand.strength(known.board))
   to_beat = opponent_value(known)

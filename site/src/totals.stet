@@ -137,3 +137,11 @@ pub proof fn best_hands_add_up(scope: Scope, holdings: [Holding], chart: Chart) 
     best_hands_add_up(scope, holdings[..holdings.size - 1], chart)
   }
 }
+
+// No combination is counted under two actions.
+pub proof fn actions_add_up(group: Group, holdings: [Holding], chart: Chart) {
+  claim actions.sum(scope => size_of(Total { group, scope }, holdings, chart))
+    == size_of(Total { group, scope: :range }, holdings, chart)
+
+  if holdings.size > 0 { actions_add_up(group, holdings[..holdings.size - 1], chart) }
+}
