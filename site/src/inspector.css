@@ -4,7 +4,14 @@ h2 { margin: 0; color: var(--ink); font: 700 15px var(--font-sans) }
 small { margin-left: auto; font-size: 12px }
 
 /* There's always room for twelve, so that the page doesn't jump from one cell to the next. */
-.combos { display: grid; grid-template-columns: repeat(var(--columns), minmax(0, 1fr)); gap: 4px; min-height: 110px }
+.combos {
+  display: grid;
+  grid-template-columns: repeat(var(--columns), minmax(0, 1fr));
+  grid-auto-rows: minmax(0, 1fr);
+  gap: 4px;
+  height: 116px;
+}
+
 .offsuit { --columns: 4; font-size: 11px }
 .pair { --columns: 3; font-size: 13px }
 .suited { --columns: 2; font-size: 14px }
@@ -15,7 +22,7 @@ small { margin-left: auto; font-size: 12px }
   justify-content: start;
   gap: 0.5em;
   min-height: 0;
-  padding: 2px 2px 2px 0.45em;
+  padding: 0 2px 0 0.45em;
   font-size: inherit;
   border-radius: 6px;
   background: var(--paint, var(--raised));
@@ -28,10 +35,10 @@ small { margin-left: auto; font-size: 12px }
 .combo:disabled { background: none; opacity: 0.4 }
 .combo.lit { outline: 2px solid var(--gold); outline-offset: -1px }
 .two-cards { display: grid; flex: none; grid-template: 2.1em / 1.75em 1.75em; gap: 1px; font-size: 1.13em }
-.holds { display: grid; font-weight: 400; line-height: 1.15 }
+.holds { display: grid; font-weight: 400; line-height: 1.1 }
 
 @container (width < 470px) {
-  .combos { min-height: 140px }
+  .combos { height: 156px }
   .offsuit { --columns: 3 }
   .pair { --columns: 2 }
   small { display: none }

@@ -40,7 +40,8 @@ view ComboButton(combo: Combo, holding: Holding?) {
     <span class="two-cards"><CardFace card={combo.high}/><CardFace card={combo.low}/></span>
     <span class="holds">
       if holding is some(held) {
-        <b>{hand_label(held.hand, session.known.board)}</b>
+        // There's no room for " + board pair", which everyone has anyway.
+        <b>{hand_label(held.hand, session.known.board).replace(" + board pair", "")}</b>
         if held.draws.first() is some(best) { <span>{best.short_label}</span> }
       } else {
         "Blocked"
