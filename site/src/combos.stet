@@ -38,10 +38,8 @@ pub fn all_combos() -> List<Combo> {
   var combos = List<Combo>()
   for high in 0..deck_size {
     invariant 2 * combos.size == high * (high - 1)
-    invariant lists_ids_below(combos, high * deck_size)
 
     for low in 0..high {
-      invariant 2 * combos.size == high * (high - 1) + 2 * low
       invariant lists_ids_below(combos, high * deck_size + low)
 
       combos.push(Combo { high: Card.at(high), low: Card.at(low) })

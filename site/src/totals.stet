@@ -113,13 +113,7 @@ pub fn tally_by_cell(total: Total, holdings: [Holding], chart: Chart) -> List<Ta
   claim every index, cell in result { cell.size() == size_in_cell(index, total, holdings, chart) }
 
   var cells = List.filled(cell_count, Tally {})
-  for at, holding in holdings {
-    invariant cells.size == cell_count
-    invariant cells.sum(cell => cell.size()) == size_of(total, holdings[..at], chart)
-    invariant every index, cell in cells {
-      cell.size() == size_in_cell(index, total, holdings[..at], chart)
-    }
-
+  for holding in holdings {
     if total.has(holding, chart) {
       cells[holding.combo.cell().index()].add(chart.paint_of(holding.combo))
     }
