@@ -65,6 +65,15 @@ test "a change to a shared study outlasts a reload" {
   expect painted_cells(tab) == "AA KK 22"
 }
 
+test "Back leaves a shared study for one's own" {
+  tab = open_blank_study()
+  paint_cells(tab, "Call", "22")
+  tab.visit("/#study=KK+////")
+  expect painted_cells(tab) == "AA KK"
+  tab.back()
+  expect painted_cells(tab) == "22"
+}
+
 test "a damaged link is refused" {
   paint_cells(open_blank_study(), "Call", "22")
   tab = open_tab(each("/#study=KK+/QQ", "/#study=KK+///As/AsKd2c", "/#study=K////"))

@@ -55,3 +55,12 @@ test "the arrows move about the deck, and stop at its edges" {
   for key in ["up", "down", "enter", "left", "left", "enter"] { tab.press(key) }
   expect board(tab) == ["K ♥", "A ♥"]
 }
+
+test "the next pick replaces an opponent's card that was taken back" {
+  tab = open_blank_study()
+  tab.click("Pick opponent card 1")
+  pick_cards(tab, "AsKs2c")
+  tab.click("Take back the king of spades")
+  pick_cards(tab, "Qd")
+  expect tab.texts(css(".zone-opponent .face")) == ["A ♠", "Q ♦"] and board(tab) == ["2 ♣"]
+}

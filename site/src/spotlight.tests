@@ -44,3 +44,11 @@ test "a pinned total can be painted, without the other suits in its cells" {
   expect painted_counts(tab) == ["13", "9", "15"] and lit_texts(tab) == []
   expect tab.attribute("QJs", "aria-description") == "4 left: 1 raise, 3 call, 0 fold"
 }
+
+test "Escape unpins, and so does the caption's button" {
+  tab = open_blank_study()
+  tab.click("Chart: Pocket pair, 78")
+  expect tab.count(css(".cell.lit")) == 13
+  if each(true, false) { tab.press("escape") } else { tab.click("Unpin") }
+  expect tab.count(css(".cell.lit")) == 0
+}
