@@ -12,7 +12,7 @@ small { margin-left: auto; font-size: 12px }
   height: 116px;
 }
 
-.offsuit { --columns: 4; font-size: 11px }
+.offsuit { --columns: 4; font-size: clamp(10px, 2.1cqw, 12px) }
 .pair { --columns: 3; font-size: 13px }
 .suited { --columns: 2; font-size: 14px }
 
