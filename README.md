@@ -32,7 +32,7 @@ These are proved, for calls that return. The files are in site/src.
 | A combination that contains a known card is never counted, and every other one is. No card is known twice. | holdings, known |
 | Each remaining combination falls under exactly one best hand, so the best hands add up to the whole, for each action too. Draws have no part in that sum. | holdings, totals |
 | That hand's category, such as pair or flush, is the highest that its cards make by the rules of poker. | poker, hands |
-| A total is the number of combinations that it names, and its parts in the lit cells add up to it. Raise, call and fold add up to the range. | totals |
+| A total and its lit cells count the same combinations, so the cells add up to it. Raise, call and fold add up to the range. | totals |
 | An action is said to hold only weak hands exactly when it holds some, and all of them are graded weak. | verdict |
 | Painting changes the combinations that it's given, and no others. | chart |
 
@@ -41,6 +41,7 @@ These are only tested:
 - The finer names within a category, such as top pair or set, and the grading of strong, medium and weak. On a sample of boards, a hand that nothing beats is never called weak.
 - Draws, by examples and against every turn card on sampled flops.
 - Kickers and who's ahead, against a plain version that tries every five of seven cards.
+- Which combinations each row picks out, and the joining of two cards to the board. The claims share those small helpers with the code.
 - Range text, saving, links and undo.
 - All that the page draws, and its handlers. Page tests read back the tables, verdicts, lit cells and bars, and compare them with counts that were worked out by hand.
 
