@@ -8,6 +8,7 @@ fn combos_left(tab: BrowserTab) -> Int {
 }
 
 fn board(tab: BrowserTab) -> List<Text> { tab.texts(css(".zone-board .face")) }
+fn opponent(tab: BrowserTab) -> List<Text> { tab.texts(css(".zone-opponent .face")) }
 
 test "a known card takes its combinations out of the counts, until it's taken back" {
   tab = open_blank_study()
@@ -28,7 +29,7 @@ test "the opponent takes two cards, and the picks then go back to the board" {
   tab = open_blank_study()
   tab.click("Pick opponent card 1")
   pick_cards(tab, "AsKs2c")
-  expect tab.texts(css(".zone-opponent .face")) == ["A ♠", "K ♠"] and board(tab) == ["2 ♣"]
+  expect opponent(tab) == ["A ♠", "K ♠"] and board(tab) == ["2 ♣"]
   expect combos_left(tab) == 1176
 }
 
@@ -62,5 +63,18 @@ test "the next pick replaces an opponent's card that was taken back" {
   pick_cards(tab, "AsKs2c")
   tab.click("Take back the king of spades")
   pick_cards(tab, "Qd")
-  expect tab.texts(css(".zone-opponent .face")) == ["A ♠", "Q ♦"] and board(tab) == ["2 ♣"]
+  expect opponent(tab) == ["A ♠", "Q ♦"] and board(tab) == ["2 ♣"]
+}
+
+test "the opponent's cards stay, and still block, while the board is dealt and cleared" {
+  tab = open_blank_study()
+  tab.click("Pick opponent card 1")
+  pick_cards(tab, "AsKs")
+  unseen_after = [
+    ("Deal flop", 47), ("Deal turn", 46), ("Deal river", 45), ("New flop", 47), ("Clear board", 50),
+  ]
+  for (button, unseen) in unseen_after {
+    tab.click(button)
+    expect opponent(tab) == ["A ♠", "K ♠"] and combos_left(tab) == unseen * (unseen - 1) / 2
+  }
 }

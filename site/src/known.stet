@@ -25,6 +25,13 @@ pub fn Known.new() -> Known { Known { board: [], opponent: [] } }
 
 // Returns none if a card is there twice, or if there are too many.
 pub fn Known.from_cards(board: [Card], opponent: [Card]) -> Known? {
+  spec fits = board.size <= 5 and opponent.size <= 2
+  spec are_apart = every card in board { not opponent.has(card) }
+
+  claim (result is not none)
+    == (fits and are_apart and are_distinct(board) and are_distinct(opponent))
+  claim if result is some(found) { found.board == board and found.opponent == opponent }
+
   var known = Known()
   for card in board {
     if not known.add(:board, card) { return none }
@@ -49,6 +56,9 @@ pub fn Known.blocks(self, combo: Combo) -> Bool { @has(combo.high) or @has(combo
 // Returns false if the card is already face up, or the zone is full.
 pub fn Known.add(edit self, zone: Zone, card: Card) -> ignorable Bool {
   claim result == not old (@has(card) or @is_full(zone))
+  claim @board == if result and zone == :board { old @board + [card] } else { old @board }
+  claim @opponent
+    == if result and zone == :opponent { old @opponent + [card] } else { old @opponent }
   claim if result {
     @cards_in(zone) == old @cards_in(zone) + [card]
   } else {
@@ -63,8 +73,16 @@ pub fn Known.add(edit self, zone: Zone, card: Card) -> ignorable Bool {
 pub fn Known.remove(edit self, card: Card) {
   claim every other: Card { @has(other) == (other != card and old @has(other)) }
 
+  // The other cards stay where they were.
+  claim @board == (old @board).filter(other => other != card)
+  claim @opponent == (old @opponent).filter(other => other != card)
+
   @board.retain(other => other != card)
   @opponent.retain(other => other != card)
 }
 
-pub fn Known.clear_board(edit self) { @board.clear() }
+pub fn Known.clear_board(edit self) {
+  claim @board.is_empty() and @opponent == old @opponent
+
+  @board.clear()
+}
