@@ -21,7 +21,14 @@ pub type ComboId = Int where 0 <= it < id_limit
 // No two combinations share an id, though some ids belong to none.
 pub fn Combo.id(self) -> ComboId { @high.place() * deck_size + @low.place() }
 
-pub fn Combo.and_board(self, board: [Card]) -> List<Card> { [@high, @low] + board }
+pub fn Combo.and_board(self, board: [Card]) -> List<Card> {
+  // The claims about hands and draws all start from these cards.
+  claim result.size == board.size + 2 and result[2..] == board
+  claim result[0] == @high and result[1] == @low
+
+  [@high, @low] + board
+}
+
 pub fn Combo.code(self) -> Text { @high.code() + @low.code() }
 
 spec fn lists_ids_below(combos: [Combo], limit: Int) -> Bool {
@@ -65,6 +72,8 @@ pub table Shape | suffix: Str {
 pub const all_cells: List<Cell> = List.filled_by(cell_count, index => Cell.at(index))
 
 pub fn Cell.at(index: CellIndex) -> Cell {
+  claim result.index() == index
+
   Cell { row: index / chart_side, column: index % chart_side }
 }
 

@@ -52,3 +52,16 @@ test "Escape unpins, and so does the caption's button" {
   if each(true, false) { tab.press("escape") } else { tab.click("Unpin") }
   expect tab.count(css(".cell.lit")) == 0
 }
+
+test "painting a total leaves alone its row's other actions, and the combinations that are blocked" {
+  tab = open_blank_study()
+  set_up_small_study(tab)
+  tab.click("Call: Miss, 4")
+  tab.click("Make these Unpainted")
+  tab.click("Raise: Set, 3")
+  tab.click("Make these Call")
+  tab.click("Text")
+  expect tab.value("Raise range") == "AA, AKs, KsKh, KhKd, KhKc"
+  expect tab.value("Call range") == "33, KsKd, KsKc, KdKc"
+  expect tab.value("Fold range") == "T9s, 72o"
+}

@@ -49,6 +49,15 @@ pub table covers(scope: Scope, paint: Paint) -> Bool {
   _      | _                        => false
 }
 
+// The other claims go by `covers`, so they can't tell if it's wrong.
+claim every paint: Paint {
+  covers(:raise, paint) == (paint == :raise)
+    and covers(:call, paint) == (paint == :call)
+    and covers(:fold, paint) == (paint == :fold)
+    and covers(:range, paint) == (paint != :blank)
+    and covers(:chart, paint)
+}
+
 pub data Total { group: Group = :everything, scope: Scope = :chart }
 
 pub fn Total.has(self, holding: Holding, chart: Chart) -> Bool {
@@ -57,6 +66,9 @@ pub fn Total.has(self, holding: Holding, chart: Chart) -> Bool {
 
 pub fn Total.combos(self, holdings: [Holding], chart: Chart) -> List<Combo> {
   claim result.size == size_of(self, holdings, chart)
+  claim every combo: Combo {
+    result.has(combo) == any holding in holdings { holding.combo == combo and @has(holding, chart) }
+  }
 
   holdings.filter(holding => @has(holding, chart)).map(holding => holding.combo)
 }
@@ -106,11 +118,31 @@ spec fn size_in_cell(index: Int, total: Total, holdings: [Holding], chart: Chart
   holdings.count(holding => holding.combo.cell().index() == index and total.has(holding, chart))
 }
 
+spec fn painted_in_cell(
+  index: Int,
+  paint: Paint,
+  total: Total,
+  holdings: [Holding],
+  chart: Chart,
+) -> Int {
+  holdings.count(holding => {
+    is_counted_here = holding.combo.cell().index() == index and total.has(holding, chart)
+    is_counted_here and chart.paint_of(holding.combo) == paint
+  })
+}
+
 // Shares a total out among the cells behind it, by the cells' indexes.
 pub fn tally_by_cell(total: Total, holdings: [Holding], chart: Chart) -> List<Tally> {
   claim result.size == cell_count
   claim result.sum(cell => cell.size()) == size_of(total, holdings, chart)
   claim every index, cell in result { cell.size() == size_in_cell(index, total, holdings, chart) }
+
+  // A cell's colors are those of its own combinations.
+  claim every index, cell in result {
+    cell.raise == painted_in_cell(index, :raise, total, holdings, chart)
+      and cell.call == painted_in_cell(index, :call, total, holdings, chart)
+      and cell.fold == painted_in_cell(index, :fold, total, holdings, chart)
+  }
 
   var cells = List.filled(cell_count, Tally {})
   for holding in holdings {
