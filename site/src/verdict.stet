@@ -2,7 +2,7 @@
 import ./chart { Chart }
 import ./hands { Strength }
 import ./holdings { Holding }
-import ./totals { Scope, covers, tally }
+import ./totals { Group, Scope, Total, actions, covers, size_of, tally }
 
 pub table Verdict | label: Str {
   no_hands        | "No hands"
@@ -36,4 +36,36 @@ pub fn judge(scope: Scope, holdings: [Holding], chart: Chart) -> Verdict {
   if weak_count == count { return :only_weak }
   if strong_count == count { return :only_strong }
   if strong_count == 0 { :capped } else { :mixed }
+}
+
+// Folding only weak hands is as it should be. An opponent can attack a raise or a call like that.
+pub fn Verdict.exposes(self, scope: Scope) -> Bool {
+  scope != :fold and self is :only_weak | :capped
+}
+
+// A raise or a call is flagged exactly when it has hands, and none is strong. A fold never is.
+pub proof fn flags_what_lacks_strength(scope: Scope, holdings: [Holding], chart: Chart) {
+  require actions.has(scope)
+
+  spec has_hands = any holding in holdings { covers(scope, chart.paint_of(holding.combo)) }
+
+  claim judge(scope, holdings, chart).exposes(scope)
+    == (scope is :raise | :call and has_hands and not holds(scope, :strong, holdings, chart))
+}
+
+// These four divide an action's hands among them.
+pub table Band | group: Group {
+  strong       | :strength(:strong)
+  medium       | :strength(:medium)
+  drawing      | :weak_with_draw
+  weak         | :weak_without_draw
+}
+
+// Each combination is in exactly one band, so an action's bands add up to all of its hands.
+pub proof fn bands_add_up(scope: Scope, holdings: [Holding], chart: Chart) {
+  claim every holding in holdings { Band.all.count(band => band.group.has(holding)) == 1 }
+  claim Band.all.sum(band => size_of(Total { group: band.group, scope }, holdings, chart))
+    == size_of(Total { scope }, holdings, chart)
+
+  if holdings.size > 0 { bands_add_up(scope, holdings[..holdings.size - 1], chart) }
 }

@@ -3,17 +3,9 @@ import icons { Icon }
 import ./hands { one_card_threat }
 import ./session
 import ./spotlight { Figure }
-import ./totals { Group, Scope, Total, actions, tally }
-import ./verdict { judge }
+import ./totals { Scope, Total, actions, tally }
+import ./verdict { Band, judge }
 import ./wording { group_label }
-
-// These four divide an action's hands among them.
-table Band | group: Group {
-  strong   | :strength(:strong)
-  medium   | :strength(:medium)
-  drawing  | :weak_with_draw
-  weak     | :weak_without_draw
-}
 
 pub view VerdictCards() {
   <section class="verdicts" aria-label="What each action holds">
@@ -34,9 +26,7 @@ view VerdictCard(scope: Scope) {
   live found = judge(scope, session.holdings, session.chart)
   live counts =
     Band.all.map(band => tally(band.group, session.holdings, session.chart).count(scope))
-
-  // Folding only weak hands is as it should be. An opponent can attack a raise or a call like that.
-  live is_exposed = scope != :fold and @found is :only_weak | :capped
+  live is_exposed = @found.exposes(scope)
 
   <article class="panel paint-{scope.name}" class.exposed={@is_exposed}>
     <h2>

@@ -27,3 +27,24 @@ test "a fourth heart weakens every hand without one, and the page says so" {
   expect tab.texts(css(".hands .name:has(.band-strong)")) == ["Flush"]
   expect tab.has_text(css(".verdicts"), "One card makes a flush here")
 }
+
+test "a raise or a call is flagged whenever its hands include none that's strong, and a fold never is" {
+  tool = each("Raise", "Call", "Fold")
+  card = ".verdicts .paint-{tool.lower_ascii()}"
+  tab = open_blank_study()
+  pick_cards(tab, "Kh9h4s")
+  steps = [
+    ("Erase", "72o", "No hands", false),
+    (tool, "72o", "Only weak hands", true),
+    (tool, "T9s", "Nothing strong", true),
+    ("Erase", "72o", "Nothing strong", true),
+    (tool, "AA", "Mixed", false),
+    ("Erase", "T9s", "Only strong hands", false),
+  ]
+  for (brush, cell, verdict, lacks_strength) in steps {
+    paint_cells(tab, brush, cell)
+    flags = Int(lacks_strength and tool != "Fold")
+    expect tab.texts(css("{card} .verdict")) == [verdict]
+    expect tab.count(css("{card}.exposed")) == flags and tab.count(css(".verdict svg")) == flags
+  }
+}
