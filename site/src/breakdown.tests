@@ -1,5 +1,5 @@
 import test_tabs { css }
-import ./page_helpers { open_blank_study, pick_cards, rows, set_up_small_study }
+import ./page_helpers { open_blank_study, paint_cells, pick_cards, rows, set_up_small_study }
 
 with test_tabs
 
@@ -39,6 +39,23 @@ test "each action's best hands and draws are counted" {
     "Gutshot 11% 0 4 0 4 48",
     "Backdoor flush draw 41% 4 4 7 15 484",
   ]
+}
+
+test "draws are counted on the turn too, and go on the river" {
+  tab = open_blank_study()
+  paint_cells(tab, "Call", "A2s T8s")
+  pick_cards(tab, "Kh9h4s7d")
+
+  // T8, 86, 65 and JT have two ranks to hit. QJ, QT, J8, T6, 85, 63 and 53 have one.
+  expect rows(tab, "draws") == [
+    "Flush + straight draw 13% 0 1 0 1 11",
+    "Flush draw 25% 0 2 0 2 55",
+    "Open-ended draw 50% 0 4 0 4 64",
+    "Gutshot 0% 0 0 0 0 112",
+  ]
+  expect tab.is_visible("Call: Weak, drawing, 5") and tab.is_visible("Call: Weak, no draw, 3")
+  pick_cards(tab, "3c")
+  expect rows(tab, "draws") == [] and tab.is_visible("Call: Weak, no draw, 8")
 }
 
 test "the range is compared with the opponent once both cards are known" {

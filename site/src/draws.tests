@@ -42,6 +42,15 @@ test "nobody draws to a hand that's no better than their own" {
   expect draws("AdAc", "Th7h2s") == []
 }
 
+test "a draw that misses the turn is still a draw" {
+  expect draws("Ah2h", "Kh9h4s7d") == [:flush]
+  expect draws("8s7s", "9h6d2cKd") == [:open_ended]
+  expect draws("8s5s", "9h6d2cKd") == [:gutshot]
+  expect draws("QhJh", "Th9h2s3c") == [:flush_and_straight, :flush, :open_ended, :overcards]
+}
+
+test "overcards aren't counted on a paired board" { expect draws("AsKd", "7h7c2c") == [] }
+
 test "there are no draws before the flop or on the river" {
   expect draws("QhJh", each("", "Th", "Th9h", "Th9h2s3c4d")) == []
 }
@@ -56,5 +65,22 @@ test "on a flop, a hand is drawing exactly when some turn gives it a straight or
     turns = shuffled[5..].map(turn => best_category(shuffled[..5] + [turn]))
     is_drawing = find_draws(combo, shuffled[2..5]).any(draw => draw.needs_one_card())
     expect is_drawing == turns.any(category => category is :straight | :flush | :straight_flush)
+  }
+}
+
+test "on a turn, a hand is drawing exactly when some river gives it a straight or a flush of its own" {
+  var rng = random.new(4), shuffled = copy deck
+  for _ in 0..400 {
+    rng.shuffle(edit shuffled)
+    if best_category(shuffled[..6]).is_above(:three_of_a_kind) { continue }
+
+    combo = Combo.from_cards(shuffled[0], shuffled[1]) else panic("the deck has a card twice")
+    can_hit = shuffled[6..].any(river => {
+      made = poker.value(shuffled[..6] + [river])
+      made.category is :straight | :flush | :straight_flush
+        and made.beats(poker.value(shuffled[2..6] + [river]))
+    })
+
+    expect find_draws(combo, shuffled[2..6]).any(draw => draw.needs_one_card()) == can_hit
   }
 }

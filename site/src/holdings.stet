@@ -1,6 +1,6 @@
 // Expands the chart into the combinations that the known cards leave, and says what each one holds.
 import ./combos { Combo, all_combos }
-import ./draws { Draw, find_draws }
+import ./draws { Draw, find_draws, has_draw }
 import ./hands { Hand, Strength, best_hand }
 import ./known { Known }
 import ./poker
@@ -36,6 +36,11 @@ pub fn find_holdings(known: Known) -> List<Holding> {
   claim result.map(holding => holding.combo) == remaining_combos(known)
   claim every holding in result { holding.hand == best_hand(holding.combo, known.board) }
   claim every holding in result { holding.strength == holding.hand.strength(known.board) }
+  claim every holding in result {
+    every draw: Draw {
+      holding.draws.has(draw) == has_draw(holding.combo, known.board, draw)
+    }
+  }
 
   strengths = Hand.all.map(hand => hand.strength(known.board))
   to_beat = opponent_value(known)

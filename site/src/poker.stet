@@ -46,7 +46,7 @@ spec fn has_two_groups(cards: [Card], larger: Int) -> Bool {
 }
 
 // An ace can also stand below the two.
-spec fn has_run(cards: [Card], top: Int) -> Bool {
+pub spec fn has_run(cards: [Card], top: Int) -> Bool {
   has_several(cards, top, 1)
     and has_several(cards, top - 1, 1)
     and has_several(cards, top - 2, 1)

@@ -27,7 +27,14 @@ pub fn Group.has(self, holding: Holding) -> Bool {
   }
 }
 
-fn is_drawing(holding: Holding) -> Bool { holding.draws.any(draw => draw.needs_one_card()) }
+fn is_drawing(holding: Holding) -> Bool {
+  // Overcards and a backdoor draw aren't enough.
+  claim result == any draw in holding.draws {
+    draw is :flush_and_straight | :flush | :open_ended | :gutshot
+  }
+
+  holding.draws.any(draw => draw.needs_one_card())
+}
 
 // Picks combinations by their paint. The range is all that have an action.
 pub table Scope | label: Str {
