@@ -32,6 +32,16 @@ pub fn remaining_combos(known: Known) -> List<Combo> {
   all_combos().filter(combo => not known.blocks(combo))
 }
 
+spec fn is_standing_of(standing: Standing?, combo: Combo, known: Known) -> Bool {
+  if known.board.size < 3 or known.opponent.size < 2 { return standing is none }
+
+  ours = poker.value(combo.and_board(known.board))
+  theirs = poker.value(known.opponent + known.board)
+  standing is not none
+    and (standing == :ahead) == ours.beats(theirs)
+    and (standing == :behind) == theirs.beats(ours)
+}
+
 pub fn find_holdings(known: Known) -> List<Holding> {
   claim result.map(holding => holding.combo) == remaining_combos(known)
   claim every holding in result { holding.hand == best_hand(holding.combo, known.board) }
@@ -41,6 +51,8 @@ pub fn find_holdings(known: Known) -> List<Holding> {
       holding.draws.has(draw) == has_draw(holding.combo, known.board, draw)
     }
   }
+
+  claim every holding in result { is_standing_of(holding.standing, holding.combo, known) }
 
   strengths = Hand.all.map(hand => hand.strength(known.board))
   to_beat = opponent_value(known)

@@ -126,6 +126,10 @@ fn highest_group(counts: RankCounts, size: Int, used: [Rank] = []) -> Rank? {
 pub data Value { category: Category, ranks: List<Rank> }
 
 pub fn Value.beats(self, other: Value) -> Bool {
+  claim result
+    == (Int(@category) > Int(other.category)
+      or (@category == other.category and @ranks > other.ranks))
+
   if @category == other.category {
     @ranks > other.ranks
   } else {
@@ -133,7 +137,54 @@ pub fn Value.beats(self, other: Value) -> Bool {
   }
 }
 
+// What the rules of poker say settles a tie within each category.
+spec fn settles_ties(cards: [Card], category: Category, ranks: [Rank]) -> Bool {
+  match category {
+    :high_card => fills_groups(cards, [1, 1, 1, 1, 1], ranks)
+    :pair => fills_groups(cards, [2, 1, 1, 1], ranks)
+    :two_pair => fills_groups(cards, [2, 2, 1], ranks)
+    :three_of_a_kind => fills_groups(cards, [3, 1, 1], ranks)
+    :straight => is_best_run(cards, ranks)
+    :flush => any suit: Suit {
+      suited = cards.filter(card => card.suit == suit)
+      suited.size >= 5 and fills_groups(suited, [1, 1, 1, 1, 1], ranks)
+    }
+    :full_house => fills_groups(cards, [3, 2], ranks)
+    :four_of_a_kind => fills_groups(cards, [4, 1], ranks)
+    :straight_flush => any suit: Suit {
+      is_best_run(cards.filter(card => card.suit == suit), ranks)
+    }
+  }
+}
+
+// Each rank is the highest one left that has enough cards for its group. The list ends early only
+// where there's no such rank.
+spec fn fills_groups(cards: [Card], sizes: [Int], ranks: [Rank]) -> Bool {
+  opaque
+
+  ranks.size <= sizes.size
+    and every i, rank in ranks {
+      has_several(cards, rank, sizes[i]) and not ranks[..i].has(rank)
+    }
+    and every i in 0..min(ranks.size + 1, sizes.size) {
+      every other: Rank {
+        other <= (ranks.get(i) else 0)
+          or ranks[..i].has(other)
+          or not has_several(cards, other, sizes[i])
+      }
+    }
+}
+
+spec fn is_best_run(cards: [Card], ranks: [Rank]) -> Bool {
+  ranks is [top]
+    and has_run(cards, top)
+    and every other: Rank { other <= top or not has_run(cards, other) }
+}
+
 pub fn value(cards: [Card]) -> Value {
+  claim result.category == best_category(cards)
+  claim if cards.size <= 7 { settles_ties(cards, result.category, result.ranks) }
+
   category = best_category(cards)
   ranks: List<Rank> = match category {
     :high_card => group_ranks(cards, [1, 1, 1, 1, 1])
@@ -147,24 +198,65 @@ pub fn value(cards: [Card]) -> Value {
     :straight_flush => straight_ranks(flush_cards(cards))
   }
 
+  prove every suit: Suit {
+    cards.filter(card => card.suit == suit).size == cards.count(card => card.suit == suit)
+  }
+
+  prove every suit: Suit {
+    every top: Rank {
+      if has_run(cards.filter(card => card.suit == suit), top) {
+        cards.count(card => card.suit == suit) >= 5
+      }
+    }
+  } by {
+    run_takes_five_cards(cards.filter(card => card.suit == suit), top)
+  }
+
+  prove if cards.size <= 7 and category == :flush { settles_ties(cards, :flush, ranks) }
+  prove if cards.size <= 7 and category == :straight_flush {
+    settles_ties(cards, :straight_flush, ranks)
+  }
+
   Value { category, ranks }
 }
 
 // Fills each group in turn with the highest rank that's left. With few cards, kickers may run out.
 fn group_ranks(cards: [Card], sizes: [Int]) -> List<Rank> {
+  claim fills_groups(cards, sizes, result)
+
   counts = count_ranks(cards)
   var ranks = List<Rank>()
   for size in sizes {
-    if highest_group(counts, size, used: ranks) is some(rank) { ranks.push(rank) }
+    ranks.push(highest_group(counts, size, used: ranks) else break)
   }
 
   ranks
 }
 
+proof fn run_takes_five_cards(cards: [Card], top: Int) {
+  claim if has_run(cards, top) { cards.size >= 5 }
+
+  prove cards.count(card => card.rank == top)
+      + cards.count(card => card.rank == top - 1)
+      + cards.count(card => card.rank == top - 2)
+      + cards.count(card => card.rank == top - 3)
+      + cards.count(card => card.rank == if top == 5 { ace } else { top - 4 })
+    <= cards.size
+}
+
 fn straight_ranks(cards: [Card]) -> List<Rank> {
+  claim if makes(cards, :straight) { is_best_run(cards, result) }
+
   if straight_top(cards) is some(top) { [top] } else { [] }
 }
 
 fn flush_cards(cards: [Card]) -> List<Card> {
+  // Seven cards have room for only one flush.
+  claim every suit: Suit {
+    if cards.size <= 7 and cards.count(card => card.suit == suit) >= 5 {
+      result == cards.filter(card => card.suit == suit)
+    }
+  }
+
   if flush_suit(cards) is some(suit) { of_suit(cards, suit) } else { [] }
 }
