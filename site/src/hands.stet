@@ -1,7 +1,7 @@
 // Sorts a combination under one best hand, in the finer terms that players use at the table.
 import ./cards { Card, Rank, Suit, ace, deck }
 import ./combos { Combo }
-import ./poker { Category, Value, best_category }
+import ./poker { Category, Value, best_category, makes }
 
 pub table Strength | label: Str {
   strong           | "Strong"
@@ -90,15 +90,61 @@ fn kind_of_two_pair(ranks: [Rank], board: [Card]) -> Hand {
   }
 }
 
+spec fn has_four_suited(board: [Card]) -> Bool {
+  any suit: Suit { board.count(card => card.suit == suit) >= 4 }
+}
+
+spec fn has_four_to_run(board: [Card]) -> Bool {
+  any card: Card { makes(board + [card], :straight) }
+}
+
 // The flush or the straight that someone can make on this board with a single card, if any.
 pub fn one_card_threat(board: [Card]) -> Category? {
+  claim result
+    == if has_four_suited(board) {
+      :flush
+    } else if has_four_to_run(board) {
+      :straight
+    } else {
+      none
+    }
+
+  prove every card: Card { deck[card.place()] == card }
+  prove every card: Card { deck.has(card) }
   if Suit.all.any(suit => board.count(card => card.suit == suit) >= 4) { return :flush }
-  if deck.any(card => poker.straight_top(board + [card]) is not none) { return :straight }
+  if deck.any(card => completes_straight(card, board)) { return :straight }
   none
+}
+
+fn completes_straight(card: Card, board: [Card]) -> Bool {
+  claim result == makes(board + [card], :straight)
+
+  poker.straight_top(board + [card]) is not none
+}
+
+// The grades that README.md and the guide promise. This doesn't read Hand's table, so that a slip
+// there is caught.
+spec fn promised_strength(hand: Hand, category: Category, board: [Card]) -> Strength {
+  is_below_straight = category is :high_card | :pair | :two_pair | :three_of_a_kind
+  is_below_flush = is_below_straight or category == :straight
+  drops =
+    (is_below_flush and has_four_suited(board)) or (is_below_straight and has_four_to_run(board))
+  match hand {
+    :miss | :ace_high | :low_pair | :low_pair_and_board => :weak
+    :on_board if is_below_straight => :weak
+    :on_board | :second_pair | :second_pair_and_board | :pocket_pair => if drops {
+      :weak
+    } else {
+      :medium
+    }
+    else => if drops { :medium } else { :strong }
+  }
 }
 
 // A hand that loses to the board's one-card threat counts for a step less than usual.
 pub fn Hand.strength(self, board: [Card]) -> Strength {
+  claim result == promised_strength(self, @category else best_category(board), board)
+
   category = @category else best_category(board)
 
   // Such a board often splits the pot, so it's no weakness to play it.
@@ -109,4 +155,13 @@ pub fn Hand.strength(self, board: [Card]) -> Strength {
   }
 
   usual
+}
+
+// A student mustn't be told that a big hand of their own is a bluff, whatever it's named.
+pub proof fn big_hand_is_never_weak(combo: Combo, board: [Card]) {
+  spec category = best_category(combo.and_board(board))
+
+  claim if category.is_above(:two_pair) and category.is_above(best_category(board)) {
+    best_hand(combo, board).strength(board) != :weak
+  }
 }

@@ -47,6 +47,17 @@ test "four to a flush or a straight makes lesser hands a step weaker" {
   expect strengths_on("Ts9h7d6c", "8s2s TdTh 9s2s") == [:strong, :medium, :weak]
 }
 
+test "on a paired board, a hand is graded by what it adds" {
+  expect strengths_on("9s9dKc", "9h9c KsKh Ah9h AsAh KsQs") == List.filled(5, Strength.strong)
+  expect strengths_on("9s9dKc", "QsQh 8s8h AsQs") == [:medium, :weak, :weak]
+  expect strengths_on("9h9dKh4h2h", "As9s QsQd As4s") == [:medium, :weak, :weak]
+}
+
+test "a hand that's all on the board is weak, or medium from a straight up" {
+  expect strengths_on(each("9s9d9c", "KsKd9c9h", "5h6h7h8h9s"), "3s2d") == [:weak]
+  expect strengths_on(each("5s6d7c8h9s", "KhJh9h7h4h", "9s9d9c5h5s"), "3s2d") == [:medium]
+}
+
 test "a hand that nothing beats is never called weak" {
   var boards = ["AsKsQsJsTs", "AsKdQcJhTs", "7s7d7c7h2s", "AsAdAcKhKs"].map(text => cards_of(text))
   var rng = random.new(2), shuffled = copy deck

@@ -48,3 +48,16 @@ test "a raise or a call is flagged whenever its hands include none that's strong
     expect tab.count(css("{card}.exposed")) == flags and tab.count(css(".verdict svg")) == flags
   }
 }
+
+test "on a paired board, trips are strong and a small pocket pair is weak" {
+  tab = open_blank_study()
+  paint_cells(tab, "Raise", "A9s A9o")
+  paint_cells(tab, "Call", "55")
+  paint_cells(tab, "Fold", "JJ")
+  pick_cards(tab, "9s9dKc")
+  expect tab.texts(css(".verdicts article")) == [
+    "Raise 8 Only strong hands Strong 8 Medium 0 Weak, drawing 0 Weak, no draw 0",
+    "Call 6 Only weak hands Strong 0 Medium 0 Weak, drawing 0 Weak, no draw 6",
+    "Fold 6 Nothing strong Strong 0 Medium 6 Weak, drawing 0 Weak, no draw 0",
+  ]
+}
