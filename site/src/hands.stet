@@ -3,6 +3,8 @@ import ./cards { Card, Rank, Suit, ace, deck }
 import ./combos { Combo }
 import ./poker { Category, Value, best_category, makes }
 
+part proofs/hands
+
 pub table Strength | label: Str {
   strong           | "Strong"
   medium           | "Medium"
@@ -33,13 +35,77 @@ pub table Hand          | label: Str                 | category: Category? | usu
   miss                  | "Miss"                     | :high_card          | :weak
 }
 
+// What a player means by each name. The code below is proved against this.
+spec fn deserved_name(combo: Combo, board: [Card], value: Value, shared: Value) -> Hand {
+  (first, second) = (value.ranks.get(0) else 0, value.ranks.get(1) else 0)
+  first_shared = board.count(card => card.rank == first)
+  second_shared = board.count(card => card.rank == second)
+  match value.category {
+    :high_card => if combo.high.rank == ace or combo.low.rank == ace { :ace_high } else { :miss }
+    :pair if first_shared == 2 => :on_board
+    :pair if board.is_empty() => :pocket_pair
+    :pair => by_height(first, board, :overpair, :top_pair, :second_pair, :low_pair)
+    :two_pair if first_shared == 2 and second_shared == 2 => :on_board
+    :two_pair if first_shared < 2 and second_shared < 2 => :two_pair
+    :two_pair => by_height(
+      if first_shared < 2 { first } else { second },
+      board,
+      :overpair_and_board,
+      :top_pair_and_board,
+      :second_pair_and_board,
+      :low_pair_and_board,
+    )
+    :three_of_a_kind if first_shared == 3 => :on_board
+    :three_of_a_kind => if first_shared == 2 { :trips } else { :set }
+    :four_of_a_kind => if first_shared >= 4 { :on_board } else { :four_of_a_kind }
+    // The rest have no kickers.
+    _ if value == shared => :on_board
+    :straight => :straight
+    :flush => :flush
+    :full_house => :full_house
+    :straight_flush => :straight_flush
+  }
+}
+
+spec fn by_height(
+  pair: Int,
+  board: [Card],
+  over: Hand,
+  top: Hand,
+  second: Hand,
+  low: Hand,
+) -> Hand {
+  if every card in board { card.rank < pair } { return over }
+  if every card in board { card.rank <= pair } { return top }
+  if has_two_ranks_above(pair, board) { low } else { second }
+}
+
+spec fn has_two_ranks_above(rank: Int, board: [Card]) -> Bool {
+  any lower in board {
+    any higher in board { rank < lower.rank < higher.rank }
+  }
+}
+
 pub fn best_hand(combo: Combo, board: [Card]) -> Hand {
   claim (result.category else best_category(board)) == best_category(combo.and_board(board))
+  claim if board.size <= 5 {
+    result == deserved_name(combo, board, poker.value(combo.and_board(board)), poker.value(board))
+  }
 
   value = poker.value(combo.and_board(board))
-  if value.category != :high_card and differs_only_in_kickers(value, poker.value(board)) {
-    return :on_board
+  shared = poker.value(board)
+  proof values_are_outlined(combo, board, value, shared)
+  name_hand(combo, board, value, shared)
+}
+
+// `shared` is the value of the board by itself.
+fn name_hand(combo: Combo, board: [Card], value: Value, shared: Value) -> Hand {
+  claim (result.category else shared.category) == value.category
+  claim if are_outlined(combo, board, value, shared) {
+    result == deserved_name(combo, board, value, shared)
   }
+
+  if value.category != :high_card and differs_only_in_kickers(value, shared) { return :on_board }
 
   match value.category {
     :straight_flush => :straight_flush
@@ -74,6 +140,10 @@ table Height | alone: Hand  | with_board_pair: Hand {
 }
 
 fn height_of_pair(rank: Rank, board: [Card]) -> Height {
+  claim (result == :over) == every card in board { card.rank < rank }
+  claim (result is :over | :top) == every card in board { card.rank <= rank }
+  claim (result == :low) == has_two_ranks_above(rank, board)
+
   ranks = Set.of(board.map(card => card.rank))
   match ranks.count(other => other > rank) {
     0 => if ranks.has(rank) { :top } else { :over }
@@ -84,6 +154,23 @@ fn height_of_pair(rank: Rank, board: [Card]) -> Height {
 
 // Everyone shares a pair that's on the board, so two pair that includes it is judged by the other.
 fn kind_of_two_pair(ranks: [Rank], board: [Card]) -> Hand {
+  proved require ranks.size == 2
+  spec is_first_own = board.count(card => card.rank == ranks[0]) < 2
+  spec is_second_own = board.count(card => card.rank == ranks[1]) < 2
+  claim result
+    == if is_first_own == is_second_own {
+      :two_pair
+    } else {
+      by_height(
+        if is_first_own { ranks[0] } else { ranks[1] },
+        board,
+        :overpair_and_board,
+        :top_pair_and_board,
+        :second_pair_and_board,
+        :low_pair_and_board,
+      )
+    }
+
   match ranks.filter(rank => board.count(card => card.rank == rank) < 2) {
     [own] => height_of_pair(own, board).with_board_pair
     else => :two_pair
@@ -163,5 +250,27 @@ pub proof fn big_hand_is_never_weak(combo: Combo, board: [Card]) {
 
   claim if category.is_above(:two_pair) and category.is_above(best_category(board)) {
     best_hand(combo, board).strength(board) != :weak
+  }
+}
+
+// Nor that a hand is worth something, if it pairs nothing and makes no straight or flush.
+pub proof fn bluff_is_always_weak(combo: Combo, board: [Card]) {
+  require board.size <= 5
+  require combo.high.rank != combo.low.rank
+  require every card in board { card.rank != combo.high.rank and card.rank != combo.low.rank }
+
+  claim if best_hand(combo, board).strength(board) returns strength {
+    strength == :weak or not Category.straight.is_above(best_category(combo.and_board(board)))
+  }
+
+  cards = combo.and_board(board)
+  prove every rank: Rank {
+    copies(cards, rank) < 2 or copies(cards, rank) == copies(board, rank)
+  }
+
+  values_are_outlined(combo, board, poker.value(cards), poker.value(board))
+  if Category.straight.is_above(best_category(cards)) {
+    prove best_hand(combo, board) is :on_board | :ace_high | :miss
+    prove Category.straight.is_above(best_category(board))
   }
 }

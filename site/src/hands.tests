@@ -75,3 +75,38 @@ test "a hand that nothing beats is never called weak" {
     }
   }
 }
+
+// The proofs cover only calls that return, so this also shows that no odd board makes naming panic.
+test "a weak hand never beats a strong one, on each shape of board" {
+  board = cards_of(
+    each(
+      "Ks7d2c",
+      "9s9dKc",
+      "KsKd2c",
+      "7s7d7c",
+      "5h4h3h",
+      "8s8dQc4h",
+      "KsKd5c5h",
+      "7s7d7cAh",
+      "7s7d7c7h",
+      "As2d3c4h",
+      "Kh9h4h2h",
+      "2s2dQc9h5s",
+      "KsKd5c5hAs",
+      "3s3d3cKh9s",
+      "3s3d3cKhKs",
+      "KhJh9h7h4h",
+      "5h6h7h8h9h",
+    )
+  )
+  possible = all_combos().filter(combo => not board.has(combo.high) and not board.has(combo.low))
+  strengths = Hand.all.map(hand => hand.strength(board))
+  var strong = Set<Value>(), weak = Set<Value>()
+  for combo in possible {
+    strength = strengths[Int(best_hand(combo, board))]
+    if strength == :strong { strong.add(poker.value(combo.and_board(board))) }
+    if strength == :weak { weak.add(poker.value(combo.and_board(board))) }
+  }
+
+  expect not weak.any(lesser => strong.any(greater => lesser.beats(greater)))
+}

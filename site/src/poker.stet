@@ -138,7 +138,7 @@ pub fn Value.beats(self, other: Value) -> Bool {
 }
 
 // What the rules of poker say settles a tie within each category.
-spec fn settles_ties(cards: [Card], category: Category, ranks: [Rank]) -> Bool {
+pub spec fn settles_ties(cards: [Card], category: Category, ranks: [Rank]) -> Bool {
   match category {
     :high_card => fills_groups(cards, [1, 1, 1, 1, 1], ranks)
     :pair => fills_groups(cards, [2, 1, 1, 1], ranks)

@@ -1,0 +1,78 @@
+part of hands
+
+// All that the proofs about names need to know of a hand's value and the board's.
+spec fn are_outlined(combo: Combo, board: [Card], value: Value, shared: Value) -> Bool {
+  is_outlined_by([combo.high, combo.low] + board, value)
+    and is_outlined_by(board, shared)
+    and Int(shared.category) <= Int(value.category)
+}
+
+proof fn values_are_outlined(combo: Combo, board: [Card], value: Value, shared: Value) {
+  require value == poker.value(combo.and_board(board)) and shared == poker.value(board)
+  claim if board.size <= 5 { are_outlined(combo, board, value, shared) }
+
+  if board.size <= 5 {
+    prove combo.and_board(board) == [combo.high, combo.low] + board
+    value_outlines(combo.and_board(board), value)
+    value_outlines(board, shared)
+    more_cards_keep([combo.high, combo.low], board, shared.category)
+  }
+}
+
+// What a value says of how many cards each rank has, which is all that naming a hand needs.
+spec fn is_outlined_by(cards: [Card], found: Value) -> Bool {
+  (first, second) = (found.ranks.get(0) else 0, found.ranks.get(1) else 0)
+  match found.category {
+    :high_card => every rank: Rank { copies(cards, rank) < 2 }
+    :pair => found.ranks.size >= 1
+      and copies(cards, first) == 2
+      and every rank: Rank { rank == first or copies(cards, rank) < 2 }
+    :two_pair => found.ranks.size >= 2
+      and first > second
+      and copies(cards, first) == 2
+      and copies(cards, second) == 2
+      and every rank: Rank {
+        copies(cards, rank) < 3 and (rank == first or rank <= second or copies(cards, rank) < 2)
+      }
+    :three_of_a_kind => found.ranks.size >= 1
+      and copies(cards, first) == 3
+      and every rank: Rank { rank == first or copies(cards, rank) < 2 }
+    :four_of_a_kind => found.ranks.size >= 1
+      and copies(cards, first) >= 4
+      and every rank: Rank { rank == first or copies(cards, rank) < 4 }
+    :straight => found.ranks.size <= 1 and every rank: Rank { copies(cards, rank) < 4 }
+    :flush => found.ranks.size <= 5 and every rank: Rank { copies(cards, rank) < 4 }
+    :full_house => found.ranks.size <= 2 and every rank: Rank { copies(cards, rank) < 4 }
+    :straight_flush => found.ranks.size <= 1
+  }
+}
+
+spec fn copies(cards: [Card], rank: Int) -> Int { cards.count(card => card.rank == rank) }
+
+proof fn value_outlines(cards: [Card], found: Value) {
+  require cards.size <= 7
+  require found.category == best_category(cards)
+    and poker.settles_ties(cards, found.category, found.ranks)
+  claim is_outlined_by(cards, found)
+
+  prove makes(cards, found.category)
+  prove Int(found.category) >= Int(Category.pair) or not makes(cards, :pair)
+  prove Int(found.category) >= Int(Category.two_pair) or not makes(cards, :two_pair)
+  prove Int(found.category) >= Int(Category.three_of_a_kind) or not makes(cards, :three_of_a_kind)
+  prove Int(found.category) >= Int(Category.full_house) or not makes(cards, :full_house)
+  prove Int(found.category) >= Int(Category.four_of_a_kind) or not makes(cards, :four_of_a_kind)
+  prove every a: Rank {
+    every b: Rank { a == b or copies(cards, a) + copies(cards, b) <= cards.size }
+  }
+
+  prove if found.category == :high_card { is_outlined_by(cards, found) }
+  prove if found.category == :pair { is_outlined_by(cards, found) }
+  prove if found.category == :two_pair { is_outlined_by(cards, found) }
+  prove if found.category == :three_of_a_kind { is_outlined_by(cards, found) }
+  prove if found.category == :four_of_a_kind { is_outlined_by(cards, found) }
+}
+
+// More cards never spoil a hand.
+proof fn more_cards_keep(more: [Card], cards: [Card], category: Category) {
+  claim if makes(cards, category) { makes(more + cards, category) } by { cases category }
+}
