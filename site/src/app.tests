@@ -57,6 +57,18 @@ test "looking at a link doesn't replace one's own study" {
   expect painted_cells(guest) == "33 22"
 }
 
+test "after a second link, Undo brings back one's own study, and doesn't save the first link's" {
+  tab = open_blank_study()
+  paint_cells(tab, "Call", "22")
+  tab.visit("/#study=KK+////")
+  tab.visit("/#study=AKs////")
+  expect painted_cells(tab) == "AKs"
+  tab.click("Undo")
+  expect painted_cells(tab) == "22"
+  tab.reload()
+  expect painted_cells(tab) == "22"
+}
+
 test "a change to a shared study outlasts a reload" {
   tab = open_tab("/#study=KK+////")
   paint_cells(tab, "Call", "22")
@@ -72,6 +84,28 @@ test "Back leaves a shared study for one's own" {
   expect painted_cells(tab) == "AA KK"
   tab.back()
   expect painted_cells(tab) == "22"
+}
+
+test "a study that a link replaced can still be brought back after a look at another link" {
+  tab = open_blank_study()
+  paint_cells(tab, "Call", "22")
+  tab.visit("/#study=KK+////")
+  paint_cells(tab, "Call", "33")
+  tab.visit("/#study=AKs////")
+  tab.back()
+  expect painted_cells(tab) == "AA KK 33" and tab.is_disabled("Redo")
+  tab.click("Undo")
+  tab.click("Undo")
+  expect painted_cells(tab) == "22"
+}
+
+test "after Back from a link, Undo can't erase what another tab did meanwhile" {
+  tab = open_blank_study()
+  paint_cells(tab, "Call", "22")
+  tab.visit("/#study=KK+////")
+  paint_cells(open_tab("/"), "Call", "33")
+  tab.back()
+  expect painted_cells(tab) == "33 22" and tab.is_disabled("Undo")
 }
 
 test "a damaged link is refused" {

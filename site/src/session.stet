@@ -22,6 +22,9 @@ var history = History<Study>.new(max_steps: 200)
 // Whether the study came from a link and is unchanged. Such a study isn't saved.
 var is_visiting = false
 
+// What Undo goes back to if the visit ends with no change.
+var history_before_visit = @history
+
 pub live chart = @study.chart
 pub live known = @study.known
 pub live holdings = find_holdings(@known)
@@ -51,6 +54,7 @@ fn settle() {
 // The history goes too, or Undo would erase another tab's work.
 fn follow_saved() {
   @history.clear()
+  @history_before_visit.clear()
   if @is_visiting {
     @history.record(@saved.value)
   } else {
@@ -59,14 +63,19 @@ fn follow_saved() {
 }
 
 pub fn visit(shared: Study) {
-  @history.record(@settled)
+  // An earlier link's study isn't a step, or Undo would save it over the student's own.
+  if not @is_visiting {
+    @history_before_visit = @history
+    @history.record(@settled)
+  }
+
   (@study, @settled, @is_visiting) = (shared, shared, true)
 }
 
 pub fn end_visit() {
   if not @is_visiting { return }
-  @is_visiting = false
-  follow_saved()
+  @history = @history_before_visit
+  (@study, @settled, @is_visiting) = (@saved.value, @saved.value, false)
 }
 
 pub fn step_back() {
