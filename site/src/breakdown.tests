@@ -1,4 +1,4 @@
-import test_tabs { css }
+import test_tabs { css, open_tab }
 import ./page_helpers { open_blank_study, paint_cells, pick_cards, rows, set_up_small_study }
 
 with test_tabs
@@ -41,6 +41,31 @@ test "each action's best hands and draws are counted" {
   ]
 }
 
+test "on a paired river, each row has its own name, count and grade" {
+  tab = open_tab("/#study=////8h8d9hQh4c")
+
+  // Ten hearts are left, and JT makes the straight. An eight with a Q, 9 or 4 fills up, as do QQ,
+  // 99 and 44. Thirty-six cards pair nothing.
+  expect rows(tab, "hands") == [
+    "Straight flush 0% 0 0 0 0 1",
+    "Four of a kind 0% 0 0 0 0 1",
+    "Full house 0% 0 0 0 0 27",
+    "Flush 0% 0 0 0 0 44",
+    "Straight 0% 0 0 0 0 15",
+    "Trips 0% 0 0 0 0 72",
+    "Two pair 0% 0 0 0 0 9",
+    "Overpair + board pair 0% 0 0 0 0 12",
+    "Top pair + board pair 0% 0 0 0 0 117",
+    "Second pair + board pair 0% 0 0 0 0 129",
+    "Low pair + board pair 0% 0 0 0 0 129",
+    "Board's pair 0% 0 0 0 0 525",
+    "All hands 0% 0 0 0 0 1,081",
+  ]
+  expect tab.count(css(".hands .band-strong")) == 9
+  expect tab.texts(css(".hands .name:has(.band-medium)")) == ["Second pair + board pair"]
+  expect tab.texts(css(".hands .name:has(.band-weak)")) == ["Low pair + board pair", "Board's pair"]
+}
+
 test "draws are counted on the turn too, and go on the river" {
   tab = open_blank_study()
   paint_cells(tab, "Call", "A2s T8s")
@@ -58,6 +83,10 @@ test "draws are counted on the turn too, and go on the river" {
   expect rows(tab, "draws") == [] and tab.is_visible("Call: Weak, no draw, 8")
 }
 
+test "a turn that leaves no draws says so" {
+  expect open_tab("/#study=////7s7h7d7c").is_visible("No hand has a draw on this board.")
+}
+
 test "the range is compared with the opponent once both cards are known" {
   tab = open_blank_study()
   set_up_small_study(tab)
@@ -67,6 +96,7 @@ test "the range is compared with the opponent once both cards are known" {
   pick_cards(tab, "Kd")
   expect rows(tab, "standings")
     == ["Ahead 13% 4 0 0 4 31", "Tied 3% 1 0 0 1 6", "Behind 83% 0 10 15 25 1,044"]
+  expect tab.has_text(css(".standings"), "The opponent's best hand: pair.")
 }
 
 test "no column is cut off, on a laptop or a phone" {

@@ -1,4 +1,4 @@
-import test_tabs { css }
+import test_tabs { css, open_tab }
 import ./page_helpers { open_blank_study, paint_cells, painted_counts, set_up_small_study }
 
 with test_tabs
@@ -10,6 +10,14 @@ test "a cell is expanded into its suits, with what each one holds" {
   expect tab.is_visible("3 of 4 combos left")
   expect tab.texts(css(".combo"))
     == ["A ♠ 4 ♠ Blocked", "A ♥ 4 ♥ Low pair flush draw", "A ♦ 4 ♦ Low pair", "A ♣ 4 ♣ Low pair"]
+}
+
+test "each combination shows its own paint, and the best of its draws" {
+  tab = open_tab("/#study=JhTh/JsTs/JdTd//Qh9h9cJc")
+  paint_cells(tab, "Inspect", "JTs")
+  expect tab.texts(css(".combo.paint-raise")) == ["J ♥ T ♥ Second pair combo draw"]
+  expect tab.texts(css(".combo.paint-call")) == ["J ♠ T ♠ Second pair open-ended"]
+  expect tab.texts(css(".combo.paint-fold")) == ["J ♦ T ♦ Second pair open-ended"]
 }
 
 test "one combination can be painted, but not a blocked one" {

@@ -13,6 +13,7 @@ test "pointing at a total lights the cells behind it, with each one's part" {
   expect tab.is_visible("15 combos in 6 cells")
   tab.hover("Chart: Set, 9")
   expect lit_texts(tab) == ["KK 3/3", "99 3/3", "44 3/3"]
+  expect tab.count(css(".thumbnail .on")) == 3
   tab.hover(css("h1"))
   expect lit_texts(tab) == []
 }
@@ -25,6 +26,15 @@ test "a pinned total stays lit, and follows the cards until its row goes" {
   expect lit_texts(tab) == ["QJs 3/3"]
   pick_cards(tab, "2c")
   expect tab.count(css(".cell.lit, .cell.dim")) == 0
+}
+
+test "pointing at another total lights that one, and the pinned one then comes back" {
+  tab = open_blank_study()
+  tab.click("Chart: Pocket pair, 78")
+  tab.hover("Chart: Ace high, 192")
+  expect tab.is_visible("192 combos in 24 cells") and not tab.is_visible("Make these Raise")
+  tab.hover(css("h1"))
+  expect tab.is_visible("78 combos in 13 cells") and tab.is_visible("Make these Raise")
 }
 
 test "a second click unpins" {

@@ -22,6 +22,7 @@ test "a fourth heart weakens every hand without one, and the page says so" {
   set_up_small_study(tab)
   expect tab.texts(css(".hands .name:has(.band-strong)"))
     == ["Set", "Two pair", "Overpair", "Top pair"]
+  expect not tab.has_text(css(".verdicts"), "One card makes")
   pick_cards(tab, "2hAh")
   expect tab.texts(css(".verdict"))[0] == "Nothing strong"
   expect tab.texts(css(".hands .name:has(.band-strong)")) == ["Flush"]
