@@ -55,6 +55,9 @@ test "the arrows move about the deck, and stop at its edges" {
   tab.focus("king of spades")
   for key in ["up", "down", "enter", "left", "left", "enter"] { tab.press(key) }
   expect board(tab) == ["K ♥", "A ♥"]
+  tab.focus("3 of diamonds")
+  for key in ["right", "right", "down", "down", "enter", "up", "enter"] { tab.press(key) }
+  expect board(tab) == ["K ♥", "A ♥", "2 ♣", "2 ♦"]
 }
 
 test "the next pick replaces an opponent's card that was taken back" {

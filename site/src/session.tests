@@ -1,9 +1,11 @@
-import test_tabs { css, open_blank_tab, open_tab }
+import test_tabs { BrowserTab, css, open_blank_tab, open_tab }
 import ./page_helpers {
   open_blank_study, paint_cells, painted_cells, painted_counts, set_up_small_study,
 }
 
 with test_tabs
+
+fn shown_study(tab: BrowserTab) -> List<Text> { tab.texts(css(".tools small, .zone")) }
 
 test "Undo takes back a step at a time, and painting the same color twice isn't one" {
   tab = open_blank_study()
@@ -58,6 +60,17 @@ test "the keys pick tools, undo, redo and deal" {
   expect tab.count(css(".zone-board .face")) == 3
 }
 
+test "each tool has its own key" {
+  tab = open_blank_study()
+  tab.focus("AKs")
+  for (key, tool) in [
+    ("i", "Inspect"), ("e", "Erase"), ("f", "Fold"), ("c", "Call"), ("r", "Raise"),
+  ] {
+    tab.press(key)
+    expect tab.texts(css(".tools [aria-pressed=true] .label")) == [tool]
+  }
+}
+
 test "the study outlasts a reload, and so does an Undo" {
   tab = open_blank_study()
   set_up_small_study(tab)
@@ -65,6 +78,30 @@ test "the study outlasts a reload, and so does an Undo" {
   tab.click("Undo")
   tab.reload()
   expect painted_counts(tab) == ["12", "10", "15"]
+}
+
+test "each kind of change is saved at once, and is one step for Undo" {
+  start = `{"call":"AA","board":"Kh9h","opponent":"2c"}`
+  tab = open_blank_tab()
+  tab.store(:local, "poker-range-study", start)
+  tab.visit("/")
+  watcher = open_tab("/")
+  before = shown_study(tab)
+  tab.click(
+    each(
+      "4 of spades",
+      "Take back the 2 of clubs",
+      "Clear board",
+      "Deal flop",
+      "Fold the rest",
+      "New",
+    )
+  )
+  expect shown_study(tab) != before and shown_study(watcher) == shown_study(tab)
+  tab.click("Undo")
+  expect shown_study(watcher) == before and tab.is_disabled("Undo")
+  tab.click("Redo")
+  expect shown_study(tab) != before and shown_study(watcher) == shown_study(tab)
 }
 
 test "two tabs share the study, and neither's Undo erases the other's work" {
