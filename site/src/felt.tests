@@ -50,6 +50,15 @@ test "the dealer goes a street at a time, and then starts over" {
   }
 }
 
+test "the dealer doesn't keep dealing the same flop" {
+  tab = open_blank_study()
+  tab.click("Deal flop")
+  first = board(tab)
+  tab.click("Clear board")
+  tab.click("Deal flop")
+  expect board(tab).size == 3 and board(tab) != first
+}
+
 test "the arrows move about the deck, and stop at its edges" {
   tab = open_blank_study()
   tab.focus("king of spades")

@@ -1,5 +1,5 @@
 // The cards that are face up: the shared ones, and the two that the range is up against.
-import ./cards { Card }
+import ./cards { Card, deck }
 import ./combos { Combo }
 
 pub const flop_size = 3
@@ -52,6 +52,17 @@ pub fn Known.has(self, card: Card) -> Bool { @board.has(card) or @opponent.has(c
 pub fn Known.has_flop(self) -> Bool { @board.size >= flop_size }
 pub fn Known.is_full(self, zone: Zone) -> Bool { @cards_in(zone).size >= zone.capacity }
 pub fn Known.blocks(self, combo: Combo) -> Bool { @has(combo.high) or @has(combo.low) }
+
+// The cards that can still be dealt.
+pub fn Known.unseen(self) -> List<Card> {
+  claim every card: Card {
+    result.has(card) == not (@board.has(card) or @opponent.has(card))
+  }
+
+  prove every card: Card { deck[card.place()] == card }
+  prove every card: Card { deck.has(card) }
+  deck.filter(card => not @has(card))
+}
 
 // Returns false if the card is already face up, or the zone is full.
 pub fn Known.add(edit self, zone: Zone, card: Card) -> ignorable Bool {

@@ -2,7 +2,7 @@
 import router
 import storage
 import extra/undo { History }
-import ./cards { Card, deck }
+import ./cards { Card }
 import ./chart { Chart, Paint }
 import ./combos { Combo, all_combos }
 import ./examples { Example }
@@ -129,7 +129,7 @@ pub fn clear_board() {
 pub fn deal() {
   if @known.is_full(:board) { @study.known.clear_board() }
   for _ in 0..max(flop_size - @known.board.size, 1) {
-    unseen = deck.filter(card => not @known.has(card))
+    unseen = @known.unseen()
     @study.known.add(:board, unseen[Random.below(unseen.size)])
   }
 
