@@ -29,6 +29,12 @@ test "a range is written in its shortest runs" {
   expect tidy("AsKs AhKh AdKd AcKc AcKc") == "AKs"
 }
 
+test "a run takes the cells in line between its ends, and no others" {
+  expect tidy("J9s-75s") == "J9s, T8s, 97s, 86s, 75s"
+  expect tidy("63-85") == "85s, 74s, 63s, 85o, 74o, 63o"
+  expect tidy("K7o-K9o") == tidy("K9o K8o K7o")
+}
+
 test "a word that isn't a hand is named" {
   word = each(
     "A",

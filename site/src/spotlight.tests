@@ -1,5 +1,8 @@
-import test_tabs { BrowserTab, css }
-import ./page_helpers { open_blank_study, painted_counts, pick_cards, set_up_small_study }
+import test_tabs { BrowserTab, css, open_tab }
+import ./examples { Example }
+import ./page_helpers {
+  open_blank_study, open_example, painted_counts, pick_cards, set_up_small_study,
+}
 
 with test_tabs
 
@@ -25,6 +28,23 @@ test "a pinned total stays lit, and follows the cards until its row goes" {
   pick_cards(tab, "Qc")
   expect lit_texts(tab) == ["QJs 3/3"]
   pick_cards(tab, "2c")
+  expect tab.count(css(".cell.lit, .cell.dim")) == 0
+}
+
+test "a verdict card's light goes when its flop does, whether it's pinned or pointed at" {
+  tab = open_blank_study()
+  set_up_small_study(tab)
+  if each(true, false) { tab.click("Raise: Strong, 12") } else { tab.hover("Raise: Strong, 12") }
+  expect lit_texts(tab) == ["AA 6/6", "AKs 3/3", "KK 3/3"]
+  tab.press("ctrl+z")
+  expect tab.count(css(".verdict")) == 0 and tab.count(css(".cell.lit, .cell.dim")) == 0
+}
+
+test "opening an example unpins" {
+  tab = open_tab("/")
+  tab.click("Chart: Set, 9")
+  expect tab.count(css(".cell.lit")) == 3
+  open_example(tab, Example.bluffs)
   expect tab.count(css(".cell.lit, .cell.dim")) == 0
 }
 

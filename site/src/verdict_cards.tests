@@ -62,3 +62,13 @@ test "on a paired board, trips are strong and a small pocket pair is weak" {
     "Fold 6 Nothing strong Strong 0 Medium 6 Weak, drawing 0 Weak, no draw 0",
   ]
 }
+
+test "verdicts wait for the whole flop, and the page says when one card makes a straight" {
+  tab = open_blank_study()
+  pick_cards(tab, "As2d")
+  expect tab.count(css(".verdict")) == 0
+  pick_cards(tab, "3c")
+  expect tab.count(css(".verdict")) == 3
+  pick_cards(tab, "5h")
+  expect tab.has_text(css(".verdicts"), "One card makes a straight here")
+}
