@@ -18,8 +18,8 @@ pub spec fn has_draw(combo: Combo, board: [Card], draw: Draw) -> Bool {
   cards = [combo.high, combo.low] + board
   to_flush = falls_short(cards, :flush) and has_own_suit(combo, cards, 4)
   to_straight = falls_short(cards, :straight) and any rank: Rank { is_out(rank, cards, board) }
-  has_two_outs = any first: Rank {
-    any second: Rank {
+  has_two_outs = any first in 2..=ace {
+    any second in 2..=ace {
       first != second and is_out(first, cards, board) and is_out(second, cards, board)
     }
   }
@@ -67,6 +67,8 @@ pub fn find_draws(combo: Combo, board: [Card]) -> List<Draw> {
   category = best_category(cards)
   suited = if Category.flush.is_above(category) { longest_own_suit(combo, cards) } else { 0 }
   outs = if Category.straight.is_above(category) { straight_outs(cards, board).size } else { 0 }
+
+  // The proof takes the draws one at a time.
   prove cards == [combo.high, combo.low] + board
   prove falls_short(cards, :flush) == Category.flush.is_above(category)
   prove falls_short(cards, :straight) == Category.straight.is_above(category)
@@ -76,6 +78,7 @@ pub fn find_draws(combo: Combo, board: [Card]) -> List<Draw> {
   prove (outs >= 2) == has_draw(combo, board, :open_ended)
   prove (outs == 1) == has_draw(combo, board, :gutshot)
   prove (suited == 4 and outs > 0) == has_draw(combo, board, :flush_and_straight)
+
   Draw.all.filter(draw => match draw {
     :flush_and_straight => suited == 4 and outs > 0
     :flush => suited == 4

@@ -197,7 +197,6 @@ pub fn one_card_threat(board: [Card]) -> Category? {
     }
 
   prove every card: Card { deck[card.place()] == card }
-  prove every card: Card { deck.has(card) }
   if Suit.all.any(suit => board.count(card => card.suit == suit) >= 4) { return :flush }
   if deck.any(card => completes_straight(card, board)) { return :straight }
   none
@@ -264,13 +263,8 @@ pub proof fn bluff_is_always_weak(combo: Combo, board: [Card]) {
   }
 
   cards = combo.and_board(board)
-  prove every rank: Rank {
-    copies(cards, rank) < 2 or copies(cards, rank) == copies(board, rank)
-  }
-
   values_are_outlined(combo, board, poker.value(cards), poker.value(board))
   if Category.straight.is_above(best_category(cards)) {
     prove best_hand(combo, board) is :on_board | :ace_high | :miss
-    prove Category.straight.is_above(best_category(board))
   }
 }

@@ -60,7 +60,6 @@ pub fn Known.unseen(self) -> List<Card> {
   }
 
   prove every card: Card { deck[card.place()] == card }
-  prove every card: Card { deck.has(card) }
   deck.filter(card => not @has(card))
 }
 

@@ -202,6 +202,7 @@ pub fn value(cards: [Card]) -> Value {
     cards.filter(card => card.suit == suit).size == cards.count(card => card.suit == suit)
   }
 
+  // A straight flush is in the suit of the flush.
   prove every suit: Suit {
     every top: Rank {
       if has_run(cards.filter(card => card.suit == suit), top) {
@@ -210,11 +211,6 @@ pub fn value(cards: [Card]) -> Value {
     }
   } by {
     run_takes_five_cards(cards.filter(card => card.suit == suit), top)
-  }
-
-  prove if cards.size <= 7 and category == :flush { settles_ties(cards, :flush, ranks) }
-  prove if cards.size <= 7 and category == :straight_flush {
-    settles_ties(cards, :straight_flush, ranks)
   }
 
   Value { category, ranks }
@@ -235,13 +231,6 @@ fn group_ranks(cards: [Card], sizes: [Int]) -> List<Rank> {
 
 proof fn run_takes_five_cards(cards: [Card], top: Int) {
   claim if has_run(cards, top) { cards.size >= 5 }
-
-  prove cards.count(card => card.rank == top)
-      + cards.count(card => card.rank == top - 1)
-      + cards.count(card => card.rank == top - 2)
-      + cards.count(card => card.rank == top - 3)
-      + cards.count(card => card.rank == if top == 5 { ace } else { top - 4 })
-    <= cards.size
 }
 
 fn straight_ranks(cards: [Card]) -> List<Rank> {

@@ -12,8 +12,9 @@ proof fn values_are_outlined(combo: Combo, board: [Card], value: Value, shared: 
   claim if board.size <= 5 { are_outlined(combo, board, value, shared) }
 
   if board.size <= 5 {
-    prove combo.and_board(board) == [combo.high, combo.low] + board
     value_outlines(combo.and_board(board), value)
+
+    // The same goes for the board by itself.
     value_outlines(board, shared)
     more_cards_keep([combo.high, combo.low], board, shared.category)
   }
@@ -55,6 +56,7 @@ proof fn value_outlines(cards: [Card], found: Value) {
     and poker.settles_ties(cards, found.category, found.ranks)
   claim is_outlined_by(cards, found)
 
+  // The cards make no better category, which limits how many of a rank there can be.
   prove makes(cards, found.category)
   prove Int(found.category) >= Int(Category.pair) or not makes(cards, :pair)
   prove Int(found.category) >= Int(Category.two_pair) or not makes(cards, :two_pair)
@@ -74,5 +76,8 @@ proof fn value_outlines(cards: [Card], found: Value) {
 
 // More cards never spoil a hand.
 proof fn more_cards_keep(more: [Card], cards: [Card], category: Category) {
-  claim if makes(cards, category) { makes(more + cards, category) } by { cases category }
+  claim if makes(cards, category) { makes(more + cards, category) } by {
+    // Taking the categories one at a time keeps this proof quick.
+    cases category
+  }
 }
