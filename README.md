@@ -18,32 +18,45 @@ A web page for studying Texas hold'em ranges. Paint raise, call or fold onto the
 
 - A cell can be unpainted, which leaves it out of the range. The tables count both the range and the whole chart.
 - The known cards are the board's and the opponent's.
-- Top pair or better is strong, second pair is medium, and the rest is weak. A hand that's all on the board is weak, or medium if it's a straight or better. With four to a flush or a straight on the board, lesser hands drop a step. These are rules of thumb, and ignore kickers.
-- Draws are counted on the flop and the turn, and have to use one of the player's own cards. A double gutshot counts as open-ended.
-- The browser keeps one study, which its tabs share. A study from a link replaces it only once you change something, and Undo brings it back until the page is reloaded.
+- Top pair or better is strong, second pair is medium, and the rest is weak. A hand that's all on the board is weak, or medium if it's a straight or better. With four to a flush or a straight on the board, lesser hands drop a step. Two pair that includes the board's pair is graded by its other pair. These are rules of thumb, and ignore kickers. They don't always follow the showdown: on 2 2 Q 9 5, 95 is strong, and JJ beats it but is medium.
+- Draws are counted on the flop and the turn, and have to use one of the player's own cards. A double gutshot counts as open-ended. Nobody draws to a straight or a flush who has that or better. Two overcards count only where there's no pair, even on the board.
+- The browser keeps one study, which its tabs share. A study from a link replaces it only once you change something, and Undo brings it back until the page is reloaded or another tab changes the study. Undo keeps 200 steps.
 
 ## The rules that it keeps
 
-These are proved, for calls that return. The files are in site/src.
+These are proved. The files are in site/src.
 
 | Rule | Where |
 |-|-|
 | With no cards known, there are exactly 1,326 combinations. Every two cards are listed once, and a cell expands into just the combinations that belong to it. | combos, holdings |
 | A combination that contains a known card is never counted, and every other one is. No card is known twice. | holdings, known |
+| Adding a card or taking one back leaves every other card where it was, and clearing the board leaves the opponent's. The cards that can be dealt are just those that aren't known. | known |
 | Each remaining combination falls under exactly one best hand, so the best hands add up to the whole, for each action too. Draws have no part in that sum. | holdings, totals |
 | That hand's category, such as pair or flush, is the highest that its cards make by the rules of poker. | poker, hands |
-| A total and its lit cells count the same combinations, so the cells add up to it. Raise, call and fold add up to the range. | totals |
+| Its finer name, such as top pair, set, trips or the board's own hand, fits its cards. | `deserved_name` in hands |
+| It's graded strong, medium or weak as described above. Three of a kind or better, in a higher category than the board's, is never weak. Two cards that pair nothing, in a hand below a straight, always are. | `promised_strength` in hands, holdings |
+| A combination has exactly the draws that its cards give it, on the flop and on the turn, and has none at any other time. Only a flush draw, an open-ended draw or a gutshot counts as "drawing". | `has_draw` in draws, holdings, totals |
+| A combination is ahead of the opponent, tied or behind by the rules of poker, kickers included. It's compared exactly when there's a flop and the opponent has both cards. | `settles_ties` in poker, holdings |
+| A total, its lit cells and what "Paint as" is given are the same combinations. Each cell counts its own by their paint. Raise, call and fold add up to the range. | totals |
 | An action is said to hold only weak hands exactly when it holds some, and all of them are graded weak. | verdict |
+| A raise or a call is flagged exactly when it holds hands and none is strong. A fold never is. | verdict |
+| Each of an action's combinations is in exactly one of its four bands, so they add up to its heading. | verdict |
 | Painting changes the combinations that it's given, and no others. | chart |
+
+Where the proofs stop:
+
+- They cover the functions that work things out, and not the page that calls them and draws their answers.
+- They cover calls that return. Indexes and sums are checked at run time, and it's only tested that those checks never fail.
+- Names, grades, draws and kickers are proved against the definitions named in the table. Whether those are what a player means is tested: by examples, against every next card on sampled flops and turns, and against a plain version that tries every five of seven cards.
 
 These are only tested:
 
-- The finer names within a category, such as top pair or set, and the grading of strong, medium and weak. On a sample of boards, a hand that nothing beats is never called weak.
-- Draws, by examples and against every turn card on sampled flops.
-- Kickers and who's ahead, against a plain version that tries every five of seven cards.
-- Which combinations each row picks out, and the joining of two cards to the board. The claims share those small helpers with the code.
-- Range text, saving, links and undo.
-- All that the page draws, and its handlers. Page tests read back the tables, verdicts, lit cells and bars, and compare them with counts that were worked out by hand.
+- On a sample of boards, a hand that nothing beats is never called weak, and a weak hand never beats a strong one.
+- Which combinations each row or band picks out (`Group.has` and `Total.has`). The claims about totals share those small helpers with the code.
+- Range text, saving, links, undo and dealing.
+- What the page draws, and its handlers. Page tests read back the tables, verdicts, warnings, lit cells and bars, and compare them with counts that were worked out by hand.
+
+Nothing checks the guard against a context menu in mid-stroke, or the message for a browser that won't copy a link.
 
 ## Stet's parts
 
