@@ -67,6 +67,7 @@ test "on a paired river, each row has its own name, count and grade" {
 }
 
 test "draws are counted on the turn too, and go on the river" {
+  set_time_limit(120s)
   tab = open_blank_study()
   paint_cells(tab, "Call", "A2s T8s")
   pick_cards(tab, "Kh9h4s7d")

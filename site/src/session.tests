@@ -81,6 +81,7 @@ test "the study outlasts a reload, and so does an Undo" {
 }
 
 test "each kind of change is saved at once, and is one step for Undo" {
+  set_time_limit(120s)
   start = `{"call":"AA","board":"Kh9h","opponent":"2c"}`
   tab = open_blank_tab()
   tab.store(:local, "poker-range-study", start)

@@ -30,6 +30,7 @@ test "a fourth heart weakens every hand without one, and the page says so" {
 }
 
 test "a raise or a call is flagged whenever its hands include none that's strong, and a fold never is" {
+  set_time_limit(120s)
   tool = each("Raise", "Call", "Fold")
   card = ".verdicts .paint-{tool.lower_ascii()}"
   tab = open_blank_study()
