@@ -53,6 +53,12 @@ test "on a paired board, a hand is graded by what it adds" {
   expect strengths_on("9h9dKh4h2h", "As9s QsQd As4s") == [:medium, :weak, :weak]
 }
 
+test "two pair that loses to top pair isn't strong" {
+  // With the board's twos, Q3 has queens up and JJ has jacks up. Both beat nines and fives.
+  expect strengths_on("2s2dQc9h5s", "Qh5d Qh3d JsJh 9d5d") == [:strong, :strong, :medium, :medium]
+  expect strengths_on("2s3dQc9h5s", "9d5d") == [:strong]
+}
+
 test "a hand that's all on the board is weak, or medium from a straight up" {
   expect strengths_on(each("9s9d9c", "KsKd9c9h", "5h6h7h8h9s"), "3s2d") == [:weak]
   expect strengths_on(each("5s6d7c8h9s", "KhJh9h7h4h", "9s9d9c5h5s"), "3s2d") == [:medium]
