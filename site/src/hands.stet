@@ -268,3 +268,16 @@ pub proof fn bluff_is_always_weak(combo: Combo, board: [Card]) {
     prove best_hand(combo, board) is :on_board | :ace_high | :miss
   }
 }
+
+// Nor that one hand is stronger than another, unless it would win their showdown.
+pub proof fn grades_follow_the_showdown(ours: Combo, theirs: Combo, board: [Card]) {
+  require 3 <= board.size <= 5 and Category.straight.is_above(best_category(board))
+
+  spec our_value = poker.value(ours.and_board(board))
+  spec their_value = poker.value(theirs.and_board(board))
+
+  claim if best_hand(ours, board).strength(board) returns our_grade
+      and best_hand(theirs, board).strength(board) returns their_grade {
+    Int(our_grade) >= Int(their_grade) or our_value.beats(their_value)
+  }
+}

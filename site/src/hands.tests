@@ -83,7 +83,7 @@ test "a hand that nothing beats is never called weak" {
 }
 
 // The proofs cover only calls that return, so this also shows that no odd board makes naming panic.
-test "a weak hand never beats a strong one, on each shape of board" {
+test "a hand beats every hand with a lower grade, on each shape of board" {
   board = cards_of(
     each(
       "Ks7d2c",
@@ -101,18 +101,23 @@ test "a weak hand never beats a strong one, on each shape of board" {
       "KsKd5c5hAs",
       "3s3d3cKh9s",
       "3s3d3cKhKs",
+      "2h2dQh9h5h",
+      "5s6d7c8h9s",
+      "5h6h7h8h9s",
       "KhJh9h7h4h",
       "5h6h7h8h9h",
     )
   )
   possible = all_combos().filter(combo => not board.has(combo.high) and not board.has(combo.low))
   strengths = Hand.all.map(hand => hand.strength(board))
-  var strong = Set<Value>(), weak = Set<Value>()
+  var graded = Set<(Strength, Value)>()
   for combo in possible {
-    strength = strengths[Int(best_hand(combo, board))]
-    if strength == :strong { strong.add(poker.value(combo.and_board(board))) }
-    if strength == :weak { weak.add(poker.value(combo.and_board(board))) }
+    graded.add((strengths[Int(best_hand(combo, board))], poker.value(combo.and_board(board))))
   }
 
-  expect not weak.any(lesser => strong.any(greater => lesser.beats(greater)))
+  for (grade, value) in graded {
+    expect graded.all(
+      ((other_grade, other)) => Int(grade) >= Int(other_grade) or value.beats(other)
+    )
+  }
 }
