@@ -18,7 +18,7 @@ A web page for studying Texas hold'em ranges. Paint raise, call or fold onto the
 
 - A cell can be unpainted, which leaves it out of the range. The tables count both the range and the whole chart.
 - The known cards are the board's and the opponent's.
-- Top pair or better is strong, second pair is medium, and the rest is weak. A hand that's all on the board is weak, or medium if it's a straight or better. With four to a flush or a straight on the board, lesser hands drop a step. Two pair that includes the board's pair is graded by its other pair. These are rules of thumb, and ignore kickers. They don't always follow the showdown: on 2 2 Q 9 5, 95 is strong, and JJ beats it but is medium.
+- Top pair or better is strong, second pair is medium, and the rest is weak. A hand that's all on the board is weak, or medium if it's a straight or better. With four to a flush or a straight on the board, lesser hands drop a step. Two pair that includes the board's pair is graded by its other pair. Two pair that loses to top pair, as 95 does on 2 2 Q 9 5, is a low two pair and is medium. These are rules of thumb, and ignore kickers.
 - Draws are counted on the flop and the turn, and have to use one of the player's own cards. A double gutshot counts as open-ended. Nobody draws to a straight or a flush who has that or better. Two overcards count only where there's no pair, even on the board.
 - The browser keeps one study, which its tabs share. A study from a link replaces it only once you change something, and Undo brings it back until the page is reloaded or another tab changes the study. Undo keeps 200 steps.
 
@@ -35,6 +35,7 @@ These are proved. The files are in site/src.
 | That hand's category, such as pair or flush, is the highest that its cards make by the rules of poker. | poker, hands |
 | Its finer name, such as top pair, set, trips or the board's own hand, fits its cards. | `deserved_name` in hands |
 | It's graded strong, medium or weak as described above. Three of a kind or better, in a higher category than the board's, is never weak. Two cards that pair nothing, in a hand below a straight, always are. | `promised_strength` in hands, holdings |
+| A hand beats every hand that has a lower grade, on any flop, turn or river that isn't a straight or better by itself. | `grades_follow_the_showdown` in hands |
 | A combination has exactly the draws that its cards give it, on the flop and on the turn, and has none at any other time. Only a flush draw, an open-ended draw or a gutshot counts as "drawing". | `has_draw` in draws, holdings, totals |
 | A combination is ahead of the opponent, tied or behind by the rules of poker, kickers included. It's compared exactly when there's a flop and the opponent has both cards. | `settles_ties` in poker, holdings |
 | A total, its lit cells and what "Paint as" is given are the same combinations. Each cell counts its own by their paint. Raise, call and fold add up to the range. | totals |
@@ -51,7 +52,7 @@ Where the proofs stop:
 
 These are only tested:
 
-- On a sample of boards, a hand that nothing beats is never called weak, and a weak hand never beats a strong one.
+- On a sample of boards, a hand that nothing beats is never called weak, and grades follow the showdown where the board is a straight or better.
 - Which combinations each row or band picks out (`Group.has` and `Total.has`). The claims about totals share those small helpers with the code.
 - Range text, saving, links, undo and dealing.
 - What the page draws, and its handlers. Page tests read back the tables, verdicts, warnings, lit cells and bars, and compare them with counts that were worked out by hand.

@@ -66,6 +66,12 @@ test "on a paired river, each row has its own name, count and grade" {
   expect tab.texts(css(".hands .name:has(.band-weak)")) == ["Low pair + board pair", "Board's pair"]
 }
 
+test "a two pair that loses to top pair has its own row, and can't save a call from its flag" {
+  tab = open_tab("/#study=Q5/95///2s2dQc9h5s")
+  expect tab.is_visible("Chart: Two pair, 18") and tab.is_visible("Call: Low two pair, 9")
+  expect tab.texts(css(".verdict")) == ["Only strong hands", "Nothing strong", "No hands"]
+}
+
 test "draws are counted on the turn too, and go on the river" {
   set_time_limit(120s)
   tab = open_blank_study()

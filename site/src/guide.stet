@@ -38,8 +38,9 @@ view Terms() {
     </li>
   </ul>
   <p>
-    "A pair on the board belongs to everyone, so it adds nothing. With four to a flush or a straight "
-    "on the board, lesser hands drop a step. These are rules of thumb, and ignore kickers."
+    "A pair on the board belongs to everyone, so it adds nothing. It does let top pair beat a low "
+    "two pair, which is medium. With four to a flush or a straight on the board, lesser hands drop "
+    "a step. These are rules of thumb, and ignore kickers."
   </p>
   <h3>"Warnings"</h3>
   <p>"A raise or a call with no strong hand is flagged, since an opponent can safely attack it."</p>

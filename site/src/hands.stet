@@ -23,6 +23,7 @@ pub table Hand          | label: Str                 | category: Category? | usu
   two_pair              | "Two pair"                 | :two_pair           | :strong
   overpair_and_board    | "Overpair + board pair"    | :two_pair           | :strong
   top_pair_and_board    | "Top pair + board pair"    | :two_pair           | :strong
+  low_two_pair          | "Low two pair"             | :two_pair           | :medium
   second_pair_and_board | "Second pair + board pair" | :two_pair           | :medium
   low_pair_and_board    | "Low pair + board pair"    | :two_pair           | :weak
   pocket_pair           | "Pocket pair"              | :pair               | :medium
@@ -46,7 +47,11 @@ spec fn deserved_name(combo: Combo, board: [Card], value: Value, shared: Value) 
     :pair if board.is_empty() => :pocket_pair
     :pair => by_height(first, board, :overpair, :top_pair, :second_pair, :low_pair)
     :two_pair if first_shared == 2 and second_shared == 2 => :on_board
-    :two_pair if first_shared < 2 and second_shared < 2 => :two_pair
+    :two_pair if first_shared < 2 and second_shared < 2 => if loses_to_top_pair(first, board) {
+      :low_two_pair
+    } else {
+      :two_pair
+    }
     :two_pair => by_height(
       if first_shared < 2 { first } else { second },
       board,
@@ -78,6 +83,11 @@ spec fn by_height(
   if every card in board { card.rank < pair } { return over }
   if every card in board { card.rank <= pair } { return top }
   if has_two_ranks_above(pair, board) { low } else { second }
+}
+
+// On a paired board, top pair is two pair as well.
+spec fn loses_to_top_pair(higher_pair: Int, board: [Card]) -> Bool {
+  makes(board, :pair) and any card in board { card.rank > higher_pair }
 }
 
 spec fn has_two_ranks_above(rank: Int, board: [Card]) -> Bool {
@@ -153,13 +163,14 @@ fn height_of_pair(rank: Rank, board: [Card]) -> Height {
 }
 
 // Everyone shares a pair that's on the board, so two pair that includes it is judged by the other.
+// Two pair that doesn't include it is low if it loses to top pair.
 fn kind_of_two_pair(ranks: [Rank], board: [Card]) -> Hand {
   proved require ranks.size == 2
   spec is_first_own = board.count(card => card.rank == ranks[0]) < 2
   spec is_second_own = board.count(card => card.rank == ranks[1]) < 2
   claim result
     == if is_first_own == is_second_own {
-      :two_pair
+      if loses_to_top_pair(ranks[0], board) { :low_two_pair } else { :two_pair }
     } else {
       by_height(
         if is_first_own { ranks[0] } else { ranks[1] },
@@ -173,8 +184,13 @@ fn kind_of_two_pair(ranks: [Rank], board: [Card]) -> Hand {
 
   match ranks.filter(rank => board.count(card => card.rank == rank) < 2) {
     [own] => height_of_pair(own, board).with_board_pair
+    _ if is_paired(board) and board.any(card => card.rank > ranks[0]) => :low_two_pair
     else => :two_pair
   }
+}
+
+fn is_paired(board: [Card]) -> Bool {
+  board.any(card => board.count(other => other.rank == card.rank) >= 2)
 }
 
 spec fn has_four_suited(board: [Card]) -> Bool {
@@ -218,7 +234,7 @@ spec fn promised_strength(hand: Hand, category: Category, board: [Card]) -> Stre
   match hand {
     :miss | :ace_high | :low_pair | :low_pair_and_board => :weak
     :on_board if is_below_straight => :weak
-    :on_board | :second_pair | :second_pair_and_board | :pocket_pair => if drops {
+    :on_board | :second_pair | :second_pair_and_board | :low_two_pair | :pocket_pair => if drops {
       :weak
     } else {
       :medium
@@ -280,4 +296,9 @@ pub proof fn grades_follow_the_showdown(ours: Combo, theirs: Combo, board: [Card
       and best_hand(theirs, board).strength(board) returns their_grade {
     Int(our_grade) >= Int(their_grade) or our_value.beats(their_value)
   }
+
+  shared = poker.value(board)
+  values_are_outlined(ours, board, our_value, shared)
+  values_are_outlined(theirs, board, their_value, shared)
+  names_follow_values(ours, theirs, board, our_value, their_value, shared)
 }

@@ -81,3 +81,74 @@ proof fn more_cards_keep(more: [Card], cards: [Card], category: Category) {
     cases category
   }
 }
+
+spec fn deserved_grade(combo: Combo, board: [Card], value: Value, shared: Value) -> Strength {
+  promised_strength(deserved_name(combo, board, value, shared), value.category, board)
+}
+
+proof fn names_follow_values(
+  ours: Combo,
+  theirs: Combo,
+  board: [Card],
+  our_value: Value,
+  their_value: Value,
+  shared: Value,
+) {
+  require 3 <= board.size <= 5 and Category.straight.is_above(shared.category)
+  require are_outlined(ours, board, our_value, shared)
+  require are_outlined(theirs, board, their_value, shared)
+
+  spec is_stronger = Int(deserved_grade(ours, board, our_value, shared))
+    < Int(deserved_grade(theirs, board, their_value, shared))
+
+  claim if is_stronger { our_value.beats(their_value) }
+
+  own_two_pair_is_high(ours, board, our_value, shared)
+
+  prove if is_stronger { Int(our_value.category) >= Int(their_value.category) }
+  prove if is_stronger and our_value.category == their_value.category {
+    our_value.category is :pair | :two_pair
+  }
+
+  prove if is_stronger and our_value.category == :pair and their_value.category == :pair {
+    our_value.ranks[0] > their_value.ranks[0]
+  }
+
+  prove if is_stronger and our_value.category == :two_pair and their_value.category == :two_pair {
+    our_value.ranks[0] >= their_value.ranks[0]
+  }
+
+  prove if is_stronger
+      and our_value.category == :two_pair
+      and their_value.category == :two_pair
+      and our_value.ranks[0] == their_value.ranks[0] {
+    our_value.ranks[1] > their_value.ranks[1]
+  }
+}
+
+// A board that has a pair and a card of each of the player's pairs has room for only one more card.
+proof fn own_two_pair_is_high(combo: Combo, board: [Card], value: Value, shared: Value) {
+  require board.size <= 5 and are_outlined(combo, board, value, shared)
+
+  spec first = value.ranks.get(0) else 0
+  spec second = value.ranks.get(1) else 0
+  spec is_own =
+    value.category == :two_pair and copies(board, first) < 2 and copies(board, second) < 2
+
+  claim if is_own and shared.category != :high_card {
+    shared.category == :pair and shared.ranks[0] < second and not has_two_ranks_above(first, board)
+  }
+
+  if is_own and shared.category != :high_card {
+    prove copies(board, first) == 1 and copies(board, second) == 1
+    prove shared.category == :pair
+    paired = shared.ranks[0]
+    prove paired < second
+    prove copies(board, paired)
+        + copies(board, second)
+        + copies(board, first)
+        + board.count(card => card.rank > first)
+      <= board.size
+    prove if has_two_ranks_above(first, board) { board.count(card => card.rank > first) >= 2 }
+  }
+}
