@@ -69,6 +69,16 @@ test "after a second link, Undo brings back one's own study, and doesn't save th
   expect painted_cells(tab) == "22"
 }
 
+test "one's own study is still the saved one when Undo or Redo comes back to a link's" {
+  tab = open_blank_study()
+  paint_cells(tab, "Call", "22")
+  tab.visit("/#study=KK+////")
+  for button in each(["Undo", "Redo"], ["Deal flop", "Undo"]) { tab.click(button) }
+  expect painted_cells(tab) == "AA KK" and tab.count(css(".zone .face")) == 0
+  tab.close()
+  expect painted_cells(open_tab("/")) == "22"
+}
+
 test "a change to a shared study outlasts a reload" {
   tab = open_tab("/#study=KK+////")
   paint_cells(tab, "Call", "22")
