@@ -79,6 +79,20 @@ test "one's own study is still the saved one when Undo or Redo comes back to a l
   expect painted_cells(open_tab("/")) == "22"
 }
 
+test "a link that Undo came back to is in the address, and can be left by Back without losing Redo" {
+  tab = open_blank_study()
+  paint_cells(tab, "Call", "22")
+  tab.visit("/#study=KK+,AKs////")
+  paint_cells(tab, "Call", "33")
+  tab.click("Undo")
+  expect painted_cells(open_tab(tab.address(), browser: "friend")) == "AA AKs KK"
+  tab.back()
+  expect painted_cells(tab) == "22"
+  tab.click("Redo")
+  tab.click("Redo")
+  expect painted_cells(tab) == "AA AKs KK 33"
+}
+
 test "a change to a shared study outlasts a reload" {
   tab = open_tab("/#study=KK+////")
   paint_cells(tab, "Call", "22")

@@ -8,6 +8,7 @@ import ./combos { Combo, all_combos }
 import ./examples { Example }
 import ./holdings { find_holdings }
 import ./known { Zone, flop_size }
+import ./links { write_link }
 import ./study { Study, Written }
 
 live saved =
@@ -15,12 +16,15 @@ live saved =
 
 var study = @saved.value
 
-// The study as the last step left it. That's behind `study` only in the middle of a stroke.
-var settled = @saved.value
-var history = History<Study>.new(max_steps: 200)
+// A study that came from a link and is unchanged isn't saved. Its step has the student's `own`,
+// which is saved instead, even when it's Undo or Redo that comes back to the link.
+type Step { study: Study, own: Study? = none }
 
-// Whether the study came from a link and is unchanged. Such a study isn't saved.
-var is_visiting = false
+// The last step. That's behind `study` only in the middle of a stroke.
+var settled = Step { study: @saved.value }
+var history = History<Step>.new(max_steps: 200)
+
+live is_visiting = @settled.own is not none
 
 // What Undo goes back to if the visit ends with no change.
 var history_before_visit = @history
@@ -35,20 +39,27 @@ pub fn written() -> Written { @study.written() }
 
 // Makes one step, for Undo, of all that has changed since the last.
 pub fn end_step() {
-  if @study == @settled { return }
+  if @study == @settled.study { return }
   @history.record(@settled)
-  settle()
+  settle(Step { study: @study })
 }
 
-fn settle() {
-  @settled = @study
-  @saved.set(@study)
-  if @is_visiting {
-    @is_visiting = false
+fn show(step: Step) { (@study, @settled) = (step.study, step) }
 
-    // A reload would otherwise open the link again, and hide the change.
+// The address follows, so that a reload shows the same study.
+fn settle(step: Step) {
+  if step.own is not none {
+    // Leaving the link by Back is then the same as by one more Undo.
+    var left = copy step
+    @history_before_visit = @history
+    @history_before_visit.undo(edit left)
+    router.replace("/#{write_link(step.study.written())}")
+  } else if @is_visiting {
     router.replace("/")
   }
+
+  show(step)
+  @saved.set(step.own else step.study)
 }
 
 // The history goes too, or Undo would erase another tab's work.
@@ -56,36 +67,39 @@ fn follow_saved() {
   @history.clear()
   @history_before_visit.clear()
   if @is_visiting {
-    @history.record(@saved.value)
+    @history.record(Step { study: @saved.value })
+    @settled.own = @saved.value
   } else {
-    (@study, @settled) = (@saved.value, @saved.value)
+    show(Step { study: @saved.value })
   }
 }
 
 pub fn visit(shared: Study) {
-  // An earlier link's study isn't a step, or Undo would save it over the student's own.
+  // One link takes the place of another, so that a single Undo brings back the student's own.
   if not @is_visiting {
     @history_before_visit = @history
     @history.record(@settled)
   }
 
-  (@study, @settled, @is_visiting) = (shared, shared, true)
+  show(Step { study: shared, own: @saved.value })
 }
 
 pub fn end_visit() {
   if not @is_visiting { return }
   @history = @history_before_visit
-  (@study, @settled, @is_visiting) = (@saved.value, @saved.value, false)
+  show(Step { study: @saved.value })
 }
 
 pub fn step_back() {
   end_step()
-  if @history.undo(edit @study) { settle() }
+  var step = copy @settled
+  if @history.undo(edit step) { settle(step) }
 }
 
 pub fn step_forward() {
   end_step()
-  if @history.redo(edit @study) { settle() }
+  var step = copy @settled
+  if @history.redo(edit step) { settle(step) }
 }
 
 pub fn open(other: Study) {

@@ -1,7 +1,13 @@
-import test_tabs { open_tab }
-import ./page_helpers { open_blank_study, paint_cells, painted_cells }
+import json
+import test_tabs { BrowserTab, open_blank_tab }
+import ./combos { all_cells }
+import ./notation { read_range }
+import ./page_helpers { painted_cells }
+import ./study { Study }
 
 with test_tabs
+
+const key = "poker-range-study"
 
 table Link | range: Str {
   aces     | "AA"
@@ -12,15 +18,27 @@ type Move = open(Link) | back | undo | redo | paint | paint_in_another_tab
 type Moves = List<Move> where it.size <= 7
 
 // Each move has a cell of its own to paint, so only an unchanged link shows just that link's range.
-const fresh_cells: List<Text> = ["TT", "99", "88", "77", "66", "55", "44", "33"]
+const fresh_cells: List<Text> = ["TT", "99", "88", "77", "66", "55", "44"]
 
 fn is_a_link(cells: Str) -> Bool { Link.all.any(link => link.range == cells) }
 
-fn check_what_is_saved(moves: [Move]) {
-  tab = open_blank_study()
-  paint_cells(tab, "Call", "22")
-  other = open_tab("/")
-  var pages_behind = 0
+fn saved_study(tab: BrowserTab) -> Study {
+  json.try_decode<Study>(tab.stored(:local, key) else "") else panic("no study is saved")
+}
+
+fn saved_cells(tab: BrowserTab) -> Text {
+  chart = saved_study(tab).chart
+  painted = all_cells.filter(cell => chart.paint_of(cell.combos()[0]) != :blank)
+  painted.map(cell => cell.name()).join(" ")
+}
+
+test "an unchanged link is never saved, and all else is, whatever the student does" (moves: Moves) {
+  set_time_limit(120s)
+  tab = open_blank_tab()
+  tab.store(:local, key, `{"call":"22"}`)
+  tab.visit("/")
+  tab.visit("/#study=AA////")
+  var pages_behind = 1
   for i, move in moves {
     match move {
       :open(link) => if not tab.address().contains(link.range) {
@@ -34,10 +52,14 @@ fn check_what_is_saved(moves: [Move]) {
       :undo => tab.press("ctrl+z")
       :redo => tab.press("ctrl+shift+z")
       :paint => tab.press_in(fresh_cells[i], "enter")
-      :paint_in_another_tab => other.press_in(fresh_cells[i], "enter")
+      :paint_in_another_tab => {
+        var theirs = saved_study(tab)
+        theirs.chart.paint(read_range(fresh_cells[i]), :fold)
+        tab.store(:local, key, json.encode(theirs))
+      }
     }
 
-    (shown, saved) = (painted_cells(tab), painted_cells(other))
+    (shown, saved) = (painted_cells(tab), saved_cells(tab))
     expect not is_a_link(saved)
     expect is_a_link(shown) or shown == saved
 
@@ -45,12 +67,7 @@ fn check_what_is_saved(moves: [Move]) {
     expect tab.address().contains("#") == is_a_link(shown)
   }
 
-  saved = painted_cells(other)
+  own = saved_cells(tab)
   if is_a_link(painted_cells(tab)) { tab.press("ctrl+z") }
-  expect painted_cells(tab) == saved and painted_cells(other) == saved
-}
-
-test "an unchanged link is never saved, and all else is, whatever the student does" (moves: Moves) {
-  set_time_limit(120s)
-  check_what_is_saved([Move.open(:aces)] + moves)
+  expect painted_cells(tab) == own and saved_cells(tab) == own
 }
