@@ -1,5 +1,7 @@
-import test_tabs
-import ./page_helpers { open_blank_study, painted_cells, painted_counts, set_up_small_study }
+import test_tabs { open_tab }
+import ./page_helpers {
+  open_blank_study, paint_cells, painted_cells, painted_counts, set_up_small_study,
+}
 
 with test_tabs
 
@@ -27,4 +29,23 @@ test "a mistake is named, and a draft that's canceled is forgotten" {
   expect painted_cells(tab) == ""
   tab.click("Text")
   expect tab.value("Raise range") == ""
+}
+
+test "text doesn't erase what another tab painted while it was being typed" {
+  tab = open_blank_study()
+  tab.click("Text")
+  paint_cells(open_tab("/"), "Call", "33")
+  tab.type("Raise range", "AA")
+  tab.click("Paint the chart")
+  expect painted_cells(tab) == "AA 33"
+}
+
+test "after Back from a link, its text doesn't replace one's own chart" {
+  tab = open_blank_study()
+  paint_cells(tab, "Call", "22")
+  tab.visit("/#study=KK+////")
+  tab.click("Text")
+  tab.back()
+  tab.click("Paint the chart")
+  expect painted_cells(tab) == "22"
 }
