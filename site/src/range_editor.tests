@@ -1,7 +1,11 @@
-import test_tabs { open_tab }
+import json
+import test_tabs { open_blank_tab, open_tab }
+import ./combos { all_combos }
 import ./page_helpers {
   open_blank_study, paint_cells, painted_cells, painted_counts, set_up_small_study,
 }
+
+import ./study { Study }
 
 with test_tabs
 
@@ -48,4 +52,31 @@ test "after Back from a link, its text doesn't replace one's own chart" {
   tab.back()
   tab.click("Paint the chart")
   expect painted_cells(tab) == "22"
+}
+
+test "a hand takes its paint from the text if that was changed, and otherwise keeps the newest" {
+  set_time_limit(120s)
+
+  // Each way to paint a hand at first, in the text and in another tab gets a combination of its
+  // own.
+  var at_first = Study {}, typed = Study {}, newest = Study {}, expected = Study {}
+  for i, combo in all_combos()[..64] {
+    (was, ours, theirs) = (Paint.all[i / 16], Paint.all[i / 4 % 4], Paint.all[i % 4])
+    at_first.chart.paint([combo], was)
+    typed.chart.paint([combo], ours)
+    newest.chart.paint([combo], theirs)
+    expected.chart.paint([combo], if ours == was { theirs } else { ours })
+  }
+
+  tab = open_blank_tab()
+  tab.store(:local, "poker-range-study", json.encode(at_first))
+  tab.visit("/")
+  tab.click("Text")
+  tab.store(:local, "poker-range-study", json.encode(newest))
+  text = typed.written()
+  tab.type("Raise range", text.raise)
+  tab.type("Call range", text.call)
+  tab.type("Fold range", text.fold)
+  tab.click("Paint the chart")
+  expect tab.stored(:local, "poker-range-study") == json.encode(expected)
 }
