@@ -20,6 +20,7 @@ A web page for studying Texas hold'em ranges. Paint raise, call or fold onto the
 - The known cards are the board's and the opponent's.
 - Top pair or better is strong, second pair is medium, and the rest is weak. A hand that's all on the board is weak, or medium if it's a straight or better. With four to a flush or a straight on the board, lesser hands drop a step. Two pair that includes the board's pair is graded by its other pair. Two pair that loses to top pair, as 95 does on 2 2 Q 9 5, is a low two pair and is medium. These are rules of thumb, and ignore kickers.
 - Draws are counted on the flop and the turn, and have to use one of the player's own cards. A double gutshot counts as open-ended. Nobody draws to a straight or a flush who has that or better. Two overcards count only where there's no pair, even on the board.
+- Text repaints only the hands that you changed in it, so what another tab painted meanwhile stays.
 - The browser keeps one study, which its tabs share. A study from a link replaces it only once you change something, and undoing that change puts it back. Undo lasts until the page is reloaded or closed, or another tab changes the study, and after that a study that was replaced is gone. Undo keeps 200 steps.
 
 ## The rules that it keeps
@@ -42,7 +43,7 @@ These are proved. The files are in site/src.
 | An action is said to hold only weak hands exactly when it holds some, and all of them are graded weak. | verdict |
 | A raise or a call is flagged exactly when it holds hands and none is strong. A fold never is. | verdict |
 | Each of an action's combinations is in exactly one of its four bands, so they add up to its heading. | verdict |
-| Painting changes the combinations that it's given, and no others. | chart |
+| Painting changes the combinations that it's given, and no others. Applying the changes between two charts, as Text does, repaints just the combinations that differ. | chart |
 
 Where the proofs stop:
 

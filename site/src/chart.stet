@@ -23,3 +23,15 @@ pub fn Chart.paint(edit self, combos: [Combo], paint: Paint) {
 
   for combo in combos { @paints[combo.id()] = paint }
 }
+
+// Makes the same changes here as turned `before` into `after`.
+pub fn Chart.copy_changes(edit self, before: Chart, after: Chart) {
+  claim every combo: Combo {
+    is_changed = after.paint_of(combo) != before.paint_of(combo)
+    @paint_of(combo) == if is_changed { after.paint_of(combo) } else { old @paint_of(combo) }
+  }
+
+  for id, paint in after.paints {
+    if paint != before.paints[id] { @paints[id] = paint }
+  }
+}

@@ -5,12 +5,13 @@ import ./notation { read_range }
 import ./session
 
 pub view RangeEditor(on.close) {
+  var chart_at_first = session.chart
   var draft = session.written()
   live edited = @draft.study()
 
   fn apply() {
     study = @edited else return
-    session.replace_chart(study.chart)
+    session.copy_changes(@chart_at_first, study.chart)
     on.close()
   }
 

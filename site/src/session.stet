@@ -107,7 +107,11 @@ pub fn open(other: Study) {
   end_step()
 }
 
-pub fn replace_chart(other: Chart) { open(Study { ..@study, chart: other }) }
+// The chart may have changed since `before` was copied from it, and that work has to stay.
+pub fn copy_changes(before: Chart, after: Chart) {
+  @study.chart.copy_changes(before, after)
+  end_step()
+}
 
 // The caller ends the step when the stroke is over.
 pub fn extend_stroke(combos: [Combo], color: Paint) {
