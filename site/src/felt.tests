@@ -90,3 +90,12 @@ test "the opponent's cards stay, and still block, while the board is dealt and c
     expect opponent(tab) == ["A ♠", "K ♠"] and combos_left(tab) == unseen * (unseen - 1) / 2
   }
 }
+
+test "after New, the cards that are picked go to the board" {
+  tab = open_blank_study()
+  tab.click("Pick opponent card 1")
+  pick_cards(tab, "AsKs2c")
+  tab.click("New")
+  pick_cards(tab, "Qh9h8c")
+  expect board(tab) == ["Q ♥", "9 ♥", "8 ♣"] and opponent(tab) == []
+}
