@@ -1,5 +1,6 @@
-import test_tabs { BrowserTab, css }
-import ./page_helpers { open_blank_study, painted_counts, pick_cards }
+import test_tabs { BrowserTab, css, open_tab }
+import ./examples { Example }
+import ./page_helpers { open_blank_study, open_example, painted_counts, pick_cards }
 
 with test_tabs
 
@@ -98,4 +99,21 @@ test "after New, the cards that are picked go to the board" {
   tab.click("New")
   pick_cards(tab, "Qh9h8c")
   expect board(tab) == ["Q ♥", "9 ♥", "8 ♣"] and opponent(tab) == []
+}
+
+test "however the board starts over, the next pick goes to it" {
+  set_time_limit(120s)
+  tab = open_tab("/#study=////2c")
+  tab.click("Pick opponent card 1")
+
+  // The opponent is left with no card, one, two, or one of two.
+  pick_cards(tab, each("", "As", "AsKs", "AsKsKs"))
+  match each("New", "Clear board", "example", "link") {
+    "example" => open_example(tab, Example.button)
+    "link" => tab.visit("/#study=AA////")
+    button => tab.click(button)
+  }
+
+  pick_cards(tab, "Qh")
+  expect board(tab) == ["Q ♥"]
 }
