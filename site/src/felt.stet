@@ -10,6 +10,9 @@ var asked_for = Zone.board
 // The zone that the next card goes to.
 live target = if session.known.is_full(@asked_for) { Zone.board } else { @asked_for }
 
+// A choice of the opponent mustn't outlast the study that it was made in.
+pub fn pick_for_board() { @asked_for = :board }
+
 fn pick(card: Card) {
   if session.known.has(card) {
     take_back(card)
@@ -24,6 +27,11 @@ fn pick(card: Card) {
 fn take_back(card: Card) {
   @asked_for = if session.known.board.has(card) { :board } else { :opponent }
   session.remove_card(card)
+}
+
+fn clear_board() {
+  pick_for_board()
+  session.clear_board()
 }
 
 table deal_label(board_size: Int) -> Str {
@@ -44,7 +52,7 @@ pub view Felt() {
         <button
           class="ghost small"
           disabled={session.known.board.is_empty()}
-          on.click={session.clear_board()}
+          on.click={clear_board()}
         >
           "Clear board"
         </button>

@@ -117,3 +117,12 @@ test "however the board starts over, the next pick goes to it" {
   pick_cards(tab, "Qh")
   expect board(tab) == ["Q ♥"]
 }
+
+test "the opponent that was chosen in a link isn't chosen in one's own study" {
+  tab = open_blank_study()
+  tab.visit("/#study=AA////")
+  tab.click("Pick opponent card 1")
+  tab.back()
+  pick_cards(tab, "Qh")
+  expect board(tab) == ["Q ♥"]
+}

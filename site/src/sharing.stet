@@ -2,6 +2,7 @@
 import browser
 import router
 import widgets/toasts
+import ./felt
 import ./links { read_link, write_link }
 import ./session
 
@@ -23,6 +24,7 @@ pub action copy_link() {
 task follow_address {
   restart on router.fragment()
 
+  felt.pick_for_board()
   if read_link(router.fragment()) is some(shared) {
     session.visit(shared)
     toasts.show("This is a shared study. Your own is kept until you change this one.")

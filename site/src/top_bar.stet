@@ -2,6 +2,7 @@
 import icons { Icon }
 import widgets/menus
 import ./examples { Example }
+import ./felt
 import ./guide { Guide }
 import ./range_editor { RangeEditor }
 import ./session
@@ -11,6 +12,7 @@ import ./study { Study }
 
 fn start_from(study: Study) {
   spotlight.turn_off()
+  felt.pick_for_board()
   session.open(study)
 }
 
