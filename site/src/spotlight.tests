@@ -95,3 +95,13 @@ test "painting a total leaves alone its row's other actions, and the combination
   expect tab.value("Call range") == "33, KsKd, KsKc, KdKc"
   expect tab.value("Fold range") == "T9s, 72o"
 }
+
+test "on a small laptop, a draw's cells can be seen while it's pointed at" {
+  set_time_limit(120s)
+  tab = open_tab("/")
+  tab.resize(1366, 650)
+  tab.scroll_by(css(".felt"), 0.0, 2000.0)
+  tab.hover("Chart: Two overcards, 16")
+  expect tab.texts(css(".cell.lit b")) == ["AKs", "AKo"]
+  expect tab.bounding_box("AKs").y >= 0.0
+}
