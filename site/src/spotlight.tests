@@ -105,3 +105,23 @@ test "on a small laptop, a draw's cells can be seen while it's pointed at" {
   expect tab.texts(css(".cell.lit b")) == ["AKs", "AKo"]
   expect tab.bounding_box("AKs").y >= 0.0
 }
+
+test "beside the totals, the whole chart is in the window at the foot of the page" {
+  set_time_limit(120s)
+  tab = open_tab("/")
+  for width in [900, 1366, 1920] {
+    for height in [580, 650, 720, 750, 800, 1080] {
+      tab.resize(width, height)
+      tab.hover("Chart: Two overcards, 16")
+      tab.scroll_by("Chart: Two overcards, 16", 0.0, 2000.0)
+      box = tab.bounding_box(css(".chart"))
+      expect box.y >= 0.0 and box.y + box.height <= F64(height)
+      expect not tab.overflows_horizontally(css(".easel"))
+    }
+  }
+
+  // The suits under it can still be reached.
+  tab.resize(1366, 580)
+  tab.click(css(".combo:last-child"))
+  expect tab.attribute(css(".combo:last-child"), "aria-description") == "Raise"
+}
