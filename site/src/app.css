@@ -18,6 +18,11 @@ main {
 .easel { position: sticky; top: 8px }
 .easel, .findings { display: grid; grid-template-columns: minmax(0, 1fr); gap: 10px }
 
+/* In a short window this column has its own scroll, or the page's would hide the chart's top rows. */
+@media (width >= 900px) and (height < 740px) {
+  .easel { max-height: calc(100dvh - 16px); margin: -4px; padding: 4px; overflow-y: auto; grid-auto-rows: max-content }
+}
+
 /* On a phone the caption leaves for the foot of the screen, and the page mustn't jump. */
 .caption-slot { height: 40px; margin: -6px 0 }
 
