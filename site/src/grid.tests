@@ -42,3 +42,9 @@ test "a right click paints nothing" {
   tab.click("KK")
   expect painted_cells(tab) == "KK"
 }
+
+test "Alt and Left, which is the browser's Back, isn't taken for an arrow" {
+  tab = open_blank_study()
+  tab.press_in("AKs", "alt+left")
+  expect tab.is_focused("AKs")
+}
