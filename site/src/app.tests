@@ -138,6 +138,17 @@ test "a damaged link is refused" {
   expect painted_cells(tab) == "22" and tab.has_text(css(".toast"), "damaged")
 }
 
+test "the chart and the deck leave the browser's own chords alone" {
+  tab = open_blank_study()
+  start = each("QQ", "9 of hearts")
+  for modifier in ["alt", "ctrl", "meta"] {
+    for key in ["left", "right", "up", "down", "home", "end"] {
+      tab.press_in(start, "{modifier}+{key}")
+      expect tab.is_focused(start)
+    }
+  }
+}
+
 test "the guide opens and closes" {
   tab = open_tab("/")
   tab.click("Guide")
