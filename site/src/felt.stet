@@ -2,6 +2,7 @@
 import widgets/toasts
 import ./card_face { CardFace }
 import ./cards { Card, Suit, ace }
+import ./keys { is_chord }
 import ./known { Zone }
 import ./session
 
@@ -104,6 +105,7 @@ view Deck() {
   var focused = Card { rank: ace, suit: :spades }
 
   fn step(event: KeyEvent) {
+    if is_chord(event) { return }
     @focused = card_after_key(@focused, event.key) else return
     event.prevent_default()
     Window.focus("card-{@focused.place()}")

@@ -2,6 +2,7 @@
 import ./brush
 import ./chart { Paint }
 import ./combos { Cell, chart_side }
+import ./keys { is_chord }
 import ./paint_bar { PaintBar }
 import ./session
 import ./spotlight
@@ -57,6 +58,7 @@ fn activate(cell: Cell) {
 }
 
 fn step(event: KeyEvent) {
+  if is_chord(event) { return }
   @chosen = cell_after_key(@chosen, event.key) else return
   @hovered = none
   event.prevent_default()
