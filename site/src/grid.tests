@@ -48,3 +48,12 @@ test "Alt and Left, which is the browser's Back, isn't taken for an arrow" {
   tab.press_in("AKs", "alt+left")
   expect tab.is_focused("AKs")
 }
+
+test "after a right click on a cell, the arrows go on from that cell" {
+  tab = open_blank_study()
+  tab.right_click("QQ")
+  expect tab.is_focused("QQ")
+  tab.press("right")
+  tab.press("enter")
+  expect painted_cells(tab) == "QJs"
+}
