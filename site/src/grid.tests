@@ -57,3 +57,20 @@ test "after a right click on a cell, the arrows go on from that cell" {
   tab.press("enter")
   expect painted_cells(tab) == "QJs"
 }
+
+test "the cell that has the focus is the chosen one, however the focus came" {
+  set_time_limit(120s)
+  way = each("focus", "click", "right click", "enter")
+  tab = open_blank_study()
+  tab.click("Inspect tool")
+  for cell in ["QQ", "72o"] {
+    match way {
+      "focus" => tab.focus(cell)
+      "click" => tab.click(cell)
+      "right click" => tab.right_click(cell)
+      key => tab.press_in(cell, key)
+    }
+
+    expect tab.texts(css(".cell[aria-current=true][tabindex='0'] b")) == [cell]
+  }
+}
