@@ -108,6 +108,7 @@ view Square(cell: Cell, left: Tally, lit: Tally?) {
     aria-description="{@count} left: {left.raise} raise, {left.call} call, {left.fold} fold"
     aria-current={cell == @chosen}
     tabindex={if cell == @chosen { 0 } else { -1 }}
+    on.focus={@chosen = cell}
     on.click={if event.click_count == 0 { activate(cell) }}
   >
     <PaintBar tally={@shown} whole={@count}/>
