@@ -299,6 +299,8 @@ pub proof fn grades_follow_the_showdown(ours: Combo, theirs: Combo, board: [Card
 
   shared = poker.value(board)
   values_are_outlined(ours, board, our_value, shared)
+
+  // The same goes for their hand.
   values_are_outlined(theirs, board, their_value, shared)
   names_follow_values(ours, theirs, board, our_value, their_value, shared)
 }

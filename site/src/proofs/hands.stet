@@ -86,6 +86,7 @@ spec fn deserved_grade(combo: Combo, board: [Card], value: Value, shared: Value)
   promised_strength(deserved_name(combo, board, value, shared), value.category, board)
 }
 
+// A hand whose name has the higher grade has the higher value.
 proof fn names_follow_values(
   ours: Combo,
   theirs: Combo,
@@ -105,6 +106,7 @@ proof fn names_follow_values(
 
   own_two_pair_is_high(ours, board, our_value, shared)
 
+  // Within a category, only pairs and two pairs differ in grade, and they go by their own pair.
   prove if is_stronger { Int(our_value.category) >= Int(their_value.category) }
   prove if is_stronger and our_value.category == their_value.category {
     our_value.category is :pair | :two_pair
@@ -116,13 +118,6 @@ proof fn names_follow_values(
 
   prove if is_stronger and our_value.category == :two_pair and their_value.category == :two_pair {
     our_value.ranks[0] >= their_value.ranks[0]
-  }
-
-  prove if is_stronger
-      and our_value.category == :two_pair
-      and their_value.category == :two_pair
-      and our_value.ranks[0] == their_value.ranks[0] {
-    our_value.ranks[1] > their_value.ranks[1]
   }
 }
 
@@ -143,12 +138,10 @@ proof fn own_two_pair_is_high(combo: Combo, board: [Card], value: Value, shared:
     prove copies(board, first) == 1 and copies(board, second) == 1
     prove shared.category == :pair
     paired = shared.ranks[0]
-    prove paired < second
     prove copies(board, paired)
         + copies(board, second)
         + copies(board, first)
         + board.count(card => card.rank > first)
       <= board.size
-    prove if has_two_ranks_above(first, board) { board.count(card => card.rank > first) >= 2 }
   }
 }
