@@ -6,6 +6,14 @@ A web page for studying Texas hold'em ranges. Paint raise, call or fold onto the
     stet test           # some of the tests need Chromium
     stet prove
 
+## Questions for the owner
+
+1. **Should changing a shared study replace your own?** It does, after a notice. So if you open a friend's link, deal a card and close the tab, your own chart is gone, even from another open tab. A link's changes could instead stay in its address, with a "Keep as mine" button. New and Examples also replace the study without asking.
+2. **Should AK on 7 7 2 count as "Two overcards"?** It doesn't, since the board's pair is a pair. Many players would count it. It changes that row, and no verdict.
+3. **Should a hand that nothing beats always be strong?** It's medium when it's the board's own, as with an ace on 7 7 7 7 or anything on an unsuited A K Q J T. A raise with only those is flagged "Nothing strong". Grading them strong would mean counting kickers.
+4. **Should `76s+` climb to 87s, 98s and so on?** Here `+` only raises the kicker, so it's just 76s, with no warning. Some players mean every higher connector, which is written `76s-AKs` here.
+5. **Should Escape keep what was typed in Text?** It throws it away, as Cancel does.
+
 ## Using it
 
 - **Paint** by dragging across the chart. The panel under it expands a cell into its suits, and each of those can have its own paint.
@@ -17,11 +25,11 @@ A web page for studying Texas hold'em ranges. Paint raise, call or fold onto the
 ## What the brief left open
 
 - A cell can be unpainted, which leaves it out of the range. The tables count both the range and the whole chart.
-- The known cards are the board's and the opponent's.
+- The known cards are the board's and the opponent's. Taking back a board card moves the later ones up. After New, an example, a link or Clear board, the next pick goes to the board.
 - Top pair or better is strong, second pair is medium, and the rest is weak. A hand that's all on the board is weak, or medium if it's a straight or better. With four to a flush or a straight on the board, lesser hands drop a step. Two pair that includes the board's pair is graded by its other pair. Two pair that loses to top pair, as 95 does on 2 2 Q 9 5, is a low two pair and is medium. These are rules of thumb, and ignore kickers.
 - Draws are counted on the flop and the turn, and have to use one of the player's own cards. A double gutshot counts as open-ended. Nobody draws to a straight or a flush who has that or better. Two overcards count only where there's no pair, even on the board.
 - Text repaints only the hands that you changed in it, so what another tab painted meanwhile stays.
-- The browser keeps one study, which its tabs share. A study from a link replaces it only once you change something, and undoing that change puts it back. Undo lasts until the page is reloaded or closed, or another tab changes the study, and after that a study that was replaced is gone. Undo keeps 200 steps.
+- The browser keeps one study, which its tabs share. A study from a link replaces it only once you change something, and undoing that change saves your own again. Undo lasts until the page is reloaded or closed, or another tab changes the study, and after that a study that was replaced is gone. Undo keeps 200 steps.
 
 ## The rules that it keeps
 
@@ -31,7 +39,7 @@ These are proved. The files are in site/src.
 |-|-|
 | With no cards known, there are exactly 1,326 combinations. Every two cards are listed once, and a cell expands into just the combinations that belong to it. | combos, holdings |
 | A combination that contains a known card is never counted, and every other one is. No card is known twice. | holdings, known |
-| Adding a card or taking one back leaves every other card where it was, and clearing the board leaves the opponent's. The cards that can be dealt are just those that aren't known. | known |
+| Adding a card or taking one back leaves the others in their zones and their order, and clearing the board leaves the opponent's. The cards that can be dealt are just those that aren't known. | known |
 | Each remaining combination falls under exactly one best hand, so the best hands add up to the whole, for each action too. Draws have no part in that sum. | holdings, totals |
 | That hand's category, such as pair or flush, is the highest that its cards make by the rules of poker. | poker, hands |
 | Its finer name, such as top pair, set, trips or the board's own hand, fits its cards. | `deserved_name` in hands |
@@ -55,10 +63,10 @@ These are only tested:
 
 - On a sample of boards, a hand that nothing beats is never called weak, and grades follow the showdown where the board is a straight or better.
 - Which combinations each row or band picks out (`Group.has` and `Total.has`). The claims about totals share those small helpers with the code.
-- Range text, saving, links, undo and dealing.
+- Range text, saving, links, undo and dealing. Generated runs of links, Back, Undo, Redo and painting check that an unchanged link is never saved.
 - What the page draws, and its handlers. Page tests read back the tables, verdicts, warnings, lit cells and bars, and compare them with counts that were worked out by hand.
 
-Nothing checks the guard against a context menu in mid-stroke, or the message for a browser that won't copy a link.
+No test checks the guard against a context menu in mid-stroke, or the message for a browser that won't copy a link.
 
 ## Stet's parts
 
