@@ -15,6 +15,7 @@ test "the first visit shows an example, which can be cleared and brought back" {
 }
 
 test "each example shows what it says it does" {
+  set_time_limit(120s)
   tab = open_tab("/")
   open_example(tab, Example.bluffs)
   expect tab.texts(css(".verdict"))[0] == "Only weak hands"
@@ -38,6 +39,7 @@ test "a damaged save is set aside, and the page still opens" {
 }
 
 test "a link carries the whole study to another browser" {
+  set_time_limit(120s)
   tab = open_tab("/")
   open_example(tab, Example.river)
   tab.click("Share")

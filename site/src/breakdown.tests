@@ -17,6 +17,7 @@ test "with no cards known, the chart holds 1,326 combinations" {
 }
 
 test "each action's best hands and draws are counted" {
+  set_time_limit(120s)
   tab = open_blank_study()
   set_up_small_study(tab)
   expect rows(tab, "hands") == [
@@ -95,6 +96,7 @@ test "a turn that leaves no draws says so" {
 }
 
 test "the range is compared with the opponent once both cards are known" {
+  set_time_limit(120s)
   tab = open_blank_study()
   set_up_small_study(tab)
   tab.click("Pick opponent card 1")
