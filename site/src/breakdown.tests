@@ -91,6 +91,26 @@ test "draws are counted on the turn too, and go on the river" {
   expect rows(tab, "draws") == [] and tab.is_visible("Call: Weak, no draw, 8")
 }
 
+test "ace-king on a paired flop has two overcards, and is still weak with no draw" {
+  tab = open_tab("/#study=/AK///7s7d2c")
+
+  // Any two of the seven ranks from the eight up make 21 times 16.
+  expect rows(tab, "draws").has("Two overcards 100% 0 16 0 16 336")
+  expect tab.texts(css(".verdict")) == ["No hands", "Only weak hands", "No hands"]
+  expect tab.is_visible("Call: Weak, no draw, 16")
+}
+
+test "two overcards leave out the hands that have made a straight or a flush" {
+  // QJ is a straight on the second board, and two hearts are a flush on the third.
+  (board, count) = each(("7s7d2c2h", 336), ("9s9d8cTh", 80), ("7h7d2h3h", 315))
+  expect open_tab("/#study=////{board}").is_visible("Chart: Two overcards, {count}")
+}
+
+test "nothing has two overcards beside four of a kind, or on a river" {
+  tab = open_tab("/#study=////{each("7s7d7c7h", "7s7d2c2h3d", "9s7d4c3h2d")}")
+  expect rows(tab, "draws") == []
+}
+
 test "a turn that leaves no draws says so" {
   expect open_tab("/#study=////7s7h7d7c").is_visible("No hand has a draw on this board.")
 }

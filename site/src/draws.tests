@@ -49,7 +49,14 @@ test "a draw that misses the turn is still a draw" {
   expect draws("QhJh", "Th9h2s3c") == [:flush_and_straight, :flush, :open_ended, :overcards]
 }
 
-test "overcards aren't counted on a paired board" { expect draws("AsKd", "7h7c2c") == [] }
+test "overcards count whatever the board pairs, while the hand is below a straight" {
+  expect draws("AsKd", each("7h7c2c", "7h7c7d", "7h7c2c2h", "7h7c7d2h")) == [:overcards]
+  expect draws("AsKd", "7h7c7d7s") == []
+}
+
+test "both cards have to be above the board, and of different ranks" {
+  expect draws(each("AsAd", "As7d", "As6d"), "7h7c2c") == []
+}
 
 test "there are no draws before the flop or on the river" {
   expect draws("QhJh", each("", "Th", "Th9h", "Th9h2s3c4d")) == []
