@@ -30,7 +30,8 @@ pub spec fn has_draw(combo: Combo, board: [Card], draw: Draw) -> Bool {
     :flush => to_flush
     :open_ended => to_straight and has_two_outs
     :gutshot => to_straight and not has_two_outs
-    :overcards => falls_short(cards, :pair)
+    :overcards => combo.high.rank != combo.low.rank
+      and falls_short(cards, :straight)
       and every card in board { card.rank < combo.high.rank and card.rank < combo.low.rank }
     :backdoor_flush => is_flop and falls_short(cards, :flush) and has_own_suit(combo, cards, 3)
   }
