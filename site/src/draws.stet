@@ -67,13 +67,15 @@ pub fn find_draws(combo: Combo, board: [Card]) -> List<Draw> {
   cards = combo.and_board(board)
   category = best_category(cards)
   suited = if Category.flush.is_above(category) { longest_own_suit(combo, cards) } else { 0 }
-  outs = if Category.straight.is_above(category) { straight_outs(cards, board).size } else { 0 }
+  is_below_straight = Category.straight.is_above(category)
+  outs = if is_below_straight { straight_outs(cards, board).size } else { 0 }
+  is_over_board =
+    combo.high.rank != combo.low.rank and board.all(card => card.rank < combo.low.rank)
 
   // The proof takes the draws one at a time.
   prove cards == [combo.high, combo.low] + board
   prove falls_short(cards, :flush) == Category.flush.is_above(category)
-  prove falls_short(cards, :straight) == Category.straight.is_above(category)
-  prove falls_short(cards, :pair) == (category == :high_card)
+  prove falls_short(cards, :straight) == is_below_straight
   prove (suited == 4) == has_draw(combo, board, :flush)
   prove (suited == 3 and board.size == 3) == has_draw(combo, board, :backdoor_flush)
   prove (outs >= 2) == has_draw(combo, board, :open_ended)
@@ -86,7 +88,7 @@ pub fn find_draws(combo: Combo, board: [Card]) -> List<Draw> {
     // A double gutshot has the same eight cards to hit, so it's counted here.
     :open_ended => outs >= 2
     :gutshot => outs == 1
-    :overcards => category == :high_card and board.all(card => card.rank < combo.low.rank)
+    :overcards => is_below_straight and is_over_board
     :backdoor_flush => suited == 3 and board.size == 3
   })
 }

@@ -49,6 +49,7 @@ view Terms() {
   <h3>"Draws"</h3>
   <p>
     "A draw has to use one of your own cards. A gutshot has one rank that makes its straight, and an "
-    "open-ended draw has two or more. A backdoor draw needs both the turn and the river."
+    "open-ended draw has two or more. A backdoor draw needs both the turn and the river. Two "
+    "overcards are two different ranks above every board card, in a hand below a straight."
   </p>
 }
