@@ -23,6 +23,11 @@ test "each form stands for the right number of combinations" {
   for (text, size) in sizes { expect read_range(text).size == size }
 }
 
+test "a plus after two adjacent ranks takes in the higher connectors" {
+  sizes = [("76s+", 32), ("T9o+", 60), ("KQ+", 32), ("AKs+", 4), ("86s+", 8), ("K9s+", 16)]
+  for (text, size) in sizes { expect read_range(text).size == size }
+}
+
 test "a range is written in its shortest runs" {
   expect tidy("qq,KK\nAA  kas, 55 44") == "QQ+, 55-44, AKs"
   expect tidy("T9s-87s, 9dAh, KJ+") == "KJs+, T9s, 98s, 87s, KJo+, Ah9d"

@@ -22,6 +22,16 @@ test "the chart is shown as text, and text replaces it in one step" {
   expect painted_counts(tab) == ["12", "10", "15"]
 }
 
+test "connectors that were typed with a plus are painted, and then written one by one" {
+  tab = open_blank_study()
+  tab.click("Text")
+  tab.type("Raise range", "76s+")
+  tab.click("Paint the chart")
+  expect painted_counts(tab) == ["32", "0", "0"]
+  tab.click("Text")
+  expect tab.value("Raise range") == "AKs, KQs, QJs, JTs, T9s, 98s, 87s, 76s"
+}
+
 test "a mistake is named, and a draft that's canceled is forgotten" {
   tab = open_blank_study()
   tab.click("Text")
