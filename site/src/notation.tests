@@ -1,3 +1,5 @@
+import ./cards { rank_letter }
+
 fn tidy(text: Str) -> Text {
   combos = Set.of(read_range(text))
   write_range(combo => combos.has(combo))
@@ -26,6 +28,41 @@ test "each form stands for the right number of combinations" {
 test "a plus after two adjacent ranks takes in the higher connectors" {
   sizes = [("76s+", 32), ("T9o+", 60), ("KQ+", 32), ("AKs+", 4), ("86s+", 8), ("K9s+", 16)]
   for (text, size) in sizes { expect read_range(text).size == size }
+}
+
+// The hands that a player would list for a plus, a step at a time.
+fn spelled_out(high: Int, low: Int, suffix: Str) -> Text {
+  var names = List<Text>(), first = high, second = low
+  while first <= ace {
+    names.push("{rank_letter(first)}{rank_letter(second)}{suffix}")
+    second += 1
+    if high - low <= 1 { first += 1 } else if second == first { break }
+  }
+
+  names.join(" ")
+}
+
+test "every hand with a plus stands for the hands that a player would list" {
+  for high in 2..=ace {
+    for low in 2..=high {
+      for suffix in ["", "s", "o"] {
+        if high == low and suffix != "" { continue }
+        expected = tidy(spelled_out(high, low, suffix))
+        expect tidy("{rank_letter(high)}{rank_letter(low)}{suffix}+") == expected
+        expect tidy("{rank_letter(low)}{rank_letter(high)}{suffix}+") == expected
+      }
+    }
+  }
+}
+
+// Tools differ on what "76s+" means, so the page's own text mustn't depend on it.
+test "connectors are written one by one, and never with a plus" {
+  for suffix in ["s", "o"] {
+    for low in 2..ace {
+      names = spelled_out(low + 1, low, suffix)
+      expect tidy(names) == names.words().list().reversed().join(", ")
+    }
+  }
 }
 
 test "a range is written in its shortest runs" {
