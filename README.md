@@ -10,8 +10,7 @@ A web page for studying Texas hold'em ranges. Paint raise, call or fold onto the
 
 1. **Should changing a shared study replace your own?** It does, after a notice. So if you open a friend's link, deal a card and close the tab, your own chart is gone, even from another open tab. A link's changes could instead stay in its address, with a "Keep as mine" button. New and Examples also replace the study without asking.
 2. **Should a hand that nothing beats always be strong?** It's medium when it's the board's own, as with an ace on 7 7 7 7 or anything on an unsuited A K Q J T. A raise with only those is flagged "Nothing strong". Grading them strong would mean counting kickers.
-3. **Should `76s+` climb to 87s, 98s and so on?** Here `+` only raises the kicker, so it's just 76s, with no warning. Some players mean every higher connector, which is written `76s-AKs` here.
-4. **Should Escape keep what was typed in Text?** It throws it away, as Cancel does.
+3. **Should Escape keep what was typed in Text?** It throws it away, as Cancel does.
 
 ## Using it
 
@@ -27,6 +26,7 @@ A web page for studying Texas hold'em ranges. Paint raise, call or fold onto the
 - The known cards are the board's and the opponent's. Taking back a board card moves the later ones up. After New, an example, a link or Clear board, the next pick goes to the board.
 - Top pair or better is strong, second pair is medium, and the rest is weak. A hand that's all on the board is weak, or medium if it's a straight or better. With four to a flush or a straight on the board, lesser hands drop a step. Two pair that includes the board's pair is graded by its other pair. Two pair that loses to top pair, as 95 does on 2 2 Q 9 5, is a low two pair and is medium. These are rules of thumb, and ignore kickers.
 - Draws are counted on the flop and the turn, and have to use one of the player's own cards. A double gutshot counts as open-ended. Nobody draws to a straight or a flush who has that or better. Two overcards are two different ranks that are both above every board card, in a hand below a straight, so AK has them on 7 7 2.
+- A `+` raises a pair to aces, and a kicker to just below its high card, so `86s+` is 86s and 87s. When the two ranks are adjacent it raises both, up to AK, keeping the `s` or `o`. So `76s+` is 76s, 87s and so on up to AKs. The page writes those out one by one, so that other tools read them the same way.
 - Text repaints only the hands that you changed in it, so what another tab painted meanwhile stays.
 - The browser keeps one study, which its tabs share. A study from a link replaces it only once you change something, and undoing that change saves your own again. Undo lasts until the page is reloaded or closed, or another tab changes the study, and after that a study that was replaced is gone. Undo keeps 200 steps.
 

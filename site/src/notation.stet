@@ -18,7 +18,7 @@ fn read_word(word: Str) -> List<Combo>? {
   if read_cards(word) is some([a, b]) { return [try Combo.from_cards(a, b)] }
 
   cells = if word.strip_suffix("+") is some(name) {
-    (try read_cells(name)).flat_map(cell => cells_from(cell, to: top_of_line(cell)))
+    (try read_cells(name)).flat_map(cell => cells_from(cell, to: end_of_plus(cell)))
   } else if word.cut('-') is (first, some(last)) {
     try read_span(first, last)
   } else {
@@ -72,7 +72,14 @@ fn cells_from(from: Cell, to: Cell) -> List<Cell> {
   })
 }
 
-// Where a "+" ends. A pair rises to aces, and a kicker to just below its high card.
+// Adjacent ranks rise together, so "76s+" ends at "AKs". Other tools may not read it so, and the
+// page never writes it.
+fn end_of_plus(cell: Cell) -> Cell {
+  if gap(cell) == 1 { return Cell.of_ranks(ace, ace - 1, cell.shape() == :suited) }
+  top_of_line(cell)
+}
+
+// A pair rises to aces, and a kicker to just below its high card.
 fn top_of_line(cell: Cell) -> Cell {
   if cell.shape() == :pair { return Cell.of_ranks(ace, ace, false) }
   Cell.of_ranks(cell.high(), cell.high() - 1, cell.shape() == :suited)

@@ -21,7 +21,9 @@ pub view RangeEditor(on.close) {
       <p class="muted">
         "Write hands like "
         <code>"TT+, AQs+, A5s-A2s, KQ, 9h8h"</code>
-        ". A hand that's in two boxes takes the upper one."
+        ". A + raises a pair or a kicker, so 86s+ is 86s and 87s. If the two ranks are adjacent, it "
+        "raises both, so 76s+ is 76s, 87s and so on up to AKs. A hand that's in two boxes takes the "
+        "upper one."
       </p>
       <RangeField paint={:raise} text={edit @draft.raise}/>
       <RangeField paint={:call} text={edit @draft.call}/>

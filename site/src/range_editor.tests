@@ -1,5 +1,5 @@
 import json
-import test_tabs { open_blank_tab, open_tab }
+import test_tabs { css, open_blank_tab, open_tab }
 import ./combos { all_combos }
 import ./page_helpers {
   open_blank_study, paint_cells, painted_cells, painted_counts, set_up_small_study,
@@ -25,6 +25,7 @@ test "the chart is shown as text, and text replaces it in one step" {
 test "connectors that were typed with a plus are painted, and then written one by one" {
   tab = open_blank_study()
   tab.click("Text")
+  expect tab.has_text(css("dialog"), "76s+ is 76s, 87s and so on up to AKs")
   tab.type("Raise range", "76s+")
   tab.click("Paint the chart")
   expect painted_counts(tab) == ["32", "0", "0"]
