@@ -2,8 +2,8 @@
 
 A web page for studying Texas hold'em ranges. Paint raise, call or fold onto the chart of starting hands, pick the shared cards, and see what each action really holds. It has no server. It's written in Stet, whose pages are experimental, and it has only been tried in Chromium.
 
-    stet run --watch    # serves the page, and needs Node 22.15 or later
-    stet test           # some of the tests need Chromium
+    stet run --watch      # serves the page, and needs Node 22.15 or later
+    stet test --scripts   # some of the tests need Chromium, and one needs Python 3.10 or later
     stet prove
 
 ## Questions for the owner
@@ -64,8 +64,7 @@ These are only tested:
 - Which combinations each row or band picks out (`Group.has` and `Total.has`). The claims about totals share those small helpers with the code.
 - Range text, saving, links, undo and dealing. Generated runs of links, Back, Undo, Redo and painting check that an unchanged link is never saved.
 - What the page draws, and its handlers. Page tests read back the tables, verdicts, warnings, lit cells and bars, and compare them with counts that were worked out by hand.
-
-No test checks the guard against a context menu in mid-stroke, or the message for a browser that won't copy a link.
+- Share says "Copied" only if the browser copied the link, and a context menu is held back only in mid-stroke. A page test can't reach those, so test/in_chromium.py drives the built site.
 
 ## Stet's parts
 
