@@ -1,13 +1,35 @@
 import json
 import test_tabs { BrowserTab, open_blank_tab }
 import ./combos { all_cells }
+import ./examples { Example }
 import ./notation { read_range }
-import ./page_helpers { painted_cells }
+import ./page_helpers { open_example, painted_cells }
 import ./study { Study }
 
 with test_tabs
 
 const key = "poker-range-study"
+
+const own_study = `{"raise":"22"}`
+
+fn open_with_own_study(address: Str) -> BrowserTab {
+  tab = open_blank_tab()
+  tab.store(:local, key, own_study)
+  tab.visit(address)
+  tab
+}
+
+test "dealing a card in a link's study leaves one's own saved" {
+  tab = open_with_own_study("/#study=AA////Kh9h4s")
+  tab.click("Deal turn")
+  expect tab.stored(:local, key) == own_study
+}
+
+test "choosing an example leaves one's own study saved" {
+  tab = open_with_own_study("/")
+  open_example(tab, Example.button)
+  expect tab.stored(:local, key) == own_study
+}
 
 table Link | range: Str {
   aces     | "AA"
