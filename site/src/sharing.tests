@@ -1,5 +1,7 @@
 import json
-import test_tabs { BrowserTab, open_blank_tab }
+import test_tabs { BrowserTab, css, open_blank_tab }
+import ./cards { deck }
+import ./chart { Paint }
 import ./combos { all_cells }
 import ./examples { Example }
 import ./notation { read_range }
@@ -31,65 +33,159 @@ test "choosing an example leaves one's own study saved" {
   expect tab.stored(:local, key) == own_study
 }
 
+fn saved_study(tab: BrowserTab) -> Study {
+  json.try_decode<Study>(tab.stored(:local, key) else "") else panic("no study is saved")
+}
+
+fn is_a_visit(tab: BrowserTab) -> Bool {
+  parts = ["This isn't your saved study.", "Keep as mine", "Back to mine"]
+  shown = parts.count(part => tab.is_visible(part))
+  if 0 < shown < parts.size { panic("only part of the notice shows") }
+  shown > 0
+}
+
+// A plain model of the page, from the rules in README.md.
+type Timeline { now: Study, past: List<Study> = [], future: List<Study> = [] }
+type Model { own: Timeline, visit: Timeline? = none }
+
+fn Timeline.add(edit self, next: Study) {
+  @past.push(replace(edit @now, next))
+  @future.clear()
+}
+
+fn Timeline.undo(edit self) {
+  earlier = @past.pop() else return
+  @future.push(replace(edit @now, earlier))
+}
+
+fn Timeline.redo(edit self) {
+  later = @future.pop() else return
+  @past.push(replace(edit @now, later))
+}
+
+fn Model.open(self) -> edit Timeline {
+  if edit @visit is some(visit) { return visit }
+  @own
+}
+
+fn Model.change(edit self, next: Study) {
+  if next != @open().now { @open().add(next) }
+}
+
+fn with_paint(take study: Study, range: Str, paint: Paint) -> Study {
+  study.chart.paint(read_range(range), paint)
+  study
+}
+
 table Link | range: Str {
   aces     | "AA"
   kings    | "KK"
 }
 
-type Move = open(Link) | back | undo | redo | paint | paint_in_another_tab
+type Move =
+  | open(Link)
+  | example
+  | paint
+  | type_text
+  | pick_card
+  | new
+  | undo
+  | redo
+  | reload
+  | keep
+  | back_to_mine
+  | back
+  | paint_in_another_tab
+
 type Moves = List<Move> where it.size <= 7
 
-// Each move has a cell of its own to paint, so only an unchanged link shows just that link's range.
-const fresh_cells: List<Text> = ["TT", "99", "88", "77", "66", "55", "44"]
-
-fn is_a_link(cells: Str) -> Bool { Link.all.any(link => link.range == cells) }
-
-fn saved_study(tab: BrowserTab) -> Study {
-  json.try_decode<Study>(tab.stored(:local, key) else "") else panic("no study is saved")
+// Each move has a cell and a card of its own, so that it always changes something.
+fn make_move(tab: BrowserTab, edit model: Model, move: Move, number: Int) {
+  (cell, card) = (all_cells[all_cells.size - 2 - number].name(), deck[number * 4])
+  var shown = copy model.open().now
+  match move {
+    :open(link) => if tab.address() != "/#study={link.range}////" {
+      tab.visit("/#study={link.range}////")
+      model.visit = Timeline { now: with_paint(Study {}, link.range, :raise) }
+    }
+    :example => {
+      open_example(tab, Example.button)
+      if model.visit is none { model.visit = Timeline { now: Example.button.study() } }
+      model.change(Example.button.study())
+    }
+    :paint => {
+      tab.press_in(cell, "enter")
+      model.change(with_paint(shown, cell, :raise))
+    }
+    :type_text => {
+      tab.click("Text")
+      tab.type("Raise range", "{tab.value("Raise range")} {cell}")
+      tab.click("Paint the chart")
+      model.change(with_paint(shown, cell, :raise))
+    }
+    :pick_card => if not shown.known.is_full(:board) {
+      tab.click(card.name())
+      shown.known.add(:board, card)
+      model.change(shown)
+    }
+    :new => {
+      tab.click("New")
+      model.change(Study {})
+    }
+    :undo => {
+      tab.press("ctrl+z")
+      model.open().undo()
+    }
+    :redo => {
+      tab.press("ctrl+shift+z")
+      model.open().redo()
+    }
+    :reload => {
+      tab.reload()
+      model.own = Timeline { now: model.own.now }
+      model.visit = model.visit.map(visit => Timeline { now: visit.now })
+    }
+    :keep => if model.visit.take() is some(visit) {
+      tab.click("Keep as mine")
+      model.own.add(visit.now)
+    }
+    :back_to_mine => if model.visit.take() is not none { tab.click("Back to mine") }
+    :back => if model.visit.take() is not none { tab.back() }
+    :paint_in_another_tab => {
+      model.own = Timeline { now: with_paint(model.own.now, cell, :fold) }
+      tab.store(:local, key, json.encode(model.own.now))
+    }
+  }
 }
 
-fn saved_cells(tab: BrowserTab) -> Text {
-  chart = saved_study(tab).chart
-  painted = all_cells.filter(cell => chart.paint_of(cell.combos()[0]) != :blank)
+fn cells_of(study: Study) -> Text {
+  painted = all_cells.filter(cell => study.chart.paint_of(cell.combos()[0]) != :blank)
   painted.map(cell => cell.name()).join(" ")
 }
 
-test "an unchanged link is never saved, and all else is, whatever the student does" (moves: Moves) {
-  set_time_limit(120s)
-  tab = open_blank_tab()
-  tab.store(:local, key, `{"call":"22"}`)
-  tab.visit("/")
-  tab.visit("/#study=AA////")
-  var pages_behind = 1
-  for i, move in moves {
-    match move {
-      :open(link) => if not tab.address().contains(link.range) {
-        tab.visit("/#study={link.range}////")
-        pages_behind += 1
-      }
-      :back => if pages_behind > 0 {
-        tab.back()
-        pages_behind -= 1
-      }
-      :undo => tab.press("ctrl+z")
-      :redo => tab.press("ctrl+shift+z")
-      :paint => tab.press_in(fresh_cells[i], "enter")
-      :paint_in_another_tab => {
-        var theirs = saved_study(tab)
-        theirs.chart.paint(read_range(fresh_cells[i]), :fold)
-        tab.store(:local, key, json.encode(theirs))
-      }
-    }
-
-    (shown, saved) = (painted_cells(tab), saved_cells(tab))
-    expect not is_a_link(saved)
-    expect is_a_link(shown) or shown == saved
-
-    // So a reload shows the same, and Back leaves the link.
-    expect tab.address().contains("#") == is_a_link(shown)
+// It starts at a link, in a tab that has shown nothing before.
+fn check_moves(moves: [Move]) {
+  tab = open_with_own_study("/#study=AA////")
+  var model = Model {
+    own: Timeline { now: saved_study(tab) },
+    visit: Timeline { now: with_paint(Study {}, "AA", :raise) },
   }
 
-  own = saved_cells(tab)
-  if is_a_link(painted_cells(tab)) { tab.press("ctrl+z") }
-  expect painted_cells(tab) == own and saved_cells(tab) == own
+  for number, move in moves {
+    make_move(tab, edit model, move, number)
+    expect saved_study(tab) == model.own.now
+
+    (open, is_visiting) = (model.open(), model.visit is not none)
+    expect painted_cells(tab) == cells_of(open.now)
+    expect tab.count(css(".zone-board .face")) == open.now.known.board.size
+    expect tab.address() == if is_visiting { "/#{write_link(open.now.written())}" } else { "/" }
+    expect is_a_visit(tab) == is_visiting
+    expect tab.is_disabled("Undo") == open.past.is_empty()
+    expect tab.is_disabled("Redo") == open.future.is_empty()
+  }
+}
+
+test "only Keep as mine saves a visit, whatever the student does" (moves: Moves) {
+  set_time_limit(120s)
+  check_moves(moves)
 }
