@@ -6,12 +6,6 @@ A web page for studying Texas hold'em ranges. Paint raise, call or fold onto the
     stet test --scripts   # some of the tests need Chromium, and one needs Python 3.10 or later
     stet prove
 
-## Questions for the owner
-
-1. **Should changing a shared study replace your own?** It does, after a notice. So if you open a friend's link, deal a card and close the tab, your own chart is gone, even from another open tab. A link's changes could instead stay in its address, with a "Keep as mine" button. New and Examples also replace the study without asking.
-2. **Should a hand that nothing beats always be strong?** It's medium when it's the board's own, as with an ace on 7 7 7 7 or anything on an unsuited A K Q J T. A raise with only those is flagged "Nothing strong". Grading them strong would mean counting kickers.
-3. **Should Escape keep what was typed in Text?** It throws it away, as Cancel does.
-
 ## Using it
 
 - **Paint** by dragging across the chart. The panel under it expands a cell into its suits, and each of those can have its own paint.
@@ -20,15 +14,23 @@ A web page for studying Texas hold'em ranges. Paint raise, call or fold onto the
 - **Point at a total** to light its cells. Click to pin it, and you can repaint all of it at once, as when you want to raise every flush draw.
 - **Text** reads and writes ranges such as `TT+, AQs+, 9h8h`, and **Share** copies a link. **Guide** has the terms and the keys.
 
+## Your own study, and visits
+
+- The browser keeps one study of your own, which its tabs share. New clears it, and Undo restores it.
+- A link or an example opens as a visit, with a notice that it isn't your saved study. Every change during a visit stays with it, including New, another example, Undo and Redo. The address follows, so a reload or Share gives the visit as it stands.
+- **Keep as mine** saves the visit in place of your study, and ends the visit. One Undo makes your former study the saved one again.
+- **Back to mine** drops the visit, and shows your study as last saved, with whatever another tab painted meanwhile.
+- One press of the browser's Back also shows your study, even from a link that was opened in a new tab or during another visit. Forward then returns to the visit.
+- A visit starts with nothing to undo, and your own study's Undo is there again when it ends. Undo keeps 200 steps, until the page is reloaded or closed. Your own study's also go when another tab changes it.
+
 ## What the brief left open
 
-- A cell can be unpainted, which leaves it out of the range. The tables count both the range and the whole chart.
+- A cell can be unpainted, which isn't a fold, and leaves it out of the range. The tables count both the range and the whole chart.
 - The known cards are the board's and the opponent's. Taking back a board card moves the later ones up. After New, an example, a link or Clear board, the next pick goes to the board.
-- Top pair or better is strong, second pair is medium, and the rest is weak. A hand that's all on the board is weak, or medium if it's a straight or better. With four to a flush or a straight on the board, lesser hands drop a step. Two pair that includes the board's pair is graded by its other pair. Two pair that loses to top pair, as 95 does on 2 2 Q 9 5, is a low two pair and is medium. These are rules of thumb, and ignore kickers.
+- Top pair or better is strong, second pair is medium, and the rest is weak. A hand that's all on the board is weak, or medium if it's a straight or better. With four to a flush or a straight on the board, lesser hands drop a step. Two pair that includes the board's pair is graded by its other pair. Two pair that loses to top pair, as 95 does on 2 2 Q 9 5, is a low two pair and is medium. These are rules of thumb, and ignore kickers. So the board's own straight or better is medium even when nothing beats it, as with an ace on 7 7 7 7.
 - Draws are counted on the flop and the turn, and have to use one of the player's own cards. A double gutshot counts as open-ended. Nobody draws to a straight or a flush who has that or better. Two overcards are two different ranks that are both above every board card, in a hand below a straight, so AK has them on 7 7 2.
 - A `+` raises a pair to aces, and a kicker to just below its high card, so `86s+` is 86s and 87s. When the two ranks are adjacent it raises both, up to AK, keeping the `s` or `o`. So `76s+` is 76s, 87s and so on up to AKs. The page writes those out one by one, so that other tools read them the same way.
-- Text repaints only the hands that you changed in it, so what another tab painted meanwhile stays.
-- The browser keeps one study, which its tabs share. A study from a link replaces it only once you change something, and undoing that change saves your own again. Undo lasts until the page is reloaded or closed, or another tab changes the study, and after that a study that was replaced is gone. Undo keeps 200 steps.
+- Text repaints only the hands that you changed in it, so what another tab painted meanwhile stays. Escape there is Cancel.
 
 ## The rules that it keeps
 
@@ -51,10 +53,11 @@ These are proved. The files are in site/src.
 | A raise or a call is flagged exactly when it holds hands and none is strong. A fold never is. | verdict |
 | Each of an action's combinations is in exactly one of its four bands, so they add up to its heading. | verdict |
 | Painting changes the combinations that it's given, and no others. Applying the changes between two charts, as Text does, repaints just the combinations that differ. | chart |
+| The saved study is never written during a visit. "Keep as mine" ends the visit before it saves. | `save` in session, app |
 
 Where the proofs stop:
 
-- They cover the functions that work things out, and not the page that calls them and draws their answers.
+- Apart from the last, they cover the functions that work things out, and not the page that calls them and draws their answers. The last doesn't say when a visit begins or ends, or what's saved afterward.
 - They cover calls that return. Indexes and sums are checked at run time, and it's only tested that those checks never fail.
 - Names, grades, draws and kickers are proved against the definitions named in the table. Whether those are what a player means is tested: by examples, against every next card on sampled flops and turns, and against a plain version that tries every five of seven cards.
 
@@ -62,7 +65,8 @@ These are only tested:
 
 - On a sample of boards, a hand that nothing beats is never called weak, and grades follow the showdown where the board is a straight or better.
 - Which combinations each row or band picks out (`Group.has` and `Total.has`). The claims about totals share those small helpers with the code.
-- Range text, saving, links, undo and dealing. Generated runs of links, Back, Undo, Redo and painting check that an unchanged link is never saved.
+- Range text, saving, links, undo and dealing. Any range that the page writes, as text or in a link, reads back as the same combinations.
+- Visits. Generated runs of links, examples, changes, Undo, Redo, reloads, Back, the notice's buttons and another tab's painting are compared with a plain model.
 - What the page draws, and its handlers. Page tests read back the tables, verdicts, warnings, lit cells and bars, and compare them with counts that were worked out by hand.
 - Share says "Copied" only if the browser copied the link, and a context menu is held back only in mid-stroke. A page test can't reach those, so test/in_chromium.py drives the built site.
 

@@ -10,9 +10,16 @@
 main {
   display: grid;
   grid-template-columns: min(var(--chart-width), 52%) minmax(0, 1fr);
+  grid-template-rows: auto 1fr;
+  grid-template-areas: "easel notice" "easel findings";
   align-items: start;
-  gap: 20px;
+  gap: 0 20px;
 }
+
+/* A visit's notice is beside the chart where there's room, so that the chart doesn't move. */
+.notice-slot { grid-area: notice; margin-bottom: 10px }
+.easel { grid-area: easel }
+.findings { grid-area: findings }
 
 /* The chart stays in view, so that it can light up for any total. */
 .easel { position: sticky; top: 8px }
@@ -28,6 +35,7 @@ main {
 
 @media (width < 900px) {
   .page { max-width: 656px; padding: 0 8px 120px }
-  main { grid-template-columns: minmax(0, 1fr); gap: 10px }
-  .easel { position: static }
+  main { display: block }
+  .notice-slot { margin-bottom: 6px }
+  .easel { position: static; margin-bottom: 10px }
 }

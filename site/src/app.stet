@@ -7,14 +7,20 @@ import ./commands
 import ./felt { Felt }
 import ./grid { Grid }
 import ./inspector { Inspector }
+import ./session
+import ./sharing { VisitNotice }
 import ./spotlight { Caption }
 import ./top_bar { TopBar }
 import ./verdict_cards { VerdictCards }
+
+// Only this writes the saved study, and it's proved never to be called during a visit.
+claim never uses Storage.set except [session.save]
 
 view Page() {
   <div class="page dark" on.keydown={commands.press(event)}>
     <TopBar/>
     <main>
+      if session.is_visiting { <div class="notice-slot"><VisitNotice/></div> }
       <section class="easel" aria-label="Chart">
         <Tools/>
         <Grid/>

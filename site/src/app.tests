@@ -55,19 +55,25 @@ test "looking at a link doesn't replace one's own study" {
   expect painted_cells(guest) == "AA KK" and painted_cells(tab) == "22"
   paint_cells(tab, "Call", "33")
   expect painted_cells(guest) == "AA KK"
-  guest.click("Undo")
+  guest.click("Back to mine")
   expect painted_cells(guest) == "33 22"
 }
 
-test "after a second link, Undo brings back one's own study, and doesn't save the first link's" {
+test "after a second link, Back shows one's own study, and doesn't save the first link's" {
   tab = open_blank_study()
   paint_cells(tab, "Call", "22")
   tab.visit("/#study=KK+////")
   tab.visit("/#study=AKs////")
-  expect painted_cells(tab) == "AKs"
-  tab.click("Undo")
+  expect painted_cells(tab) == "AKs" and tab.is_disabled("Undo")
+  tab.back()
   expect painted_cells(tab) == "22"
   tab.reload()
+  expect painted_cells(tab) == "22"
+
+  // The first link is still there, one step further back.
+  tab.back()
+  expect painted_cells(tab) == "AA KK"
+  tab.back()
   expect painted_cells(tab) == "22"
 }
 
@@ -75,30 +81,30 @@ test "one's own study is still the saved one when Undo or Redo comes back to a l
   tab = open_blank_study()
   paint_cells(tab, "Call", "22")
   tab.visit("/#study=KK+////")
-  for button in each(["Undo", "Redo"], ["Deal flop", "Undo"]) { tab.click(button) }
+  for button in each(["New", "Undo", "Redo", "Undo"], ["Deal flop", "Undo"]) { tab.click(button) }
   expect painted_cells(tab) == "AA KK" and tab.count(css(".zone .face")) == 0
   tab.close()
   expect painted_cells(open_tab("/")) == "22"
 }
 
-test "a link that Undo came back to is in the address, and can be left by Back without losing Redo" {
+test "the address follows Undo and Redo, and Forward returns to a visit as it stood" {
   tab = open_blank_study()
   paint_cells(tab, "Call", "22")
   tab.visit("/#study=KK+,AKs////")
   paint_cells(tab, "Call", "33")
   tab.click("Undo")
   expect painted_cells(open_tab(tab.address(), browser: "friend")) == "AA AKs KK"
+  tab.click("Redo")
   tab.back()
   expect painted_cells(tab) == "22"
-  tab.click("Redo")
-  tab.click("Redo")
+  tab.forward()
   expect painted_cells(tab) == "AA AKs KK 33"
 }
 
 test "a change to a shared study outlasts a reload" {
   tab = open_tab("/#study=KK+////")
   paint_cells(tab, "Call", "22")
-  expect tab.address() == "/" and tab.is_enabled("Undo")
+  expect tab.address() == "/#study=KK+/22///" and tab.is_enabled("Undo")
   tab.reload()
   expect painted_cells(tab) == "AA KK 22"
 }
@@ -117,10 +123,10 @@ test "a study that a link replaced can still be brought back after a look at ano
   paint_cells(tab, "Call", "22")
   tab.visit("/#study=KK+////")
   paint_cells(tab, "Call", "33")
+  tab.click("Keep as mine")
   tab.visit("/#study=AKs////")
   tab.back()
   expect painted_cells(tab) == "AA KK 33" and tab.is_disabled("Redo")
-  tab.click("Undo")
   tab.click("Undo")
   expect painted_cells(tab) == "22"
 }

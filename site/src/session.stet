@@ -1,4 +1,5 @@
-// The study that's open. Other files can change it only by the functions here.
+// The study that's open, which is the student's own or a visit to a link or an example. Other files
+// can change it only by the functions here.
 import router
 import storage
 import extra/undo { History }
@@ -16,19 +17,14 @@ live saved =
 
 var study = @saved.value
 
-// A study that came from a link and is unchanged isn't saved. Its step has the student's `own`,
-// which is saved instead, even when it's Undo or Redo that comes back to the link.
-type Step { study: Study, own: Study? = none }
-
 // The last step. That's behind `study` only in the middle of a stroke.
-var settled = Step { study: @saved.value }
-var history = History<Step>.new(max_steps: 200)
+var settled = @saved.value
+var history = History<Study>.new(max_steps: 200)
 
-live is_visiting = @settled.own is not none
+// A visit has a history of its own, and the student's waits here until the visit ends.
+var own_history: History<Study>? = none
 
-// What Undo goes back to if the visit ends with no change.
-var history_before_visit = @history
-
+pub live is_visiting = @own_history is not none
 pub live chart = @study.chart
 pub live known = @study.known
 pub live holdings = find_holdings(@known)
@@ -39,55 +35,58 @@ pub fn written() -> Written { @study.written() }
 
 // Makes one step, for Undo, of all that has changed since the last.
 pub fn end_step() {
-  if @study == @settled.study { return }
+  if @study == @settled { return }
   @history.record(@settled)
-  settle(Step { study: @study })
+  settle(@study)
 }
 
-fn show(step: Step) { (@study, @settled) = (step.study, step) }
+fn show(shown: Study) { (@study, @settled) = (shown, shown) }
 
-// The address follows, so that a reload shows the same study.
-fn settle(step: Step) {
-  if step.own is not none {
-    // Leaving the link by Back is then the same as by one more Undo.
-    var left = copy step
-    @history_before_visit = @history
-    @history_before_visit.undo(edit left)
-    router.replace("/#{write_link(step.study.written())}")
-  } else if @is_visiting {
-    router.replace("/")
-  }
-
+// A visit is kept in the address alone. It replaces its entry there, so that one Back leaves it.
+fn settle(step: Study) {
   show(step)
-  @saved.set(step.own else step.study)
+  if @is_visiting { router.replace(address()) } else { save() }
 }
 
-// The history goes too, or Undo would erase another tab's work.
+fn save() {
+  // Nothing that's done during a visit changes the saved study.
+  proved require not @is_visiting
+
+  @saved.set(@study)
+}
+
+// Where the open study can be visited. In a hole, the link's slashes and commas would be escaped.
+pub fn address() -> Href {
+  Href.on_this_site("/#{write_link(written())}") else panic("a link is always on this site")
+}
+
+// The student's history goes too, or Undo would erase another tab's work.
 fn follow_saved() {
-  @history.clear()
-  @history_before_visit.clear()
-  if @is_visiting {
-    @history.record(Step { study: @saved.value })
-    @settled.own = @saved.value
+  if edit @own_history is some(waiting) {
+    waiting.clear()
   } else {
-    show(Step { study: @saved.value })
+    @history.clear()
+    show(@saved.value)
   }
 }
 
-pub fn visit(shared: Study) {
-  // One link takes the place of another, so that a single Undo brings back the student's own.
-  if not @is_visiting {
-    @history_before_visit = @history
-    @history.record(@settled)
-  }
-
-  show(Step { study: shared, own: @saved.value })
+pub fn visit(other: Study) {
+  if not @is_visiting { @own_history = @history }
+  @history.clear()
+  show(other)
 }
 
 pub fn end_visit() {
-  if not @is_visiting { return }
-  @history = @history_before_visit
-  show(Step { study: @saved.value })
+  @history = @own_history.take() else return
+  show(@saved.value)
+}
+
+// It's a step even if the two are the same, or one Undo would go back past the former study.
+pub fn keep_visit() {
+  visited = @study
+  end_visit()
+  @history.record(@settled)
+  settle(visited)
 }
 
 pub fn step_back() {
@@ -100,6 +99,16 @@ pub fn step_forward() {
   end_step()
   var step = copy @settled
   if @history.redo(edit step) { settle(step) }
+}
+
+// During a visit, another example is just one more of its steps.
+pub fn open_example(example: Example) {
+  if @is_visiting {
+    open(example.study())
+  } else {
+    visit(example.study())
+    router.step(address())
+  }
 }
 
 pub fn open(other: Study) {

@@ -1,10 +1,11 @@
-// Copies a link to the open study, and opens the study in a link.
+// Copies a link to the open study, and visits the study in a link.
 import browser
 import router
 import widgets/toasts
 import ./felt
 import ./links { read_link, write_link }
 import ./session
+import ./study { Study }
 
 pub action copy_link() {
   skip if running
@@ -24,14 +25,60 @@ pub action copy_link() {
 task follow_address {
   restart on router.fragment()
 
-  felt.pick_for_board()
+  // The page's own changes of address only follow the study that's already open.
+  if router.arrival is :pushed | :replaced { return }
+
   if read_link(router.fragment()) is some(shared) {
-    session.visit(shared)
-    toasts.show("This is a shared study. Your own is kept until you change this one.")
+    await visit_link(shared)
   } else {
-    session.end_visit()
+    end_visit()
     if router.fragment() != "" {
       toasts.show("That link is damaged, so this is your own study.", kind: :error)
     }
   }
+}
+
+// Back has to show the student's own study. A link in a new tab, or one that follows another visit,
+// doesn't have that behind it in the browser's history, so it's put there.
+fn visit_link(shared: Study) {
+  comes_from_elsewhere = session.is_visiting or (router.arrival == :loaded and is_first_load())
+  felt.pick_for_board()
+  session.visit(shared)
+  if comes_from_elsewhere {
+    // A test's tab can't go back to an entry that was made while its first page loaded.
+    _ = await Window.next_frame()
+    router.replace("/")
+    router.step(session.address())
+  }
+}
+
+// After a reload, or a return from another site, the browser's history is already in order.
+fn is_first_load() -> Bool {
+  load = window.performance.get_entries_by_type("navigation").first()
+  load?.as<PerformanceNavigationTiming>()?.type is not some(:reload | :back_forward)
+}
+
+fn end_visit() {
+  if session.is_visiting { felt.pick_for_board() }
+  session.end_visit()
+}
+
+fn keep_as_mine() {
+  session.keep_visit()
+  router.replace("/")
+}
+
+fn back_to_mine() {
+  end_visit()
+  router.replace("/")
+}
+
+pub view VisitNotice() {
+  <section class="visit" aria-label="Visit">
+    <p role="status">"This isn't your saved study."</p>
+    <button class="small" data-tip="Save this in place of your own" on.click={keep_as_mine()}>
+      "Keep as mine"
+    </button>
+    <button class="small" on.click={back_to_mine()}>"Back to mine"</button>
+  </section>
 }

@@ -1,12 +1,12 @@
 import json
-import test_tabs { BrowserTab, css, open_blank_tab }
+import test_tabs { BrowserTab, css, open_blank_tab, open_tab }
 import ./cards { deck }
 import ./chart { Paint }
 import ./combos { all_cells }
 import ./examples { Example }
 import ./notation { read_range }
-import ./page_helpers { open_example, painted_cells }
-import ./study { Study }
+import ./page_helpers { open_example, paint_cells, painted_cells, painted_counts, pick_cards }
+import ./study { Study, Written }
 
 with test_tabs
 
@@ -21,6 +21,17 @@ fn open_with_own_study(address: Str) -> BrowserTab {
   tab
 }
 
+fn saved_study(tab: BrowserTab) -> Study {
+  json.try_decode<Study>(tab.stored(:local, key) else "") else panic("no study is saved")
+}
+
+fn is_a_visit(tab: BrowserTab) -> Bool {
+  parts = ["This isn't your saved study.", "Keep as mine", "Back to mine"]
+  shown = parts.count(part => tab.is_visible(part))
+  if 0 < shown < parts.size { panic("only part of the notice shows") }
+  shown > 0
+}
+
 test "dealing a card in a link's study leaves one's own saved" {
   tab = open_with_own_study("/#study=AA////Kh9h4s")
   tab.click("Deal turn")
@@ -33,15 +44,91 @@ test "choosing an example leaves one's own study saved" {
   expect tab.stored(:local, key) == own_study
 }
 
-fn saved_study(tab: BrowserTab) -> Study {
-  json.try_decode<Study>(tab.stored(:local, key) else "") else panic("no study is saved")
+test "a visit outlasts a reload, and Keep as mine saves it until it's undone" {
+  set_time_limit(120s)
+  tab = open_with_own_study("/#study=AA////Kh9h4s")
+  paint_cells(tab, "Call", "KK")
+  pick_cards(tab, "2c")
+  tab.reload()
+  expect painted_counts(tab) == ["6", "3", "0"] and is_a_visit(tab)
+  expect tab.texts(css(".zone .face")) == ["K ♥", "9 ♥", "4 ♠", "2 ♣"]
+  other = open_tab("/")
+  expect tab.stored(:local, key) == own_study and painted_cells(other) == "22"
+  tab.click("Share")
+  expect (tab.copied() else "").ends_with("/#study=AA/KK///Kh9h4s2c")
+
+  tab.click("Keep as mine")
+  expect saved_study(tab).written() == Written { raise: "AA", call: "KK", board: "Kh9h4s2c" }
+  expect tab.address() == "/" and not is_a_visit(tab) and painted_cells(other) == "AA KK"
+  tab.click("Undo")
+  expect saved_study(tab).written() == Written { raise: "22" } and painted_cells(tab) == "22"
 }
 
-fn is_a_visit(tab: BrowserTab) -> Bool {
-  parts = ["This isn't your saved study.", "Keep as mine", "Back to mine"]
-  shown = parts.count(part => tab.is_visible(part))
-  if 0 < shown < parts.size { panic("only part of the notice shows") }
-  shown > 0
+test "New stays with a visit to an example, and Back to mine ends it" {
+  set_time_limit(120s)
+  tab = open_with_own_study("/")
+  open_example(tab, Example.button)
+  tab.click("Deal flop")
+  tab.click("New")
+  expect painted_cells(tab) == "" and is_a_visit(tab) and tab.stored(:local, key) == own_study
+  tab.click("Back to mine")
+  expect painted_counts(tab) == ["6", "0", "0"] and tab.count(css(".zone .face")) == 0
+  expect tab.address() == "/" and not is_a_visit(tab)
+}
+
+test "one Back ends a visit, and shows what another tab painted meanwhile" {
+  set_time_limit(120s)
+  is_new_tab = each(true, false)
+  tab = open_with_own_study(if is_new_tab { "/#study=AA////" } else { "/" })
+  if not is_new_tab { tab.visit("/#study=AA////") }
+  paint_cells(tab, "Raise", "KK QQ JJ")
+  paint_cells(open_tab("/"), "Fold", "33")
+  expect painted_cells(tab) == "AA KK QQ JJ"
+  tab.back()
+  expect painted_cells(tab) == "33 22" and painted_counts(tab) == ["6", "0", "6"]
+  expect saved_study(tab).written() == Written { raise: "22", fold: "33" } and not is_a_visit(tab)
+}
+
+test "reloading a visit adds nothing to the browser's history" {
+  set_time_limit(120s)
+  tab = open_with_own_study("/?earlier")
+  tab.visit("/#study=AA////")
+  tab.reload()
+  tab.back()
+  expect tab.address() == "/" and painted_cells(tab) == "22"
+  tab.back()
+  expect tab.address() == "/?earlier"
+}
+
+test "Back to mine doesn't lead back to a damaged link" {
+  tab = open_with_own_study("/#study=K")
+  open_example(tab, Example.button)
+  tab.click("Back to mine")
+  expect tab.address() == "/" and painted_cells(tab) == "22"
+}
+
+test "a change during a visit leaves the focus, and the zone that's being picked for" {
+  tab = open_with_own_study("/#study=AA////")
+  tab.click("Pick opponent card 1")
+  pick_cards(tab, "AsKs")
+  expect tab.address() == "/#study=AA///AsKs/" and tab.is_focused("king of spades")
+}
+
+test "a visit's notice covers nothing, and leaves the whole chart in the window" {
+  set_time_limit(120s)
+  tab = open_tab("/#study=AA////Kh9h4s")
+  for (width, height) in [
+    (1920, 950), (1366, 650), (1280, 720), (900, 600), (390, 660), (360, 560),
+  ] {
+    tab.resize(width, height)
+    (notice, chart) = (tab.bounding_box(css(".visit")), tab.bounding_box(css(".chart")))
+    for box in [notice, chart] { expect box.y >= 0.0 and box.y + box.height <= F64(height) }
+    for box in tab.bounding_boxes(css(".page > header, .easel, .findings")) {
+      expect not notice.overlaps(box)
+    }
+
+    expect not tab.overflows_horizontally(css("html, .visit"))
+  }
 }
 
 // A plain model of the page, from the rules in README.md.
@@ -188,4 +275,17 @@ fn check_moves(moves: [Move]) {
 test "only Keep as mine saves a visit, whatever the student does" (moves: Moves) {
   set_time_limit(120s)
   check_moves(moves)
+}
+
+// Generated runs are short, and seldom come upon these.
+test "Undo after Keep as mine saves the former study, whatever came before" {
+  set_time_limit(120s)
+  before: List<Move> = each(
+    [:paint, :type_text, :paint_in_another_tab, :undo],
+    [:back, :paint, :example, :new, :example, :pick_card],
+    // The visit is the same as one's own study.
+    [:back, :paint, :new, :open(:kings), :new],
+  )
+
+  check_moves(before + [:keep, :undo, :undo, :redo, :redo])
 }

@@ -10,10 +10,9 @@ import ./sharing
 import ./spotlight
 import ./study { Study }
 
-fn start_from(study: Study) {
+fn start_over() {
   spotlight.turn_off()
   felt.pick_for_board()
-  session.open(study)
 }
 
 pub view TopBar() {
@@ -27,7 +26,10 @@ pub view TopBar() {
       <BarButton
         label="New"
         data-tip="Clear the chart and the cards"
-        on.click={start_from(Study {})}
+        on.click={
+          start_over()
+          session.open(Study {})
+        }
       >
         <Icon name={icons.file}/>
       </BarButton>
@@ -63,7 +65,12 @@ view ExampleMenu() {
   <menus.Menu class="ghost">
     view label() { "Examples" <Icon name={icons.chevron_down}/> }
     for example in Example.all {
-      <menus.MenuItem on.click={start_from(example.study())}>
+      <menus.MenuItem
+        on.click={
+          start_over()
+          session.open_example(example)
+        }
+      >
         <span class="example"><b>{example.title}</b><small>{example.lesson}</small></span>
       </menus.MenuItem>
     }

@@ -1,0 +1,19 @@
+.visit {
+  display: flex;
+  align-items: center;
+  gap: 6px;
+  min-height: 38px;
+  padding: 3px 4px 3px 12px;
+  border: 1px solid var(--gold);
+  border-radius: 9px;
+  background: var(--panel);
+}
+
+p { flex: 1; margin: 0; color: var(--gold); font-weight: 600; line-height: 1.15 }
+button { flex: none }
+
+@media (width < 520px) {
+  .visit { gap: 4px; padding-left: 8px }
+  p { font-size: 13px }
+  button { padding-inline: 7px }
+}
