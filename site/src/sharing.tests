@@ -289,3 +289,28 @@ test "Undo after Keep as mine saves the former study, whatever came before" {
 
   check_moves(before + [:keep, :undo, :undo, :redo, :redo])
 }
+
+test "text that was typed during a visit doesn't reach one's own study after Back" {
+  tab = open_with_own_study("/#study=AA////")
+  tab.click("Text")
+  tab.type("Raise range", "AA, KK")
+  tab.back()
+  expect tab.value("Raise range") == "22"
+  tab.click("Paint the chart")
+  expect painted_cells(tab) == "22" and tab.stored(:local, key) == own_study
+}
+
+test "a stroke that began during a visit doesn't go on in one's own study" {
+  set_time_limit(120s)
+  tab = open_with_own_study("/#study=AA////")
+  tab.point_at("KK", 10, 10)
+  tab.pointer_down()
+  match each("Back", "Back to mine") {
+    "Back" => tab.back()
+    button => tab.press_in(button, "enter")
+  }
+
+  tab.point_at("JJ", 10, 10)
+  tab.pointer_up()
+  expect painted_cells(tab) == "22" and tab.stored(:local, key) == own_study
+}
