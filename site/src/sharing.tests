@@ -314,3 +314,44 @@ test "a stroke that began during a visit doesn't go on in one's own study" {
   tab.pointer_up()
   expect painted_cells(tab) == "22" and tab.stored(:local, key) == own_study
 }
+
+test "a change that's unfinished when a visit begins or ends goes no further" {
+  set_time_limit(120s)
+  (change, way) = each(
+    ("stroke", "link"),
+    ("stroke", "damaged link"),
+    ("stroke", "Back"),
+    ("stroke", "Back to mine"),
+    ("stroke", "Keep as mine"),
+    // The dialog covers the notice's buttons.
+    ("text", "link"),
+    ("text", "damaged link"),
+    ("text", "Back"),
+  )
+
+  tab = open_with_own_study(if way == "link" { "/" } else { "/#study=AA////" })
+  if change == "stroke" {
+    tab.point_at("KK", 10, 10)
+    tab.pointer_down()
+  } else {
+    tab.click("Text")
+    tab.type("Call range", "KK")
+  }
+
+  match way {
+    "link" => tab.visit("/#study=AA////")
+    "damaged link" => tab.visit("/#study=K")
+    "Back" => tab.back()
+    button => tab.press_in(button, "enter")
+  }
+
+  before = (painted_cells(tab), tab.address(), tab.stored(:local, key))
+  if change == "stroke" {
+    tab.point_at("JJ", 10, 10)
+    tab.pointer_up()
+  } else {
+    tab.click("Paint the chart")
+  }
+
+  expect (painted_cells(tab), tab.address(), tab.stored(:local, key)) == before
+}
