@@ -17,6 +17,13 @@ var hovered: Cell? = none
 
 pub live current = @hovered else @chosen
 
+// A stroke that began in a visit mustn't go on in the student's own study, or the other way round.
+task follow_visits {
+  restart on session.is_visiting
+
+  @drag = none
+}
+
 fn point_of(event: PointerEvent) -> Point {
   side = F64(chart_side)
   Point { x: event.x / event.width * side, y: event.y / event.height * side }

@@ -50,7 +50,10 @@ pub view TopBar() {
       </BarButton>
     </div>
   </header>
-  if @is_editing_text { <RangeEditor on.close={@is_editing_text = false}/> }
+  if @is_editing_text {
+    // The key drops what was typed in a visit, if Back ends it, so that it can't be saved.
+    <RangeEditor key={session.is_visiting} on.close={@is_editing_text = false}/>
+  }
   if @shows_guide { <Guide on.close={@shows_guide = false}/> }
 }
 
