@@ -22,7 +22,7 @@ A web page for studying Texas hold'em ranges. Paint raise, call or fold onto the
 - **Back to mine** drops the visit, and shows your study as last saved, with whatever another tab painted meanwhile.
 - One press of the browser's Back also shows your study, even from a link that was opened in a new tab or during another visit. Forward then returns to the visit.
 - When a visit begins or ends, a stroke that's still held stops, and an open Text dialog starts over.
-- A visit starts with nothing to undo, and your own study's Undo is there again when it ends. Undo keeps 200 steps, until the page is reloaded or closed. Your own study's also go when another tab changes it.
+- A visit starts with nothing to undo, and your own study's Undo is there again when it ends. Undo keeps 200 steps, until the page is reloaded or closed. When another tab changes your study, this tab can no longer undo in it.
 
 ## What the brief left open
 
@@ -73,4 +73,4 @@ These are only tested:
 
 ## Stet's parts
 
-The tables are extra/data_table, and the page uses the starter's look, icons, dialog, menus, toasts, tooltips, shortcuts and extra/undo. The chart and the deck don't use data_table's grid, which is for selecting and editing records as in a spreadsheet. They're plain buttons, since the chart is painted by freehand strokes and neither has rows of records. There are no tabs, so that best hands and draws can be read together.
+The tables are extra/data_table, and the page uses the starter's look (whose alert is the visit's notice), icons, dialog, menus, toasts, tooltips, shortcuts and extra/undo. The chart and the deck don't use data_table's grid, which is for selecting and editing records as in a spreadsheet. They're plain buttons, since the chart is painted by freehand strokes and neither has rows of records. There are no tabs, so that best hands and draws can be read together.

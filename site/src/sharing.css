@@ -1,15 +1,6 @@
-.visit {
-  display: flex;
-  align-items: center;
-  gap: 6px;
-  min-height: 38px;
-  padding: 3px 4px 3px 12px;
-  border: 1px solid var(--gold);
-  border-radius: 9px;
-  background: var(--panel);
-}
-
-p { flex: 1; margin: 0; color: var(--gold); font-weight: 600; line-height: 1.15 }
+/* It's one short row, so that a phone still has room for the chart. */
+.visit { display: flex; flex-wrap: nowrap; align-items: center; gap: 6px; min-height: 38px; padding: 3px 4px 3px 12px }
+p { flex: 1; margin: 0; font-weight: 600; line-height: 1.15 }
 button { flex: none }
 
 @media (width < 520px) {

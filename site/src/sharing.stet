@@ -74,7 +74,7 @@ fn back_to_mine() {
 }
 
 pub view VisitNotice() {
-  <section class="visit" aria-label="Visit">
+  <section class="alert primary visit" aria-label="Visit">
     <p role="status">"This isn't your saved study."</p>
     <button class="small" data-tip="Save this in place of your own" on.click={keep_as_mine()}>
       "Keep as mine"
