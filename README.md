@@ -21,7 +21,7 @@ A web page for studying Texas hold'em ranges. Paint raise, call or fold onto the
 - **Keep as mine** saves the visit in place of your study, and ends the visit. One Undo makes your former study the saved one again.
 - **Back to mine** drops the visit, and shows your study as last saved, with whatever another tab painted meanwhile.
 - One press of the browser's Back also shows your study, even from a link that was opened in a new tab or during another visit. Forward then returns to the visit.
-- When a visit begins or ends, a stroke that's still held stops, and an open Text dialog starts over.
+- On going from your study to a visit or back, a stroke that's still held stops, and an open Text dialog starts over.
 - A visit starts with nothing to undo, and your own study's Undo is there again when it ends. Undo keeps 200 steps, until the page is reloaded or closed. When another tab changes your study, this tab can no longer undo in it.
 
 ## What the brief left open
