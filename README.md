@@ -14,6 +14,22 @@ A web page for studying Texas hold'em ranges. Paint raise, call or fold onto the
 - **Point at a total** to light its cells. Click to pin it, and you can repaint all of it at once, as when you want to raise every flush draw.
 - **Text** reads and writes ranges such as `TT+, AQs+, 9h8h`, and **Share** copies a link. **Guide** has the terms and the keys.
 
+## Streets
+
+- A study starts as one chart, on any board. Dealing never starts a street.
+- From the last street, **Follow** the raises, the calls or both. That keeps its chart as your preflop, flop or turn plan, and opens the next street without dealing. It needs a board of 0, 3 or 4 cards, with no gap, and more cards than the street before has.
+- A combination **arrives** if it took a followed action on every earlier street, and starts unpainted. The others are **out**. One that drops out and arrives again has its old paint back.
+- On a later street, Range and its shares count all that arrive, painted or not, and Chart still counts everything that the known cards leave. A cell's number counts those that arrive, unless a Chart total is lit.
+- Painting of every kind changes only the open street, and only combinations that arrive. Text shows only those, and warns how many typed ones it will leave out. A combination that a card blocks still arrives, so it has its paint if the card changes.
+- The row of streets opens any of them. On an earlier one, the Follow buttons change what it follows. **Drop** removes the last street, unless it's the only one, and leaves the cards.
+- The last street knows the whole board. An earlier one knows only its own board cards, and later ones are dimmed. The opponent's cards are known on every street.
+- The last street is named for the furthest board card that's face up, and always comes after the street before it. So if you deal the turn without following the flop, that chart becomes the turn's.
+- Board cards keep their places. Taking one back leaves a gap, and meanwhile a street counts those of its cards that are face up. A pick fills the first gap, and Deal fills the first street that lacks a card.
+- Clear board and New flop keep every chart. New leaves one blank chart.
+- Following, changing what's followed and dropping are each one Undo step, and opening a street isn't one. Undo and Redo show the street that they change. For a card, they stay on the open street if it knows that card, and otherwise show the first that does.
+- Saving, links and visits carry every street, its remembered paint and any gap, and open on the last street. Old links and saved studies open as one chart. Keep as mine stays on the open street, and so does a tab that another one changes, if that street is still there.
+- Whenever another street opens, a stroke that's still held stops, and an open Text dialog starts over.
+
 ## Your own study, and visits
 
 - The browser keeps one study of your own, which its tabs share. New clears it, and Undo restores it.
@@ -26,8 +42,8 @@ A web page for studying Texas hold'em ranges. Paint raise, call or fold onto the
 
 ## What the brief left open
 
-- A cell can be unpainted, which isn't a fold, and leaves it out of the range. The tables count both the range and the whole chart.
-- The known cards are the board's and the opponent's. Taking back a board card moves the later ones up. After New, an example, a link or Clear board, the next pick goes to the board.
+- A cell can be unpainted, which isn't a fold. On the first street, that leaves it out of the range. The tables count both the range and the whole chart.
+- The known cards are the board's and the opponent's. After New, an example, a link or Clear board, the next pick goes to the board.
 - Top pair or better is strong, second pair is medium, and the rest is weak. A hand that's all on the board is weak, or medium if it's a straight or better. With four to a flush or a straight on the board, lesser hands drop a step. Two pair that includes the board's pair is graded by its other pair. Two pair that loses to top pair, as 95 does on 2 2 Q 9 5, is a low two pair and is medium. These are rules of thumb, and ignore kickers. So the board's own straight or better is medium even when nothing beats it, as with an ace on 7 7 7 7.
 - Draws are counted on the flop and the turn, and have to use one of the player's own cards. A double gutshot counts as open-ended. Nobody draws to a straight or a flush who has that or better. Two overcards are two different ranks that are both above every board card, in a hand below a straight, so AK has them on 7 7 2.
 - A `+` raises a pair to aces, and a kicker to just below its high card, so `86s+` is 86s and 87s. When the two ranks are adjacent it raises both, up to AK, keeping the `s` or `o`. So `76s+` is 76s, 87s and so on up to AKs. The page writes those out one by one, so that other tools read them the same way.
