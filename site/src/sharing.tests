@@ -133,7 +133,12 @@ test "a visit's notice covers nothing, and leaves the whole chart in the window"
 
 // A plain model of the page, from the rules in README.md.
 type Timeline { now: Study, past: List<Study> = [], future: List<Study> = [] }
-type Model { own: Timeline, visit: Timeline? = none }
+
+// An entry in the browser's history.
+type Entry = own | visit(Study)
+
+// `behind` is where Back leads, with the nearest entry last.
+type Model { own: Timeline, visit: Timeline? = none, behind: List<Entry> = [] }
 
 fn Timeline.add(edit self, next: Study) {
   @past.push(replace(edit @now, next))
@@ -157,6 +162,13 @@ fn Model.open(self) -> edit Timeline {
 
 fn Model.change(edit self, next: Study) {
   if next != @open().now { @open().add(next) }
+}
+
+// One's own study is always one Back from a visit, even from one that follows another.
+fn Model.begin_visit(edit self, study: Study) {
+  if @visit is some(left) { @behind.push(:visit(left.now)) }
+  @behind.push(:own)
+  @visit = Timeline { now: study }
 }
 
 fn with_paint(take study: Study, range: Str, paint: Paint) -> Study {
@@ -193,11 +205,11 @@ fn make_move(tab: BrowserTab, edit model: Model, move: Move, number: Int) {
   match move {
     :open(link) => if tab.address() != "/#study={link.range}////" {
       tab.visit("/#study={link.range}////")
-      model.visit = Timeline { now: with_paint(Study {}, link.range, :raise) }
+      model.begin_visit(with_paint(Study {}, link.range, :raise))
     }
     :example => {
       open_example(tab, Example.button)
-      if model.visit is none { model.visit = Timeline { now: Example.button.study() } }
+      if model.visit is none { model.begin_visit(Example.button.study()) }
       model.change(Example.button.study())
     }
     :paint => {
@@ -237,7 +249,10 @@ fn make_move(tab: BrowserTab, edit model: Model, move: Move, number: Int) {
       model.own.add(visit.now)
     }
     :back_to_mine => if model.visit.take() is not none { tab.click("Back to mine") }
-    :back => if model.visit.take() is not none { tab.back() }
+    :back => if model.behind.pop() is some(entry) {
+      tab.back()
+      model.visit = if entry is :visit(study) { Timeline { now: study } } else { none }
+    }
     :paint_in_another_tab => {
       model.own = Timeline { now: with_paint(model.own.now, cell, :fold) }
       tab.store(:local, key, json.encode(model.own.now))
@@ -253,10 +268,8 @@ fn cells_of(study: Study) -> Text {
 // It starts at a link, in a tab that has shown nothing before.
 fn check_moves(moves: [Move]) {
   tab = open_with_own_study("/#study=AA////")
-  var model = Model {
-    own: Timeline { now: saved_study(tab) },
-    visit: Timeline { now: with_paint(Study {}, "AA", :raise) },
-  }
+  var model = Model { own: Timeline { now: saved_study(tab) } }
+  model.begin_visit(with_paint(Study {}, "AA", :raise))
 
   for number, move in moves {
     make_move(tab, edit model, move, number)
@@ -288,6 +301,13 @@ test "Undo after Keep as mine saves the former study, whatever came before" {
   )
 
   check_moves(before + [:keep, :undo, :undo, :redo, :redo])
+}
+
+test "Back outside a visit stays in one's own study, or returns to an earlier visit" {
+  set_time_limit(120s)
+  leave: Move = each(:back, :keep, :back_to_mine)
+  meanwhile: Move = each(:paint, :reload)
+  check_moves([:paint, :open(:kings), leave, meanwhile, :back, :back, :undo, :back, :undo])
 }
 
 test "text that was typed during a visit doesn't reach one's own study after Back" {
