@@ -34,7 +34,7 @@ pub view Breakdown() {
   <section class="panel draws">
     if @draws.is_empty() {
       <p>
-        if session.known.board.size is 3..=4 {
+        if session.known.board().size is 3..=4 {
           "No hand has a draw on this board."
         } else {
           "Draws are counted on the flop and the turn."
@@ -59,7 +59,7 @@ Row is fields.Fields
 fn count_rows(groups: [Group]) -> List<Row> {
   List.filled_by(groups.size, place => Row {
     place,
-    label: group_label(groups[place], session.known.board),
+    label: group_label(groups[place], session.known.board()),
     tally: tally(groups[place], session.holdings, session.chart),
   })
 }
@@ -98,7 +98,7 @@ view Totals(title: Str, groups: List<Group>) {
 
 view StrengthDot(group: Group) {
   if group is :hand(hand) and session.known.has_flop() {
-    strength = hand.strength(session.known.board)
+    strength = hand.strength(session.known.board())
     <span class="dot band-{strength.name}" role="img" aria-label={strength.label}></span>
   }
 }

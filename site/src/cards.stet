@@ -50,14 +50,32 @@ pub fn read_rank(letter: u8) -> Rank? {
   Rank.of(try rank_letters.bytes.find(letter.upper_ascii()) + 2)
 }
 
+fn read_card(code: [u8]) -> Card? {
+  deck.first_where(card => card.code().bytes.equals_no_case_ascii(code))
+}
+
 // Reads codes that run together, such as "AhKd", in either case.
 pub fn read_cards(text: Str) -> List<Card>? {
   var cards = List<Card>()
-  for code in text.bytes.chunks(2) {
-    cards.push(try deck.first_where(card => card.code().bytes.equals_no_case_ascii(code)))
-  }
+  for code in text.bytes.chunks(2) { cards.push(try read_card(code)) }
 
   cards
 }
 
 pub fn write_cards(cards: [Card]) -> Text { cards.map(card => card.code()).join("") }
+
+const gap_code = "xx"
+
+// A board may have gaps, as in "Khxx4s".
+pub fn read_places(text: Str) -> List<Card?>? {
+  var places = List<Card?>()
+  for code in text.bytes.chunks(2) {
+    places.push(if code == gap_code.bytes { none } else { some(try read_card(code)) })
+  }
+
+  places
+}
+
+pub fn write_places(places: [Card?]) -> Text {
+  places.map(place => place?.code() else gap_code).join("")
+}

@@ -26,7 +26,7 @@ fn pick(card: Card) {
 
 // The next card that's picked goes to the zone that this one leaves.
 fn take_back(card: Card) {
-  @asked_for = if session.known.board.has(card) { :board } else { :opponent }
+  @asked_for = if session.known.board().has(card) { :board } else { :opponent }
   session.remove_card(card)
 }
 
@@ -35,7 +35,7 @@ fn clear_board() {
   session.clear_board()
 }
 
-table deal_label(board_size: Int) -> Str {
+table deal_label(next_place: Int) -> Str {
   0..=2 => "Deal flop"
   3     => "Deal turn"
   4     => "Deal river"
@@ -48,11 +48,11 @@ pub view Felt() {
       <Slots zone={:board}/>
       <div class="dealer">
         <button class="primary small" on.click={session.deal()}>
-          {deal_label(session.known.board.size)}
+          {deal_label(session.known.next_place(:board))}
         </button>
         <button
           class="ghost small"
-          disabled={session.known.board.is_empty()}
+          disabled={session.known.board().is_empty()}
           on.click={clear_board()}
         >
           "Clear board"
@@ -65,29 +65,29 @@ pub view Felt() {
 }
 
 view Slots(zone: Zone) {
-  live cards = session.known.cards_in(zone)
-
   <div class="zone zone-{zone.name}">
     <h2>{zone.label}</h2>
     <div class="slots" tabindex="-1">
-      for card in @cards key card.place() {
-        <button
-          class="plain slot"
-          aria-label="Take back the {card.name()}"
-          on.click={take_back(card)}
-        >
-          <CardFace card={card} is_large={true}/>
-        </button>
-      }
-      for place in @cards.size..zone.capacity {
-        <button
-          class="plain slot vacant"
-          class.next={zone == @target and place == @cards.size}
-          aria-label="Pick {zone.name} card {place + 1}"
-          on.click={@asked_for = zone}
-        >
-          {slot_label(zone, place)}
-        </button>
+      for place in 0..zone.capacity {
+        if session.known.card_at(zone, place) is some(card) {
+          <button
+            key={card.place()}
+            class="plain slot"
+            aria-label="Take back the {card.name()}"
+            on.click={take_back(card)}
+          >
+            <CardFace card={card} is_large={true}/>
+          </button>
+        } else {
+          <button
+            class="plain slot vacant"
+            class.next={zone == @target and place == session.known.next_place(zone)}
+            aria-label="Pick {zone.name} card {place + 1}"
+            on.click={@asked_for = zone}
+          >
+            {slot_label(zone, place)}
+          </button>
+        }
       }
     </div>
   </div>

@@ -1,6 +1,6 @@
 import test_tabs { BrowserTab, css, open_tab }
 import ./examples { Example }
-import ./page_helpers { open_blank_study, open_example, painted_counts, pick_cards }
+import ./page_helpers { board_places, open_blank_study, open_example, painted_counts, pick_cards }
 
 with test_tabs
 
@@ -49,6 +49,27 @@ test "the dealer goes a street at a time, and then starts over" {
     tab.click(button)
     expect board(tab).size == size
   }
+}
+
+test "a board card that's taken back leaves a gap, which outlasts a reload and takes the next pick" {
+  tab = open_blank_study()
+  pick_cards(tab, "Kh9h4sAh")
+  tab.click("Take back the 9 of hearts")
+  tab.reload()
+  expect board_places(tab) == ["K ♥", "flop", "4 ♠", "A ♥", "river"] and combos_left(tab) == 1176
+  expect tab.attribute(css(".slot.next"), "aria-label") == "Pick board card 2"
+  pick_cards(tab, "2h")
+  expect board_places(tab) == ["K ♥", "2 ♥", "4 ♠", "A ♥", "river"]
+}
+
+test "the dealer fills gaps a street at a time, and moves no card" {
+  tab = open_blank_study()
+  pick_cards(tab, "Kh9h4sAh2c")
+  pick_cards(tab, "Kh4sAh")
+  tab.click("Deal flop")
+  expect board(tab).size == 4 and board_places(tab)[3] == "turn"
+  tab.click("Deal turn")
+  expect board(tab)[1] == "9 ♥" and board(tab)[4] == "2 ♣" and tab.is_visible("New flop")
 }
 
 test "the dealer doesn't keep dealing the same flop" {

@@ -1,8 +1,10 @@
-import ./cards { Card, read_cards }
+import ./cards { Card, read_cards, read_places }
 import ./combos { Combo }
 import ./known { Known }
 
 pub fn cards_of(text: Str) -> List<Card> { read_cards(text) else panic("those aren't cards") }
+
+pub fn places_of(text: Str) -> List<Card?> { read_places(text) else panic("that isn't a board") }
 
 pub fn combo_of(text: Str) -> Combo {
   [a, b] = cards_of(text) else panic("those aren't two cards")
@@ -10,5 +12,5 @@ pub fn combo_of(text: Str) -> Combo {
 }
 
 pub fn known_of(board: Str, opponent: Str = "") -> Known {
-  Known.from_cards(cards_of(board), cards_of(opponent)) else panic("those cards can't be dealt")
+  Known.from_cards(places_of(board), cards_of(opponent)) else panic("those cards can't be dealt")
 }

@@ -3,8 +3,8 @@ import ./helpers { known_of }
 
 test "what's left is every two of the cards that aren't known" {
   (on_board, in_hand) = (each(0..6), each(0..3))
-  known =
-    Known.from_cards(deck[..on_board], deck[20..20 + in_hand]) else panic("those are distinct")
+  board = deck[..on_board].map(card => some(card))
+  known = Known.from_cards(board, deck[20..20 + in_hand]) else panic("those are distinct")
   left = 52 - on_board - in_hand
   expect find_holdings(known).size == left * (left - 1) / 2
 }

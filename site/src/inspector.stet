@@ -41,7 +41,7 @@ view ComboButton(combo: Combo, holding: Holding?) {
     <span class="holds">
       if holding is some(held) {
         // There's no room for " + board pair", which everyone has anyway.
-        <b>{hand_label(held.hand, session.known.board).replace(" + board pair", "")}</b>
+        <b>{hand_label(held.hand, session.known.board()).replace(" + board pair", "")}</b>
         if held.draws.first() is some(best) { <span>{best.short_label}</span> }
       } else {
         "Blocked"

@@ -20,11 +20,15 @@ test "a link has the raises, calls, folds, opponent and board" {
 test "any study reads back from its link" (
   cells: List<(Cell, Paint)>,
   suits: List<(Combo, Paint)>,
-  cards: List<(Zone, Card)>,
+  cards: List<(Zone, Card, Bool)>,
 ) {
   var study = Study {}
   for (cell, paint) in cells { study.chart.paint(cell.combos(), paint) }
   for (combo, paint) in suits { study.chart.paint([combo], paint) }
-  for (zone, card) in cards { study.known.add(zone, card) }
+  for (zone, card, _) in cards { study.known.add(zone, card) }
+  for (_, card, is_taken_back) in cards {
+    if is_taken_back { study.known.remove(card) }
+  }
+
   expect read_link(write_link(study.written())) == study
 }

@@ -38,3 +38,6 @@ pub fn open_example(tab: BrowserTab, example: Example) {
   tab.click("Examples")
   tab.click(css("[role=menuitem] b", text: example.title))
 }
+
+// Each of the board's five places, as its card or else as its name.
+pub fn board_places(tab: BrowserTab) -> List<Text> { tab.texts(css(".zone-board .slot")) }

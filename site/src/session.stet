@@ -152,10 +152,11 @@ pub fn clear_board() {
   end_step()
 }
 
-// Deals the rest of the flop, the turn or the river. After the river, it deals a new flop.
+// Fills the first of the flop, the turn and the river that lacks a card, or else deals a new flop.
 pub fn deal() {
   if @known.is_full(:board) { @study.known.clear_board() }
-  for _ in 0..max(flop_size - @known.board.size, 1) {
+  street_end = max(flop_size, @known.next_place(:board) + 1)
+  while @known.next_place(:board) < street_end {
     unseen = @known.unseen()
     @study.known.add(:board, unseen[Random.below(unseen.size)])
   }

@@ -277,7 +277,7 @@ fn check_moves(moves: [Move]) {
 
     (open, is_visiting) = (model.open(), model.visit is not none)
     expect painted_cells(tab) == cells_of(open.now)
-    expect tab.count(css(".zone-board .face")) == open.now.known.board.size
+    expect tab.count(css(".zone-board .face")) == open.now.known.board().size
     expect tab.address() == if is_visiting { "/#{write_link(open.now.written())}" } else { "/" }
     expect is_a_visit(tab) == is_visiting
     expect tab.is_disabled("Undo") == open.past.is_empty()

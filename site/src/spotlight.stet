@@ -24,7 +24,7 @@ task follow_cards {
 pub fn turn_off() { (@hovered, @pinned) = (none, none) }
 
 fn name_of(total: Total) -> Text {
-  "{total.scope.label}: {group_label(total.group, session.known.board)}"
+  "{total.scope.label}: {group_label(total.group, session.known.board())}"
 }
 
 fn repaint(total: Total, paint: Paint) {

@@ -1,6 +1,6 @@
 // Everything that a student sets up, and the form in which it's saved.
 import json { Json }
-import ./cards { read_cards, write_cards }
+import ./cards { read_cards, read_places, write_cards, write_places }
 import ./chart { Chart, Paint }
 import ./known { Known }
 import ./notation { read_range, write_range }
@@ -20,7 +20,7 @@ pub fn Study.written(self) -> Written {
     raise: @range_text(:raise),
     call: @range_text(:call),
     fold: @range_text(:fold),
-    board: write_cards(@known.board),
+    board: write_places(@known.places[..@known.reach()]),
     opponent: write_cards(@known.opponent),
   }
 }
@@ -37,7 +37,7 @@ pub fn Written.study(self) -> Study? {
     chart.paint(combos, paint)
   }
 
-  Study { chart, known: try Known.from_cards(try read_cards(@board), try read_cards(@opponent)) }
+  Study { chart, known: try Known.from_cards(try read_places(@board), try read_cards(@opponent)) }
 }
 
 pub Study is Json

@@ -11,7 +11,7 @@ pub view VerdictCards() {
   <section class="verdicts" aria-label="What each action holds">
     if session.known.has_flop() {
       for scope in actions { <VerdictCard scope={scope}/> }
-      if one_card_threat(session.known.board) is some(threat) {
+      if one_card_threat(session.known.board()) is some(threat) {
         <p class="note">
           "One card makes a {threat.label} here, so lesser hands count a step weaker."
         </p>
@@ -46,7 +46,7 @@ view VerdictCard(scope: Scope) {
     for band in Band.all {
       <Figure total={Total { group: band.group, scope }} count={@counts[Int(band)]}>
         <span class="dot band-{band.name}"></span>
-        {group_label(band.group, session.known.board)}
+        {group_label(band.group, session.known.board())}
       </Figure>
     }
   </article>
