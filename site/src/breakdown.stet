@@ -60,7 +60,7 @@ fn count_rows(groups: [Group]) -> List<Row> {
   List.filled_by(groups.size, place => Row {
     place,
     label: group_label(groups[place], session.known.board()),
-    tally: tally(groups[place], session.holdings, session.chart),
+    tally: tally(groups[place], session.holdings, session.street),
   })
 }
 
@@ -77,7 +77,7 @@ fn columns(title: Str) -> List<data_table.Column> {
 
 view Totals(title: Str, groups: List<Group>) {
   live table = data_table.table(count_rows(groups), row => row.label, columns(title))
-  live range_size = tally(:everything, session.holdings, session.chart).count(:range)
+  live range_size = tally(:everything, session.holdings, session.street).count(:range)
 
   <data_table.Table table={@table} label={title} cards={false} class="totals">
     view cell(row, field) {

@@ -17,7 +17,7 @@ pub var tool = Tool.raise
 pub fn pick(chosen: Tool) { @tool = chosen }
 
 pub view Tools() {
-  live painted = tally(:everything, session.holdings, session.chart)
+  live painted = tally(:everything, session.holdings, session.street)
 
   <div class="tools" role="group" aria-label="Tools">
     for choice in Tool.all {

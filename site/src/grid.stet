@@ -73,7 +73,7 @@ fn step(event: KeyEvent) {
 }
 
 pub view Grid() {
-  live remaining = tally_by_cell(Total {}, session.holdings, session.chart)
+  live remaining = tally_by_cell(Total {}, session.holdings, session.street)
 
   <div
     class="chart"

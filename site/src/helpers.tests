@@ -1,6 +1,8 @@
 import ./cards { Card, read_cards, read_places }
+import ./chart { Chart }
 import ./combos { Combo }
 import ./known { Known }
+import ./notation { read_range }
 
 pub fn cards_of(text: Str) -> List<Card> { read_cards(text) else panic("those aren't cards") }
 
@@ -13,4 +15,12 @@ pub fn combo_of(text: Str) -> Combo {
 
 pub fn known_of(board: Str, opponent: Str = "") -> Known {
   Known.from_cards(places_of(board), cards_of(opponent)) else panic("those cards can't be dealt")
+}
+
+pub fn chart_of(raise: Str, call: Str = "", fold: Str = "") -> Chart {
+  var chart = Chart()
+  chart.paint(read_range(raise), :raise)
+  chart.paint(read_range(call), :call)
+  chart.paint(read_range(fold), :fold)
+  chart
 }

@@ -28,7 +28,7 @@ pub view Inspector(cell: Cell) {
 view ComboButton(combo: Combo, holding: Holding?) {
   live paint = session.chart.paint_of(combo)
   live is_lit =
-    holding is some(held) and spotlight.lit is some(total) and total.has(held, session.chart)
+    holding is some(held) and spotlight.lit is some(total) and total.has(held, session.street)
 
   <button
     class="plain combo paint-{@paint.name}"

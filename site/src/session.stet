@@ -10,6 +10,7 @@ import ./examples { Example }
 import ./holdings { find_holdings }
 import ./known { Zone, flop_size }
 import ./links { write_link }
+import ./street { Street }
 import ./study { Study, Written }
 
 live saved =
@@ -26,6 +27,7 @@ var own_history: History<Study>? = none
 
 pub live is_visiting = @own_history is not none
 pub live chart = @study.chart
+pub live street = Street { chart: @chart, known: @known }
 pub live known = @study.known
 pub live holdings = find_holdings(@known)
 pub live can_undo = @history.can_undo()

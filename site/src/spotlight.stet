@@ -9,7 +9,7 @@ var hovered: Total? = none
 var pinned: Total? = none
 
 pub live lit = if @hovered is none { @pinned } else { @hovered }
-pub live lit_cells = @lit.map(total => tally_by_cell(total, session.holdings, session.chart))
+pub live lit_cells = @lit.map(total => tally_by_cell(total, session.holdings, session.street))
 
 // A new card can take a figure off the page, and its light mustn't outlast it.
 task follow_cards {
@@ -28,7 +28,7 @@ fn name_of(total: Total) -> Text {
 }
 
 fn repaint(total: Total, paint: Paint) {
-  session.paint(total.combos(session.holdings, session.chart), paint)
+  session.paint(total.combos(session.holdings, session.street), paint)
   turn_off()
 }
 

@@ -1,3 +1,4 @@
+import ./chart { Chart }
 import ./helpers { combo_of, known_of }
 import ./holdings { find_holdings }
 
@@ -5,7 +6,7 @@ fn verdict_on_calling(combos: Str) -> Verdict {
   var chart = Chart()
   chart.paint([combo_of("2s2h"), combo_of("4s3s")], :raise)
   chart.paint(combos.words().list().map(text => combo_of(text)), :call)
-  judge(:call, find_holdings(known_of("Ks7d2c")), chart)
+  judge(:call, find_holdings(known_of("Ks7d2c")), Street { chart })
 }
 
 expect verdict_on_calling("") == :no_hands

@@ -23,9 +23,9 @@ pub view VerdictCards() {
 }
 
 view VerdictCard(scope: Scope) {
-  live found = judge(scope, session.holdings, session.chart)
+  live found = judge(scope, session.holdings, session.street)
   live counts =
-    Band.all.map(band => tally(band.group, session.holdings, session.chart).count(scope))
+    Band.all.map(band => tally(band.group, session.holdings, session.street).count(scope))
   live is_exposed = @found.exposes(scope)
 
   <article class="panel paint-{scope.name}" class.exposed={@is_exposed}>
