@@ -2,7 +2,9 @@ import ./cards { Card, read_cards, read_places }
 import ./chart { Chart }
 import ./combos { Combo }
 import ./known { Known }
+import ./links { read_link }
 import ./notation { read_range }
+import ./study { Study }
 
 pub fn cards_of(text: Str) -> List<Card> { read_cards(text) else panic("those aren't cards") }
 
@@ -24,3 +26,5 @@ pub fn chart_of(raise: Str, call: Str = "", fold: Str = "") -> Chart {
   chart.paint(read_range(fold), :fold)
   chart
 }
+
+pub fn study_of(link: Str) -> Study { read_link("study={link}") else panic("that isn't a link") }

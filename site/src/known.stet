@@ -68,6 +68,17 @@ pub fn Known.board(self) -> List<Card> {
   @places.filter_map(card => card)
 }
 
+// What's known if the board ends after that many places.
+pub fn Known.up_to(self, size: Size) -> Known {
+  claim result.opponent == @opponent
+  claim every place, card in result.places {
+    card == if place < size { @places[place] } else { none }
+  }
+
+  places = List.filled_by(@places.size, place => if place < size { @places[place] } else { none })
+  Known { places, opponent: @opponent }
+}
+
 pub fn Known.card_at(self, zone: Zone, place: Int) -> Card? {
   if zone == :board { @places[place] } else { @opponent.get(place) }
 }

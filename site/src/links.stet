@@ -1,15 +1,38 @@
-// A study as the part of a link after the "#", such as "study=QQ+,AKs/JJ-99///Kh9h4s".
-import ./study { Study, Written }
+// A study as the part of a link after the "#", such as "study=QQ+,AKs/JJ-99///Kh9h4s". Each earlier
+// street puts five more parts in front of those, such as "preflop/both/QQ+/99/22/".
+import ./street { Followed, Stage }
+import ./study { Study, Written, WrittenPlan }
 
 const prefix = "study="
+const parts_per_street = 5
 
 pub fn write_link(written: Written) -> Text {
-  parts = [written.raise, written.call, written.fold, written.opponent, written.board]
+  var parts = List<Text>()
+  for plan in written.plans {
+    parts.extend([plan.stage.name, plan.followed.name, plan.raise, plan.call, plan.fold])
+  }
+
+  parts.extend([written.raise, written.call, written.fold, written.opponent, written.board])
   prefix + parts.join("/").replace(" ", "")
 }
 
 pub fn read_link(fragment: Str) -> Study? {
   parts = (try fragment.strip_prefix(prefix)).split('/').list()
-  [raise, call, fold, opponent, board] = parts else return none
-  Written { raise, call, fold, board, opponent }.study()
+  streets = parts.chunks(parts_per_street).list()
+  [raise, call, fold, opponent, board] = try streets.last() else return none
+  var plans = List<WrittenPlan>()
+  for earlier in streets[..streets.size - 1] { plans.push(try read_plan(earlier)) }
+
+  Written { raise, call, fold, board, opponent, plans }.study()
+}
+
+fn read_plan(parts: [Str]) -> WrittenPlan? {
+  [stage, followed, raise, call, fold] = parts else return none
+  WrittenPlan {
+    stage: try Stage.from_name(stage),
+    followed: try Followed.from_name(followed),
+    raise,
+    call,
+    fold,
+  }
 }

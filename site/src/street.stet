@@ -1,6 +1,6 @@
 // One street of a hand, and which combinations arrive there from the streets before it.
 import ./chart { Chart, Paint }
-import ./combos { Combo }
+import ./combos { Combo, all_combos }
 import ./known { Known }
 
 pub table Stage | label: Str | board_size: Int {
@@ -8,6 +8,14 @@ pub table Stage | label: Str | board_size: Int {
   flop          | "Flop"     | 3
   turn          | "Turn"     | 4
   river         | "River"    | 5
+}
+
+// The first stage whose board has that many places.
+pub table Stage.holding(places: Int) -> Stage {
+  0     => :preflop
+  1..=3 => :flop
+  4     => :turn
+  else  => :river
 }
 
 // The actions that go on to the next street.
@@ -57,4 +65,14 @@ pub fn Street.mark_of(self, combo: Combo) -> Mark {
     :fold => :fold
     :blank => if @is_first() { :blank } else { :undecided }
   }
+}
+
+// Erases the combinations that don't arrive here.
+pub fn Street.without_out(self, take chart: Chart) -> Chart {
+  claim every combo: Combo {
+    result.paint_of(combo) == if @arrives(combo) { (old chart).paint_of(combo) } else { :blank }
+  }
+
+  chart.paint(all_combos().filter(combo => not @arrives(combo)), :blank)
+  chart
 }

@@ -2,42 +2,209 @@
 import json { Json }
 import ./cards { read_cards, read_places, write_cards, write_places }
 import ./chart { Chart, Paint }
+import ./combos { Combo }
 import ./known { Known }
 import ./notation { read_range, write_range }
+import ./street { Followed, Plan, Stage, Street }
 
-pub data Study { chart: Chart = Chart(), known: Known = Known() }
+// `plans` are the earlier streets, and `chart` is the last street's. They're numbered from 0.
+pub data Study { plans: List<Plan> = [], chart: Chart = Chart(), known: Known = Known() }
+  where are_in_order(plans)
 
+// Each street has more cards than the one before, and nothing comes after the river.
+fn are_in_order(plans: [Plan]) -> Bool {
+  for index, plan in plans {
+    if plan.stage == :river { return false }
+    if index > 0 and plan.stage.board_size <= plans[index - 1].stage.board_size { return false }
+  }
+
+  true
+}
+
+pub fn Study.last(self) -> Int { @plans.size }
+
+pub fn Study.street(self, index: Int) -> Street {
+  require 0 <= index <= @last()
+
+  claim result.earlier == @plans[..index] and result.known.opponent == @known.opponent
+  claim result.chart == if index == @last() { @chart } else { @plans[index].chart }
+
+  // The last street knows the whole board, and an earlier one just its own places.
+  claim every place, card in result.known.places {
+    is_own = index == @last() or place < @plans[index].stage.board_size
+    card == if is_own { @known.places[place] } else { none }
+  }
+
+  plan = @plans.get(index) else return Street { earlier: @plans, chart: @chart, known: @known }
+  Street { earlier: @plans[..index], chart: plan.chart, known: @known.up_to(plan.stage.board_size) }
+}
+
+// The last street is as far on as the board, and always further than the street before it.
+pub fn Study.stage(self, index: Int) -> Stage {
+  if @plans.get(index) is some(plan) { return plan.stage }
+  least = if @plans.last() is some(before) { before.stage.board_size + 1 } else { 0 }
+  Stage.holding(max(least, @known.reach()))
+}
+
+pub fn Study.can_follow(self) -> Bool {
+  spec size = @known.board().size
+  spec has_no_gap = every place in 0..size { @known.places[place] is not none }
+  spec has_more = if @plans.last() is some(before) { size > before.stage.board_size }
+
+  claim result == (size is 0 | 3 | 4 and has_no_gap and has_more)
+
+  stage = @stage(@last())
+  stage != :river and @known.next_place(:board) == stage.board_size
+}
+
+// Keeps the last street as a plan, and starts a blank one.
+pub fn Study.follow(edit self, followed: Followed) {
+  require @can_follow()
+
+  claim @last() == old @last() + 1 and @plans[..old @last()] == old @plans
+  claim @plans[old @last()].followed == followed and @known == old @known
+  claim @street(old @last()) == old @street(@last())
+  claim every combo: Combo { @chart.paint_of(combo) == :blank }
+
+  stage = @stage(@last())
+  @plans.push(Plan { stage, followed, chart: replace(edit @chart, Chart()) })
+}
+
+pub fn Study.set_followed(edit self, index: Int, followed: Followed) {
+  require 0 <= index < @last()
+
+  claim @last() == old @last() and @chart == old @chart and @known == old @known
+  claim every at, plan in old @plans {
+    @plans[at] == if at == index { Plan { ..plan, followed } } else { plan }
+  }
+
+  @plans[index].followed = followed
+}
+
+// The only street stays.
+pub fn Study.drop_last(edit self) {
+  claim @known == old @known
+  claim if old @plans.last() is some(plan) {
+    @chart == plan.chart and @plans + [plan] == old @plans
+  } else {
+    identical(self, old self)
+  }
+
+  plan = @plans.pop() else return
+  @chart = plan.chart
+}
+
+fn Study.set_chart(edit self, index: Int, take chart: Chart) {
+  if index == @last() { @chart = chart } else { @plans[index].chart = chart }
+}
+
+// Nothing differs between the two studies but the paint of that street.
+spec fn differ_only_on(index: Int, a: Study, b: Study) -> Bool {
+  a.known == b.known
+    and a.last() == b.last()
+    and (index == a.last() or a.chart == b.chart)
+    and every at, plan in a.plans {
+      plan == if at == index { Plan { ..b.plans[at], chart: plan.chart } } else { b.plans[at] }
+    }
+}
+
+pub fn Study.paint(edit self, index: Int, combos: [Combo], paint: Paint) {
+  require 0 <= index <= @last()
+
+  spec was = old @street(index)
+
+  claim differ_only_on(index, self, old self)
+  claim every combo: Combo {
+    @street(index).chart.paint_of(combo)
+      == if combos.has(combo) and was.arrives(combo) { paint } else { was.chart.paint_of(combo) }
+  }
+
+  var street = @street(index)
+  arriving = combos.filter(combo => street.arrives(combo))
+  street.chart.paint(arriving, paint)
+  @set_chart(index, street.chart)
+}
+
+// Makes the changes that turned `before` into `after`, to those combinations that arrive.
+pub fn Study.copy_changes(edit self, index: Int, before: Chart, after: Chart) {
+  require 0 <= index <= @last()
+
+  spec was = old @street(index)
+
+  claim differ_only_on(index, self, old self)
+  claim every combo: Combo {
+    is_changed = was.arrives(combo) and after.paint_of(combo) != before.paint_of(combo)
+    @street(index).chart.paint_of(combo)
+      == if is_changed { after.paint_of(combo) } else { was.chart.paint_of(combo) }
+  }
+
+  var street = @street(index)
+  (from, to) = (street.without_out(before), street.without_out(after))
+  street.chart.copy_changes(from, to)
+  @set_chart(index, street.chart)
+}
+
+// The three ranges are the last street's, so what was saved before there were streets is one chart.
 pub data Written {
   raise: Text = "",
   call: Text = "",
   fold: Text = "",
   board: Text = "",
   opponent: Text = "",
+  plans: List<WrittenPlan> = [],
+}
+
+pub data WrittenPlan {
+  stage: Stage,
+  followed: Followed,
+  raise: Text = "",
+  call: Text = "",
+  fold: Text = "",
 }
 
 pub fn Study.written(self) -> Written {
   Written {
-    raise: @range_text(:raise),
-    call: @range_text(:call),
-    fold: @range_text(:fold),
+    raise: range_text(@chart, :raise),
+    call: range_text(@chart, :call),
+    fold: range_text(@chart, :fold),
     board: write_places(@known.places[..@known.reach()]),
     opponent: write_cards(@known.opponent),
+    plans: @plans.map(plan => WrittenPlan {
+      stage: plan.stage,
+      followed: plan.followed,
+      raise: range_text(plan.chart, :raise),
+      call: range_text(plan.chart, :call),
+      fold: range_text(plan.chart, :fold),
+    }),
   }
 }
 
-fn Study.range_text(self, paint: Paint) -> Text {
-  write_range(combo => @chart.paint_of(combo) == paint)
+fn range_text(chart: Chart, paint: Paint) -> Text {
+  write_range(combo => chart.paint_of(combo) == paint)
 }
 
-// A hand that's in two ranges takes the bolder action. It's none if any part can't be read.
+// It's none if any part can't be read, or if the streets are out of order.
 pub fn Written.study(self) -> Study? {
+  var plans = List<Plan>()
+  for plan in @plans {
+    chart = try read_chart(plan.raise, plan.call, plan.fold)
+    plans.push(Plan { stage: plan.stage, followed: plan.followed, chart })
+  }
+
+  if not are_in_order(plans) { return none }
+  known = try Known.from_cards(try read_places(@board), try read_cards(@opponent))
+  Study { plans, chart: try read_chart(@raise, @call, @fold), known }
+}
+
+// A hand that's in two ranges takes the bolder action.
+fn read_chart(raise: Str, call: Str, fold: Str) -> Chart? {
   var chart = Chart()
-  for (text, paint) in [(@fold, Paint.fold), (@call, Paint.call), (@raise, Paint.raise)] {
+  for (text, paint) in [(fold, Paint.fold), (call, Paint.call), (raise, Paint.raise)] {
     combos = read_range(text) catch _ { return none }
     chart.paint(combos, paint)
   }
 
-  Study { chart, known: try Known.from_cards(try read_places(@board), try read_cards(@opponent)) }
+  chart
 }
 
 pub Study is Json

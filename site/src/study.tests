@@ -1,5 +1,5 @@
-import ./combos { Cell, Combo }
-import ./helpers { known_of }
+import ./combos { Cell }
+import ./helpers { chart_of, known_of, study_of }
 
 test "a study reads back as it was saved" (
   cells: List<(Cell, Paint)>,
@@ -14,4 +14,78 @@ test "a study reads back as it was saved" (
 test "a hand in two ranges takes the bolder action" {
   overlapping = Written { raise: "AA", call: "QQ+", fold: "JJ+" }
   expect overlapping.study()?.written() == Written { raise: "AA", call: "KK-QQ", fold: "JJ" }
+}
+
+test "a study that was saved before there were streets is one chart" {
+  saved = `{"raise":"AA","call":"KK","fold":"22","board":"Kh9h4s","opponent":"As"}`
+  expect json.try_decode<Study>(saved)
+    == Study { chart: chart_of("AA", "KK", "22"), known: known_of("Kh9h4s", opponent: "As") }
+}
+
+// Studies that people have saved depend on these names.
+test "streets are saved with their remembered paint, and the board with its gap" {
+  saved = `{"call":"KK","board":"xx9h","plans":[{"stage":"flop","followed":"both","raise":"AA"}]}`
+  study = Study {
+    plans: [Plan { stage: :flop, followed: :both, chart: chart_of("AA") }],
+    chart: chart_of("", call: "KK"),
+    known: known_of("xx9h"),
+  }
+
+  expect json.try_decode<Study>(saved) == study
+  expect json.try_decode<Study>(json.encode(study)) == study
+}
+
+// The last street's stage, and whether it can be followed, after a plan of that stage.
+fn last_street(before: Stage?, board: Str) -> (Stage, Bool) {
+  var study = Study { known: known_of(board) }
+  if before is some(stage) {
+    study.plans = [Plan { stage, followed: :both, chart: Chart() }]
+  }
+
+  (study.stage(study.last()), study.can_follow())
+}
+
+test last_street {
+  none, ""             => (:preflop, true)
+  none, "Kh9h"         => (:flop, false)
+  none, "Kh9h4s"       => (:flop, true)
+  none, "Kh9h4sAh"     => (:turn, true)
+  none, "Khxx4sAh"     => (:turn, false)
+  none, "Kh9h4sxx2c"   => (:river, false)
+  none, "Kh9h4sAh2c"   => (:river, false)
+  :preflop, ""         => (:flop, false)
+  :preflop, "Kh9h4sAh" => (:turn, true)
+  :flop, ""            => (:turn, false)
+  :flop, "Kh9h4s"      => (:turn, false)
+  :flop, "Kh9h4sAh"    => (:turn, true)
+  :turn, "Kh9h4s"      => (:river, false)
+  :turn, "Kh9h4sAh"    => (:river, false)
+}
+
+test "an earlier street knows its own places and the opponent, and the last knows everything" {
+  study = study_of("preflop/both////flop/both///////2c/Khxx4sAh3d")
+  expect [0, 1, 2].map(index => study.street(index).known)
+    == [known_of("", "2c"), known_of("Khxx4s", "2c"), study.known]
+}
+
+test "paint and text reach only what arrives, and leave what's remembered" {
+  var study = study_of("preflop/raises/AA/KK+//QQ////")
+  if each(true, false) {
+    study.paint(1, read_range("JJ+"), :call)
+  } else {
+    study.copy_changes(1, chart_of("QQ"), chart_of("", call: "JJ+"))
+  }
+
+  expect study == study_of("preflop/raises/AA/KK//QQ/AA///")
+}
+
+test "dropping a street forgets its paint, and the only one stays" {
+  var study = study_of("preflop/raises/AA/////AA//Kh9h4s")
+  for _ in 0..2 {
+    study.drop_last()
+    expect study == study_of("AA////Kh9h4s")
+  }
+
+  study.follow(:both)
+  expect study == study_of("flop/both/AA///////Kh9h4s")
 }
