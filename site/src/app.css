@@ -10,14 +10,16 @@
 main {
   display: grid;
   grid-template-columns: min(var(--chart-width), 52%) minmax(0, 1fr);
-  grid-template-rows: auto 1fr;
-  grid-template-areas: "easel notice" "easel findings";
+  grid-template-rows: auto auto 1fr;
+  grid-template-areas: "easel notice" "easel streets" "easel findings";
   align-items: start;
   gap: 0 20px;
 }
 
-/* A visit's notice is beside the chart where there's room, so that the chart doesn't move. */
+/* A visit's notice and the streets are beside the chart where there's room, so that it doesn't move. */
 .notice-slot { grid-area: notice; margin-bottom: 10px }
+.streets-slot { grid-area: streets; margin-bottom: 8px }
+.street { margin: 0; padding: 0; outline: none }
 .easel { grid-area: easel }
 .findings { grid-area: findings }
 
@@ -36,6 +38,6 @@ main {
 @media (width < 900px) {
   .page { max-width: 656px; padding: 0 8px 120px }
   main { display: block }
-  .notice-slot { margin-bottom: 6px }
+  .notice-slot, .streets-slot { margin-bottom: 4px }
   .easel { position: static; margin-bottom: 10px }
 }

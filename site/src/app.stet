@@ -1,4 +1,5 @@
 // Poker Range Painter: paint actions on starting hands, and see what each holds on a board.
+import widgets/tabs
 import widgets/toasts
 import widgets/tooltips
 import ./breakdown { Breakdown }
@@ -10,6 +11,7 @@ import ./inspector { Inspector }
 import ./session
 import ./sharing { VisitNotice }
 import ./spotlight { Caption }
+import ./street_row { FollowBar, StreetRow }
 import ./top_bar { TopBar }
 import ./verdict_cards { VerdictCards }
 
@@ -21,13 +23,15 @@ view Page() {
     <TopBar/>
     <main>
       if session.is_visiting { <div class="notice-slot"><VisitNotice/></div> }
+      <div class="streets-slot"><StreetRow/></div>
       <section class="easel" aria-label="Chart">
         <Tools/>
-        <Grid/>
+        <tabs.Panel id="streets" class="street" tabindex="-1"><Grid/></tabs.Panel>
         <div class="caption-slot"><Caption/></div>
         <Inspector cell={grid.current}/>
       </section>
       <div class="findings">
+        <FollowBar/>
         <Felt/>
         <VerdictCards/>
         <Breakdown/>

@@ -15,6 +15,7 @@ h2 { margin: 0 0 5px; color: #bfe0cf; font: 600 11px var(--font-sans); letter-sp
 .slots { display: flex; gap: 5px; outline: none }
 .slot { width: min(50px, 12.2cqw); height: auto; aspect-ratio: 5 / 7; padding: 0; border-radius: 6px; font-size: min(14px, 3.4cqw) }
 .slot:hover { filter: brightness(0.9) }
+.later { opacity: 0.35 }
 .vacant { border: 1px dashed #fff5; background: #0002; color: #bfe0cf; font-size: 12px; text-align: center }
 .vacant.next { border: 2px solid var(--gold); color: var(--gold) }
 .dealer { display: grid; gap: 4px }

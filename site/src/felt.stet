@@ -9,15 +9,15 @@ import ./session
 var asked_for = Zone.board
 
 // The zone that the next card goes to.
-live target = if session.known.is_full(@asked_for) { Zone.board } else { @asked_for }
+live target = if session.face_up.is_full(@asked_for) { Zone.board } else { @asked_for }
 
 // A choice of the opponent mustn't outlast the study that it was made in.
 pub fn pick_for_board() { @asked_for = :board }
 
 fn pick(card: Card) {
-  if session.known.has(card) {
+  if session.face_up.has(card) {
     take_back(card)
-  } else if session.known.is_full(@target) {
+  } else if session.face_up.is_full(@target) {
     toasts.show("There's no room for that card. Click one on the table to take it back.")
   } else {
     session.add_card(@target, card)
@@ -26,7 +26,7 @@ fn pick(card: Card) {
 
 // The next card that's picked goes to the zone that this one leaves.
 fn take_back(card: Card) {
-  @asked_for = if session.known.board().has(card) { :board } else { :opponent }
+  @asked_for = if session.face_up.board().has(card) { :board } else { :opponent }
   session.remove_card(card)
 }
 
@@ -48,11 +48,11 @@ pub view Felt() {
       <Slots zone={:board}/>
       <div class="dealer">
         <button class="primary small" on.click={session.deal()}>
-          {deal_label(session.known.next_place(:board))}
+          {deal_label(session.face_up.next_place(:board))}
         </button>
         <button
           class="ghost small"
-          disabled={session.known.board().is_empty()}
+          disabled={session.face_up.board().is_empty()}
           on.click={clear_board()}
         >
           "Clear board"
@@ -69,11 +69,14 @@ view Slots(zone: Zone) {
     <h2>{zone.label}</h2>
     <div class="slots" tabindex="-1">
       for place in 0..zone.capacity {
-        if session.known.card_at(zone, place) is some(card) {
+        if session.face_up.card_at(zone, place) is some(card) {
+          is_later = not session.known.has(card)
           <button
             key={card.place()}
             class="plain slot"
+            class.later={is_later}
             aria-label="Take back the {card.name()}"
+            aria-description={if is_later { "Not known on this street" } else { none }}
             on.click={take_back(card)}
           >
             <CardFace card={card} is_large={true}/>
@@ -81,7 +84,7 @@ view Slots(zone: Zone) {
         } else {
           <button
             class="plain slot vacant"
-            class.next={zone == @target and place == session.known.next_place(zone)}
+            class.next={zone == @target and place == session.face_up.next_place(zone)}
             aria-label="Pick {zone.name} card {place + 1}"
             on.click={@asked_for = zone}
           >
@@ -125,7 +128,7 @@ view Deck() {
           class="plain"
           tabindex={if card == @focused { 0 } else { -1 }}
           aria-label={card.name()}
-          aria-pressed={session.known.has(card)}
+          aria-pressed={session.face_up.has(card)}
           on.focus={@focused = card}
           on.click={pick(card)}
         >

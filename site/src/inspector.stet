@@ -26,7 +26,7 @@ pub view Inspector(cell: Cell) {
 
 // `holding` is none if a known card blocks the combination.
 view ComboButton(combo: Combo, holding: Holding?) {
-  live paint = session.chart.paint_of(combo)
+  live paint = session.street.chart.paint_of(combo)
   live is_lit =
     holding is some(held) and spotlight.lit is some(total) and total.has(held, session.street)
 

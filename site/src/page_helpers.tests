@@ -1,6 +1,7 @@
+import json
 import test_tabs { BrowserTab, css, open_blank_tab }
 import ./examples { Example }
-import ./helpers { cards_of }
+import ./helpers { cards_of, study_of }
 
 // The combinations that raise, call and fold.
 pub fn painted_counts(tab: BrowserTab) -> List<Text> { tab.texts(css(".tools small")) }
@@ -41,3 +42,31 @@ pub fn open_example(tab: BrowserTab, example: Example) {
 
 // Each of the board's five places, as its card or else as its name.
 pub fn board_places(tab: BrowserTab) -> List<Text> { tab.texts(css(".zone-board .slot")) }
+
+pub fn paint_by_text(tab: BrowserTab, raise: Str, call: Str = "", fold: Str = "") {
+  tab.click("Text")
+  tab.type("Raise range", raise)
+  tab.type("Call range", call)
+  tab.type("Fold range", fold)
+  tab.click("Paint the chart")
+}
+
+// Each street's name and the size of its range.
+pub fn streets(tab: BrowserTab) -> Text { tab.texts(css("[role=tab] .name")).join(", ") }
+
+pub fn open_street(tab: BrowserTab, name: Str) { tab.click(css("[role=tab] b", text: name)) }
+pub fn shown_street(tab: BrowserTab) -> Text { tab.texts(css("[aria-selected=true] b")).join("") }
+
+// The open street's Raise, Call, Fold, Range and Chart.
+pub fn totals(tab: BrowserTab) -> Text { tab.texts(css(".hands tr:last-child .count")).join(" ") }
+
+// The preflop and flop plans are followed to the turn of K♥ 9♥ 4♠ A♥, where AA raises.
+pub const three_streets =
+  "preflop/both/QQ+,AK/99,87s/22/flop/calls/KK,99/AA,AK,8h7h/QQ,87s/AA////Kh9h4sAh"
+
+pub fn open_own_study(link: Str) -> BrowserTab {
+  tab = open_blank_tab()
+  tab.store(:local, "poker-range-study", json.encode(study_of(link)))
+  tab.visit("/")
+  tab
+}

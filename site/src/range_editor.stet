@@ -3,10 +3,11 @@ import widgets/dialog
 import ./chart { Paint }
 import ./notation { read_range }
 import ./session
+import ./study { Study }
 
 pub view RangeEditor(on.close) {
-  var chart_at_first = session.chart
-  var draft = session.written()
+  var chart_at_first = session.street.without_out(session.street.chart)
+  var draft = Study { chart: @chart_at_first }.written()
   live edited = @draft.study()
 
   fn apply() {

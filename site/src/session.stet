@@ -10,13 +10,16 @@ import ./examples { Example }
 import ./holdings { find_holdings }
 import ./known { Zone, flop_size }
 import ./links { write_link }
-import ./street { Street }
+import ./street { Followed }
 import ./study { Study, Written }
 
 live saved =
   storage.slot("poker-range-study", Example.bare_calls.study(), on.outside_change: follow_saved())
 
-var study = @saved.value
+pub var study = @saved.value
+
+// The street that the page describes, and that's painted.
+pub var street_index = @saved.value.last()
 
 // The last step. That's behind `study` only in the middle of a stroke.
 var settled = @saved.value
@@ -26,9 +29,11 @@ var history = History<Study>.new(max_steps: 200)
 var own_history: History<Study>? = none
 
 pub live is_visiting = @own_history is not none
-pub live chart = @study.chart
-pub live street = Street { chart: @chart, known: @known }
-pub live known = @study.known
+pub live street = @study.street(@street_index)
+
+// Every card on the table, and those of them that the open street knows.
+pub live face_up = @study.known
+pub live known = @street.known
 pub live holdings = find_holdings(@known)
 pub live can_undo = @history.can_undo()
 pub live can_redo = @history.can_redo()
@@ -39,14 +44,22 @@ pub fn written() -> Written { @study.written() }
 pub fn end_step() {
   if @study == @settled { return }
   @history.record(@settled)
-  settle(@study)
+  settle(@study, @street_index)
 }
 
-fn show(shown: Study) { (@study, @settled) = (shown, shown) }
+// Makes a step of its own, even in the middle of a stroke.
+fn take_step(next: Study, index: Int) {
+  end_step()
+  if next == @settled { return show(next, index) }
+  @history.record(@settled)
+  settle(next, index)
+}
+
+fn show(shown: Study, index: Int) { (@study, @settled, @street_index) = (shown, shown, index) }
 
 // A visit is kept in the address alone. It replaces its entry there, so that one Back leaves it.
-fn settle(step: Study) {
-  show(step)
+fn settle(step: Study, index: Int) {
+  show(step, index)
   if @is_visiting { router.replace(address()) } else { save() }
 }
 
@@ -68,39 +81,39 @@ fn follow_saved() {
     waiting.clear()
   } else {
     @history.clear()
-    show(@saved.value)
+    show(@saved.value, min(@street_index, @saved.value.last()))
   }
 }
 
 pub fn visit(other: Study) {
   if not @is_visiting { @own_history = @history }
   @history.clear()
-  show(other)
+  show(other, other.last())
 }
 
 pub fn end_visit() {
   @history = @own_history.take() else return
-  show(@saved.value)
+  show(@saved.value, @saved.value.last())
 }
 
 // It's a step even if the two are the same, or one Undo would go back past the former study.
 pub fn keep_visit() {
-  visited = @study
+  (visited, index) = (@study, @street_index)
   end_visit()
   @history.record(@settled)
-  settle(visited)
+  settle(visited, index)
 }
 
 pub fn step_back() {
   end_step()
   var step = copy @settled
-  if @history.undo(edit step) { settle(step) }
+  if @history.undo(edit step) { settle(step, min(@street_index, step.last())) }
 }
 
 pub fn step_forward() {
   end_step()
   var step = copy @settled
-  if @history.redo(edit step) { settle(step) }
+  if @history.redo(edit step) { settle(step, min(@street_index, step.last())) }
 }
 
 // During a visit, another example is just one more of its steps.
@@ -113,30 +126,50 @@ pub fn open_example(example: Example) {
   }
 }
 
-pub fn open(other: Study) {
-  @study = other
-  end_step()
+pub fn open(other: Study) { take_step(other, other.last()) }
+
+// The study is the same, so this isn't a step for Undo.
+pub fn open_street(index: Int) { take_step(@study, index) }
+
+// On the last street this opens the next one, and on another it changes what that one follows.
+pub fn follow(followed: Followed) {
+  var next = copy @study
+  if @street_index < next.last() {
+    next.set_followed(@street_index, followed)
+    take_step(next, @street_index)
+  } else {
+    next.follow(followed)
+    take_step(next, next.last())
+  }
+}
+
+pub fn drop_last_street() {
+  var next = copy @study
+  next.drop_last()
+  take_step(next, min(@street_index, next.last()))
 }
 
 // The chart may have changed since `before` was copied from it, and that work has to stay.
 pub fn copy_changes(before: Chart, after: Chart) {
-  @study.chart.copy_changes(before, after)
+  @study.copy_changes(@street_index, before, after)
   end_step()
 }
 
 // The caller ends the step when the stroke is over.
 pub fn extend_stroke(combos: [Combo], color: Paint) {
-  if combos.any(combo => @chart.paint_of(combo) != color) { @study.chart.paint(combos, color) }
+  if combos.any(combo => @street.arrives(combo) and @street.chart.paint_of(combo) != color) {
+    @study.paint(@street_index, combos, color)
+  }
 }
 
 pub fn paint(combos: [Combo], color: Paint) {
-  @study.chart.paint(combos, color)
+  @study.paint(@street_index, combos, color)
   end_step()
 }
 
 // This covers blocked combinations too, so that none shows up blank on another board.
 pub fn fold_the_rest() {
-  paint(all_combos().filter(combo => @chart.paint_of(combo) == :blank), :fold)
+  paint(all_combos().filter(combo => @street.chart.paint_of(combo) == :blank), :fold)
 }
 
 pub fn add_card(zone: Zone, card: Card) {
@@ -156,10 +189,10 @@ pub fn clear_board() {
 
 // Fills the first of the flop, the turn and the river that lacks a card, or else deals a new flop.
 pub fn deal() {
-  if @known.is_full(:board) { @study.known.clear_board() }
-  street_end = max(flop_size, @known.next_place(:board) + 1)
-  while @known.next_place(:board) < street_end {
-    unseen = @known.unseen()
+  if @face_up.is_full(:board) { @study.known.clear_board() }
+  street_end = max(flop_size, @face_up.next_place(:board) + 1)
+  while @face_up.next_place(:board) < street_end {
+    unseen = @face_up.unseen()
     @study.known.add(:board, unseen[Random.below(unseen.size)])
   }
 

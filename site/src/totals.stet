@@ -2,7 +2,7 @@
 import ./combos { Combo, cell_count }
 import ./draws { Draw }
 import ./hands { Hand, Strength }
-import ./holdings { Holding, Standing, find_holdings }
+import ./holdings { Holding, Standing, find_holdings, remaining_combos }
 import ./street { Mark, Street }
 
 // Picks combinations by what they hold.
@@ -128,6 +128,13 @@ pub fn tally(group: Group, holdings: [Holding], street: Street) -> Tally {
   }
 
   counted
+}
+
+// This needs no hands to be worked out, so it's quick enough to show for every street.
+pub fn range_size(street: Street) -> Int {
+  claim result == size_of(Total { scope: :range }, find_holdings(street.known), street)
+
+  remaining_combos(street.known).count(combo => covers(:range, street.mark_of(combo)))
 }
 
 spec fn Tally.size(self) -> Int { @raise + @call + @fold + @undecided + @blank + @out }
