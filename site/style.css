@@ -15,6 +15,8 @@
   --raise: #cc4a2c;
   --call: #12806c;
   --fold: #4a5fb8;
+  --out: repeating-linear-gradient(135deg, #0a0e0f 0 4px, #1d2528 4px 6px);
+  --out-ink: #7b898e;
 }
 
 body { background: var(--room); color: var(--ink) }
@@ -23,6 +25,7 @@ body { background: var(--room); color: var(--ink) }
 .paint-raise { --paint: var(--raise) }
 .paint-call { --paint: var(--call) }
 .paint-fold { --paint: var(--fold) }
+.paint-undecided { --paint: #4b585e }
 
 .panel {
   background: var(--panel);

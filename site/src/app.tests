@@ -185,6 +185,14 @@ test "cells and bars are drawn in proportion, and in their actions' colors" {
   expect tab.texts(css(".cell:has(.paint-fold) b")) == ["72o"]
 }
 
+test "a later street's bars take in what's unpainted, and leave room in a cell for what's out" {
+  set_time_limit(120s)
+  tab = open_tab("/#study=preflop/raises/KK,QhJh,QsJs,QdJd///KK,QhJh////Kh9h4s")
+  tab.resize(1360, 860)
+  expect widths(tab, "[aria-label=QJs]") == [25, 50]
+  expect widths(tab, ".hands tr:last-child .track") == [67, 33]
+}
+
 test "random clicks and typing never break the page" {
   set_time_limit(120s)
   open_tab("/").run_random_steps(60)

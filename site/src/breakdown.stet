@@ -28,7 +28,12 @@ pub view Breakdown() {
   <section class="panel hands">
     <Totals title="Best hand" groups={@hands + [Group.everything]}/>
     <p>
-      "Each combination is in exactly one row. Range is what's painted, and Chart is everything."
+      "Each combination is in exactly one row. "
+      if session.street.is_first() {
+        "Range is what's painted, and Chart is everything."
+      } else {
+        "Range is all that arrive, painted or not, and Chart is everything."
+      }
     </p>
   </section>
   <section class="panel draws">

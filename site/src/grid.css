@@ -30,7 +30,11 @@
 }
 
 .cell.pair { background: var(--raised) }
-.cell.painted { color: white }
+.cell.painted, .cell.undecided { color: white }
+
+/* The paint bar covers the part that arrives. */
+.cell.some-out { background: var(--out) }
+.cell.out { color: var(--out-ink) }
 .cell.blocked b { text-decoration: line-through }
 .cell[aria-current="true"] { outline: 1px solid white }
 .cell.lit { background: #3b4448; color: white }

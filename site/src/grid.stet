@@ -8,6 +8,7 @@ import ./session
 import ./spotlight
 import ./stroke { Point, cell_after_key, cells_between }
 import ./totals { Tally, Total, tally_by_cell }
+import ./wording { out_note }
 
 type Drag { pointer: Int, paint: Paint, at: Point }
 
@@ -93,32 +94,38 @@ pub view Grid() {
         cell={Cell.at(index)}
         left={left}
         lit={spotlight.lit_cells.map(cells => cells[index])}
+        counts_out={spotlight.lit?.scope == :chart}
       />
     }
   </div>
 }
 
 // `left` is what the known cards leave of the cell, and `lit` is its part of the total that's lit.
-view Square(cell: Cell, left: Tally, lit: Tally?) {
-  live count = left.count(:chart)
+view Square(cell: Cell, left: Tally, lit: Tally?, counts_out: Bool) {
+  live whole = left.count(:chart)
+  live count = if counts_out { @whole } else { left.arriving() }
+  live paints = "{left.raise} raise, {left.call} call, {left.fold} fold"
   live is_lit = lit is some(part) and part != Tally {}
   live shown = if @is_lit and lit is some(part) { part } else { left }
 
   <button
     id="cell-{cell.index()}"
     class="plain cell {cell.shape().name}"
-    class.painted={left.count(:range) > 0}
+    class.painted={left.count(:range) > left.undecided}
+    class.undecided={left.undecided > 0}
+    class.some-out={left.out > 0}
+    class.out={left.out > 0 and left.arriving() == 0}
     class.lit={@is_lit}
     class.dim={lit is not none and not @is_lit}
-    class.blocked={@count == 0}
+    class.blocked={@whole == 0}
     aria-label={cell.name()}
-    aria-description="{@count} left: {left.raise} raise, {left.call} call, {left.fold} fold"
+    aria-description="{left.arriving()} left: {@paints}{out_note(left.out)}"
     aria-current={cell == @chosen}
     tabindex={if cell == @chosen { 0 } else { -1 }}
     on.focus={@chosen = cell}
     on.click={if event.click_count == 0 { activate(cell) }}
   >
-    <PaintBar tally={@shown} whole={@count}/>
+    <PaintBar tally={@shown} whole={@whole}/>
     <b>{cell.name()}</b>
     <small>
       if @is_lit { "{@shown.count(:chart)}/{@count}" } else { "{@count}" }

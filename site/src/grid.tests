@@ -1,5 +1,7 @@
 import test_tabs { css }
-import ./page_helpers { open_blank_study, painted_cells, painted_counts }
+import ./page_helpers {
+  open_blank_study, open_own_study, painted_cells, painted_counts, three_streets,
+}
 
 with test_tabs
 
@@ -73,4 +75,21 @@ test "the cell that has the focus is the chosen one, however the focus came" {
 
     expect tab.texts(css(".cell[aria-current=true][tabindex='0'] b")) == [cell]
   }
+}
+
+test "a later street's cells tell what's out from what's unpainted and what's blocked" {
+  tab = open_own_study("preflop/raises/AA,KK,QhJh//22/KK////AsAhAd")
+  expect painted_cells(tab) == "KK" and tab.texts(css(".cell.undecided")) == ["QJs 1"]
+  expect tab.texts(css(".cell.blocked")) == ["AA 0"] and tab.count(css(".cell.out")) == 166
+  expect tab.texts(css(".cell.some-out:not(.out) b")) == ["QJs"] and tab.texts("22") == ["22 0"]
+  expect tab.attribute("QJs", "aria-description") == "1 left: 0 raise, 0 call, 0 fold, 3 out"
+}
+
+test "a cell counts those that arrive, unless a Chart total is lit" {
+  tab = open_own_study(three_streets)
+  tab.click("Range: Flush, 1")
+  expect tab.texts(css(".cell.lit")) == ["87s 1/1"] and tab.texts("22") == ["22 0"]
+  tab.click("Chart: Flush, 45")
+  expect tab.texts("87s") == ["87s 1/4"] and tab.texts("QJs") == ["QJs 1/4"]
+  expect tab.texts("22") == ["22 6"]
 }

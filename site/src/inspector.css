@@ -33,6 +33,8 @@ small { margin-left: auto; font-size: 12px }
 
 .combo:enabled:hover { filter: brightness(1.2) }
 .combo:disabled { background: none; opacity: 0.4 }
+.combo.out { background: var(--out); color: var(--soft-ink); opacity: 1 }
+.combo.out .two-cards { opacity: 0.6 }
 .combo.lit { outline: 2px solid var(--gold); outline-offset: -1px }
 .two-cards { display: grid; flex: none; grid-template: 2.1em / 1.75em 1.75em; gap: 1px; font-size: 1.13em }
 .holds { display: grid; font-weight: 400; line-height: 1.1 }

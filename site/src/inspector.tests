@@ -1,5 +1,7 @@
 import test_tabs { css, open_tab }
-import ./page_helpers { open_blank_study, paint_cells, painted_counts, set_up_small_study }
+import ./page_helpers {
+  open_blank_study, open_own_study, paint_cells, painted_counts, set_up_small_study,
+}
 
 with test_tabs
 
@@ -39,4 +41,16 @@ test "it follows the pointer, and then goes back to the cell that was last click
   expect tab.texts(css(".inspector h2")) == ["72o"]
   tab.hover(css(".inspector h2"))
   expect tab.texts(css(".inspector h2")) == ["QQ"]
+}
+
+test "a combination that's out says so, hides its old paint and can't be painted" {
+  tab = open_own_study("preflop/raises/AsKs,AhKh,AcKc///AdKd,AcKc////Kh9h4c")
+  paint_cells(tab, "Inspect", "AKs")
+  expect tab.is_visible("2 of 4 combos left, 1 out")
+  expect tab.texts(css(".combo .holds")) == ["Top pair", "Blocked", "Out", "Top pair backdoor"]
+  expect tab.texts(css(".combo.paint-raise .two-cards")) == ["A ♣ K ♣"]
+  expect tab.count(css(".combo.out")) == 1 and tab.is_disabled(css(".combo.out"))
+  tab.click("Call tool")
+  tab.click(css(".combo:nth-child(1)"))
+  expect painted_counts(tab) == ["1", "1", "0"]
 }

@@ -20,6 +20,7 @@
 p { flex: 1; min-width: 0; margin: 0; line-height: 1.25 }
 strong { display: block; overflow: hidden; color: var(--gold); text-overflow: ellipsis; white-space: nowrap }
 .hint, small { color: var(--soft-ink); font-size: 12.5px }
+.hint b { color: var(--ink) }
 .rest { flex: none }
 .repaint { display: flex; align-items: center; gap: 4px }
 .repaint button { padding: 0 8px }

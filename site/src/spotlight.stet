@@ -2,8 +2,8 @@
 import icons { Icon }
 import ./chart { Paint }
 import ./session
-import ./totals { Tally, Total, tally_by_cell }
-import ./wording { group_label }
+import ./totals { Tally, Total, tally, tally_by_cell }
+import ./wording { group_label, out_note }
 
 var hovered: Total? = none
 var pinned: Total? = none
@@ -54,12 +54,14 @@ pub view Caption() {
   <div class="caption" class.pinned={@pinned is not none} tabindex="-1">
     if @lit is some(total) and @lit_cells is some(cells) {
       count = cells.sum(cell => cell.count(:chart))
+      out = cells.sum(cell => cell.out)
       cell_count = cells.count(cell => cell != Tally {})
       <Thumbnail cells={cells}/>
       <p>
         <strong>{name_of(total)}</strong>
         <small>
           "{count.with_noun("combo", "combos")} in {cell_count.with_noun("cell", "cells")}"
+          {out_note(out)}
         </small>
       </p>
       if @pinned == total {
@@ -69,7 +71,7 @@ pub view Caption() {
             <button
               class="small paint-{paint.name}"
               aria-label="Make these {paint.label}"
-              disabled={count == 0}
+              disabled={count == out}
               on.click={repaint(total, paint)}
             >
               if paint == :blank { <Icon name={icons.eraser}/> } else { {paint.label} }
@@ -81,7 +83,15 @@ pub view Caption() {
         </div>
       }
     } else {
-      <p class="hint">"Drag to paint. Point at a total to light its cells, or click to pin it."</p>
+      <p class="hint">
+        if session.street.is_first() {
+          "Drag to paint. Point at a total to light its cells, or click to pin it."
+        } else {
+          unpainted = tally(:everything, session.holdings, session.street).undecided
+          <b>"{unpainted.with_commas()} unpainted."</b>
+          " Striped hands are out."
+        }
+      </p>
       <button class="small rest" on.click={session.fold_the_rest()}>"Fold the rest"</button>
     }
   </div>

@@ -1,7 +1,8 @@
 import test_tabs { BrowserTab, css, open_tab }
 import ./examples { Example }
 import ./page_helpers {
-  open_blank_study, open_example, painted_counts, pick_cards, set_up_small_study,
+  open_blank_study, open_example, open_own_study, open_street, painted_counts, pick_cards,
+  set_up_small_study, three_streets,
 }
 
 with test_tabs
@@ -94,6 +95,28 @@ test "painting a total leaves alone its row's other actions, and the combination
   expect tab.value("Raise range") == "AA, AKs, KsKh, KhKd, KhKc"
   expect tab.value("Call range") == "33, KsKd, KsKc, KdKc"
   expect tab.value("Fold range") == "T9s, 72o"
+}
+
+test "painting a Chart total, or folding the rest, reaches only what arrives on the open street" {
+  set_time_limit(120s)
+  tab = open_own_study(three_streets)
+  open_street(tab, "Flop")
+  tab.click("Chart: Two pair, 27")
+  expect tab.is_disabled("Make these Call")
+  tab.click("Chart: Set, 9")
+  expect tab.has_text(css(".caption"), "9 combos in 3 cells")
+    and tab.has_text(css(".caption"), "3 out")
+  tab.click("Make these Unpainted")
+  expect tab.is_visible("6 unpainted.")
+  tab.click("Fold the rest")
+  expect painted_counts(tab) == ["0", "19", "15"] and tab.is_visible("0 unpainted.")
+
+  // Neither left any paint on 44, for it to arrive with.
+  open_street(tab, "Preflop")
+  tab.press_in("44", "enter")
+  expect painted_counts(tab) == ["40", "10", "6"]
+  open_street(tab, "Flop")
+  expect tab.is_visible("3 unpainted.")
 }
 
 test "on a small laptop, a draw's cells can be seen while it's pointed at" {

@@ -31,7 +31,8 @@ test "the flop's range is what was followed, and a stroke on anything else does 
   expect shown_street(tab) == "Flop" and totals(tab) == "0 0 0 34 1,176"
   expect range_column(tab)
     == ["Set 6", "Overpair 6", "Top pair 12", "Second pair 6", "Miss 4", "All hands 34"]
-  expect tab.texts(css(".hands .share small")).last() == "100%"
+  expect tab.texts(css(".hands .share small")).last() == "100%" and tab.is_visible("34 unpainted.")
+  expect tab.texts(css(".cell:not(.out) b")).join(" ") == "AA AKs AKo KK QQ 99 87s"
 
   saved = tab.stored(:local, "poker-range-study")
   tab.click("22")
@@ -55,7 +56,7 @@ test "the turn has the flop's calls, and the earlier streets keep their own figu
   expect range_column(tab) == ["Flush 1", "Set 3", "Two pair 9", "All hands 13"]
   expect tab.texts(css("[role=tab]"))
     == ["Preflop 50 follows both", "Flop 34 follows calls", "Turn 13 last street"]
-  expect tab.count(css(".later")) == 0
+  expect tab.count(css(".later")) == 0 and tab.texts("87s") == ["87s 1"]
 
   open_street(tab, "Preflop")
   expect totals(tab) == "34 10 6 50 1,326" and tab.count(css(".later")) == 4

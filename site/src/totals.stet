@@ -117,6 +117,8 @@ pub fn Tally.count(self, scope: Scope) -> Int {
   }
 }
 
+pub fn Tally.arriving(self) -> Int { @count(:chart) - @out }
+
 pub fn tally(group: Group, holdings: [Holding], street: Street) -> Tally {
   claim every scope: Scope {
     result.count(scope) == size_of(Total { group, scope }, holdings, street)
