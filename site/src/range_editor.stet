@@ -1,6 +1,7 @@
 // A dialog for typing or pasting the three ranges, or copying them to another tool.
 import widgets/dialog
-import ./chart { Paint }
+import ./chart { Chart, Paint }
+import ./combos { all_combos }
 import ./notation { read_range }
 import ./session
 import ./study { Study }
@@ -9,6 +10,7 @@ pub view RangeEditor(on.close) {
   var chart_at_first = session.street.without_out(session.street.chart)
   var draft = Study { chart: @chart_at_first }.written()
   live edited = @draft.study()
+  live left_out = @edited.map(typed => count_left_out(typed.chart)) else 0
 
   fn apply() {
     study = @edited else return
@@ -18,7 +20,10 @@ pub view RangeEditor(on.close) {
 
   <dialog.AlertDialog aria-label="Ranges as text" on.close={on.close()}>
     <form on.submit={apply()}>
-      <h2>"Ranges as text"</h2>
+      <h2>
+        "Ranges as text"
+        if session.study.last() > 0 { ": {session.study.stage(session.street_index).name}" }
+      </h2>
       <p class="muted">
         "Write hands like "
         <code>"TT+, AQs+, A5s-A2s, KQ, 9h8h"</code>
@@ -29,12 +34,22 @@ pub view RangeEditor(on.close) {
       <RangeField paint={:raise} text={edit @draft.raise}/>
       <RangeField paint={:call} text={edit @draft.call}/>
       <RangeField paint={:fold} text={edit @draft.fold}/>
+      if @left_out > 0 {
+        <p class="alert warning" role="status">
+          "{@left_out.with_noun("combination", "combinations")} will be left out. Only hands that "
+          "arrive on this street can be painted."
+        </p>
+      }
       <footer>
         <button type="button" on.click={on.close()}>"Cancel"</button>
         <button class="primary" disabled={@edited is none}>"Paint the chart"</button>
       </footer>
     </form>
   </dialog.AlertDialog>
+}
+
+fn count_left_out(typed: Chart) -> Int {
+  all_combos().count(combo => typed.paint_of(combo) != :blank and not session.street.arrives(combo))
 }
 
 view RangeField(paint: Paint, edit text: Text) {

@@ -2,7 +2,8 @@ import json
 import test_tabs { css, open_blank_tab, open_tab }
 import ./combos { all_combos }
 import ./page_helpers {
-  open_blank_study, paint_cells, painted_cells, painted_counts, set_up_small_study,
+  open_blank_study, open_own_study, open_street, paint_by_text, paint_cells, painted_cells,
+  painted_counts, set_up_small_study, three_streets,
 }
 
 import ./study { Study }
@@ -90,4 +91,38 @@ test "a hand takes its paint from the text if that was changed, and otherwise ke
   tab.type("Fold range", text.fold)
   tab.click("Paint the chart")
   expect tab.stored(:local, "poker-range-study") == json.encode(expected)
+}
+
+test "on a later street, text warns of what doesn't arrive, and leaves it out" {
+  set_time_limit(120s)
+  tab = open_own_study(three_streets.replace("/AA////", "/////"))
+  tab.click("Text")
+  expect tab.is_visible("Ranges as text: turn") and tab.count(css("dialog .warning")) == 0
+  tab.type("Raise range", "AA, QQ")
+  expect tab.has_text(css("dialog .warning"), "6 combinations will be left out.")
+
+  // One that's typed twice counts once.
+  tab.type("Fold range", "QQ, QsQh, 8s7s")
+  expect tab.has_text(css("dialog .warning"), "7 combinations will be left out.")
+  tab.click("Paint the chart")
+  expect painted_counts(tab) == ["3", "0", "0"] and tab.is_visible("10 unpainted.")
+  tab.click("Text")
+  expect tab.value("Raise range") == "AA" and tab.value("Fold range") == ""
+  tab.click("Cancel")
+  open_street(tab, "Flop")
+  tab.click("Text")
+  expect tab.value("Call range") == "AA, AKs, AKo, 8h7h"
+}
+
+test "text neither shows nor changes the paint that's remembered for a hand that's out" {
+  set_time_limit(120s)
+  tab = open_own_study("preflop/raises/AA/KK,QQ//QQ+////")
+  tab.click("Text")
+  expect tab.value("Raise range") == "AA"
+  tab.click("Cancel")
+  paint_by_text(tab, "", fold: "AA, KK")
+  open_street(tab, "Preflop")
+  tab.click("Follow both")
+  open_street(tab, "Flop")
+  expect painted_counts(tab) == ["12", "0", "6"]
 }
