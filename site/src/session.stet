@@ -107,13 +107,13 @@ pub fn keep_visit() {
 pub fn step_back() {
   end_step()
   var step = copy @settled
-  if @history.undo(edit step) { settle(step, min(@street_index, step.last())) }
+  if @history.undo(edit step) { settle(step, step.changed_street(@study, @street_index)) }
 }
 
 pub fn step_forward() {
   end_step()
   var step = copy @settled
-  if @history.redo(edit step) { settle(step, min(@street_index, step.last())) }
+  if @history.redo(edit step) { settle(step, step.changed_street(@study, @street_index)) }
 }
 
 // During a visit, another example is just one more of its steps.

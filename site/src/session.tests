@@ -1,6 +1,7 @@
 import test_tabs { BrowserTab, css, open_blank_tab, open_tab }
 import ./page_helpers {
-  open_blank_study, paint_cells, painted_cells, painted_counts, set_up_small_study,
+  open_blank_study, open_own_study, paint_cells, painted_cells, painted_counts, set_up_small_study,
+  shown_street, streets, three_streets,
 }
 
 with test_tabs
@@ -128,4 +129,38 @@ test "Fold the rest fills in every blank combination, and no other" {
   expect painted_counts(tab) == ["12", "10", "1,154"]
   tab.click("Clear board")
   expect painted_counts(tab) == ["16", "10", "1,300"]
+}
+
+test "one Undo brings back a dropped street, and shows it" {
+  tab = open_own_study(three_streets)
+  page_helpers.open_street(tab, "Preflop")
+  tab.click("Drop last street")
+  expect shown_street(tab) == "Preflop"
+  tab.click("Undo")
+  expect streets(tab) == "Preflop 50, Flop 34, Turn 13" and shown_street(tab) == "Turn"
+  expect painted_counts(tab) == ["3", "0", "0"] and tab.is_disabled("Undo")
+}
+
+test "Undo and Redo show the street that they change" {
+  set_time_limit(120s)
+
+  // A change on the first of these is undone from the second, and then redone from preflop.
+  (on, change, from, undone, redone) = each(
+    ("Flop", "QQ", "Turn", "Flop", "Flop"),
+    ("Turn", "Fold the rest", "Flop", "Turn", "Turn"),
+    ("Flop", "Follow both", "Turn", "Flop", "Flop"),
+    ("Turn", "Follow calls", "Flop", "Turn", "River"),
+    ("Flop", "Deal river", "Flop", "Turn", "River"),
+    ("Turn", "Take back the 9 of hearts", "Turn", "Turn", "Flop"),
+  )
+
+  tab = open_own_study(three_streets)
+  page_helpers.open_street(tab, on)
+  tab.press_in(change, "enter")
+  page_helpers.open_street(tab, from)
+  tab.click("Undo")
+  expect shown_street(tab) == undone and tab.is_disabled("Undo")
+  page_helpers.open_street(tab, "Preflop")
+  tab.click("Redo")
+  expect shown_street(tab) == redone
 }

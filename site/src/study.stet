@@ -94,6 +94,24 @@ pub fn Study.drop_last(edit self) {
   @chart = plan.chart
 }
 
+// The street on which to see how this differs from `before`, for someone who has `open` open. A
+// card changes every street that knows it, so that may be the open one.
+pub fn Study.changed_street(self, before: Study, open: Int) -> Int {
+  require 0 <= open <= before.last()
+
+  if @last() != before.last() { return @last() }
+  for index, plan in @plans {
+    if plan != before.plans[index] { return index }
+  }
+
+  if @chart != before.chart { return @last() }
+  for index in open..=@last() {
+    if @street(index).known != before.street(index).known { return index }
+  }
+
+  open
+}
+
 fn Study.set_chart(edit self, index: Int, take chart: Chart) {
   if index == @last() { @chart = chart } else { @plans[index].chart = chart }
 }

@@ -79,6 +79,12 @@ test "paint and text reach only what arrives, and leave what's remembered" {
   expect study == study_of("preflop/raises/AA/KK//QQ/AA///")
 }
 
+test "a change to the opponent, or none at all, is seen on the street that's open" {
+  before = study_of("preflop/both////flop/both////////Kh9h4s")
+  after = Study { ..before, known: known_of("Kh9h4s", opponent: each("", "As")) }
+  expect [0, 1, 2].map(open => after.changed_street(before, open)) == [0, 1, 2]
+}
+
 test "dropping a street forgets its paint, and the only one stays" {
   var study = study_of("preflop/raises/AA/////AA//Kh9h4s")
   for _ in 0..2 {
