@@ -18,9 +18,9 @@ var hovered: Cell? = none
 
 pub live current = @hovered else @chosen
 
-// A stroke that began in a visit mustn't go on in the student's own study, or the other way round.
-task follow_visits {
-  restart on session.is_visiting
+// A stroke mustn't go on in another street, or in another study.
+task follow_openings {
+  restart on session.openings
 
   @drag = none
 }

@@ -21,6 +21,10 @@ pub var study = @saved.value
 // The street that the page describes, and that's painted.
 pub var street_index = @saved.value.last()
 
+// Goes up whenever another street or study opens. A stroke or a draft that began before that
+// has to stop, or it would land on the wrong chart.
+pub var openings = 0
+
 // The last step. That's behind `study` only in the middle of a stroke.
 var settled = @saved.value
 var history = History<Study>.new(max_steps: 200)
@@ -55,7 +59,15 @@ fn take_step(next: Study, index: Int) {
   settle(next, index)
 }
 
-fn show(shown: Study, index: Int) { (@study, @settled, @street_index) = (shown, shown, index) }
+fn show(shown: Study, index: Int) {
+  if index != @street_index or not @study.shares_street(index, shown) { @openings += 1 }
+  (@study, @settled, @street_index) = (shown, shown, index)
+}
+
+fn switch_to(other: Study) {
+  @openings += 1
+  show(other, other.last())
+}
 
 // A visit is kept in the address alone. It replaces its entry there, so that one Back leaves it.
 fn settle(step: Study, index: Int) {
@@ -88,12 +100,12 @@ fn follow_saved() {
 pub fn visit(other: Study) {
   if not @is_visiting { @own_history = @history }
   @history.clear()
-  show(other, other.last())
+  switch_to(other)
 }
 
 pub fn end_visit() {
   @history = @own_history.take() else return
-  show(@saved.value, @saved.value.last())
+  switch_to(@saved.value)
 }
 
 // It's a step even if the two are the same, or one Undo would go back past the former study.
@@ -126,7 +138,10 @@ pub fn open_example(example: Example) {
   }
 }
 
-pub fn open(other: Study) { take_step(other, other.last()) }
+pub fn open(other: Study) {
+  @openings += 1
+  take_step(other, other.last())
+}
 
 // The study is the same, so this isn't a step for Undo.
 pub fn open_street(index: Int) { take_step(@study, index) }

@@ -1,7 +1,7 @@
 import test_tabs { BrowserTab, css, open_tab }
 import ./page_helpers {
-  board_places, open_own_study, open_street, paint_by_text, paint_cells, pick_cards, shown_street,
-  streets, three_streets, totals,
+  board_places, open_own_study, open_street, paint_by_text, paint_cells, painted_counts, pick_cards,
+  shown_street, streets, three_streets, totals,
 }
 
 with test_tabs
@@ -173,4 +173,98 @@ test "a later card that's picked on an earlier street is taken back, and never k
   open_street(tab, "Flop")
   pick_cards(tab, "Ah")
   expect board_places(tab) == ["K ♥", "9 ♥", "4 ♠", "turn", "river"]
+}
+
+// Leaves the turn of `three_streets` in each way that there is.
+fn leave_the_turn(tab: BrowserTab, way: Str) {
+  match way {
+    "row" => tab.press_in(css("[role=tab][aria-selected=true]"), "left")
+    "Undo" => for _ in 0..2 { tab.press("ctrl+z") }
+    "link" => tab.visit("/#study={three_streets.replace("Ah", "Ad")}")
+    "dropped elsewhere" => open_tab("/").click("Drop last street")
+    "replaced elsewhere" => {
+      other = open_tab("/#study=flop/both/AA,AK///turn/both/AA,AK///////Kh9h4sAh")
+      other.click("Keep as mine")
+    }
+    button => tab.press_in(button, "enter")
+  }
+}
+
+fn all_paint(tab: BrowserTab) -> (Text, Text?, List<Text>) {
+  (tab.address(), tab.stored(:local, "poker-range-study"), painted_counts(tab))
+}
+
+test "a held stroke stops when another street opens" {
+  set_time_limit(120s)
+  way = each(
+    "row",
+    "Undo",
+    "link",
+    "Follow raises",
+    "Drop last street",
+    "New",
+    "dropped elsewhere",
+    "replaced elsewhere",
+  )
+
+  tab = open_own_study(three_streets)
+  if way == "link" { tab.visit("/#study={three_streets}") }
+  if way == "Undo" {
+    open_street(tab, "Flop")
+    paint_cells(tab, "Raise", "QQ")
+    open_street(tab, "Turn")
+  }
+
+  // AKo is raised on the turn, so it goes on to a river too.
+  paint_cells(tab, "Raise", if way == "Follow raises" { "AKo" } else { "" })
+  tab.point_at("AKs", 10, 10)
+  tab.pointer_down()
+  leave_the_turn(tab, way)
+  before = all_paint(tab)
+  tab.point_at("AKo", 10, 10)
+  tab.pointer_up()
+  expect all_paint(tab) == before
+}
+
+test "what a stroke painted before its street was followed or left is a step of its own" {
+  set_time_limit(120s)
+  way = each("row", "Follow raises", "Drop last street")
+  tab = open_own_study(three_streets)
+  tab.point_at("AKs", 10, 10)
+  tab.pointer_down()
+  leave_the_turn(tab, way)
+  tab.pointer_up()
+  if way == "row" { open_street(tab, "Turn") } else { tab.click("Undo") }
+  expect shown_street(tab) == "Turn" and painted_counts(tab) == ["6", "0", "0"]
+  tab.click("Undo")
+  expect painted_counts(tab) == ["3", "0", "0"] and tab.is_disabled("Undo")
+}
+
+test "a Text draft starts over when another street opens under it" {
+  set_time_limit(120s)
+  way = each("link", "dropped elsewhere", "replaced elsewhere")
+  tab = open_own_study(three_streets)
+  if way == "link" { tab.visit("/#study={three_streets}") }
+  tab.click("Text")
+  tab.type("Fold range", "AK")
+  leave_the_turn(tab, way)
+  before = all_paint(tab)
+  expect tab.value("Fold range") != "AK"
+  tab.click("Paint the chart")
+  expect all_paint(tab) == before
+}
+
+test "a Text draft stays with its street while another tab follows it and changes what arrives" {
+  set_time_limit(120s)
+  tab = open_own_study(three_streets)
+  tab.click("Text")
+  tab.type("Fold range", "AK")
+  other = open_tab("/")
+  other.click("Follow both")
+  open_street(other, "Flop")
+  paint_cells(other, "Fold", "AKo")
+  expect tab.has_text(css("dialog .warning"), "12 combinations will be left out.")
+  tab.click("Paint the chart")
+  expect shown_street(tab) == "Turn" and painted_counts(tab) == ["3", "0", "3"]
+  expect streets(other) == "Preflop 50, Flop 34, Turn 7, River 3"
 }

@@ -94,6 +94,16 @@ pub fn Study.drop_last(edit self) {
   @chart = plan.chart
 }
 
+// Whether that street is still there in `other`, though its paint or its cards may have changed.
+pub fn Study.shares_street(self, index: Int, other: Study) -> Bool {
+  if index > min(@last(), other.last()) { return false }
+  for earlier in 0..index {
+    if @stage(earlier) != other.stage(earlier) { return false }
+  }
+
+  index == @last() == other.last() or @stage(index) == other.stage(index)
+}
+
 // The street on which to see how this differs from `before`, for someone who has `open` open. A
 // card changes every street that knows it, so that may be the open one.
 pub fn Study.changed_street(self, before: Study, open: Int) -> Int {

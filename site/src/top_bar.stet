@@ -51,8 +51,8 @@ pub view TopBar() {
     </div>
   </header>
   if @is_editing_text {
-    // The key drops what was typed in a visit, if Back ends it, so that it can't be saved.
-    <RangeEditor key={session.is_visiting} on.close={@is_editing_text = false}/>
+    // The key drops what was typed, if Back or another tab opens a different chart under it.
+    <RangeEditor key={session.openings} on.close={@is_editing_text = false}/>
   }
   if @shows_guide { <Guide on.close={@shows_guide = false}/> }
 }
