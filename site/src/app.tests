@@ -1,6 +1,9 @@
 import test_tabs { BrowserTab, css, open_blank_tab, open_tab }
 import ./examples { Example }
-import ./page_helpers { open_blank_study, open_example, paint_cells, painted_cells, painted_counts }
+import ./page_helpers {
+  open_blank_study, open_example, open_street, paint_cells, painted_cells, painted_counts,
+  shown_street, streets,
+}
 
 with test_tabs
 
@@ -31,6 +34,21 @@ test "each example shows what it says it does" {
   expect tab.is_visible("Chart: All hands, 1326")
 }
 
+test "the example of a whole hand is painted on every street, and ends with nothing medium" {
+  set_time_limit(120s)
+  tab = open_tab("/")
+  open_example(tab, Example.whole_hand)
+
+  // Of 158 raises the flop blocks 19, and 39 more fold there.
+  expect streets(tab) == "Preflop 254, Flop 139, Turn 100, River 40"
+  expect shown_street(tab) == "River"
+    and tab.count(css(".figure:has(.band-medium):not(.zero)")) == 0
+  for street in ["Flop", "Turn", "River"] {
+    open_street(tab, street)
+    expect tab.is_visible("0 unpainted.")
+  }
+}
+
 test "a damaged save is set aside, and the page still opens" {
   tab = open_blank_tab()
   tab.store(:local, "poker-range-study", each("[", `{"board":"AsAs"}`, `{"call":"ZZ"}`))
@@ -41,7 +59,7 @@ test "a damaged save is set aside, and the page still opens" {
 test "a link carries the whole study to another browser" {
   set_time_limit(120s)
   tab = open_tab("/")
-  open_example(tab, Example.river)
+  open_example(tab, each(Example.river, Example.whole_hand))
   tab.click("Share")
   (_, some(fragment)) = (tab.copied() else "").cut('#') else panic("no link was copied")
   friend = open_tab("/#{fragment}", browser: "friend")
@@ -160,7 +178,7 @@ test "the chart and the deck leave the browser's own chords alone" {
 test "the guide opens and closes" {
   tab = open_tab("/")
   tab.click("Guide")
-  expect tab.has_text(css("dialog"), "Paint raises")
+  expect tab.has_text(css("dialog"), "Paint raises") and tab.is_visible("arrives")
   tab.click("Close")
   expect tab.count(css("dialog")) == 0
 }

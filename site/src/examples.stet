@@ -1,5 +1,5 @@
 // Studies to start from. Each is made up to show one idea, and none is a solver's advice.
-import ./study { Study, Written }
+import ./study { Study, Written, WrittenPlan }
 
 pub table Example | title: Str                 | lesson: Str {
   bare_calls      | "Raising every good hand"  | "That leaves the calls with nothing strong."
@@ -7,6 +7,7 @@ pub table Example | title: Str                 | lesson: Str {
   low_flop        | "Big cards on a low flop"  | "The straights and sets all belong to the calls."
   river           | "The flush comes in"       | "How much of the range beats top two pair?"
   button          | "Opening from the button"  | "No cards yet. Deal flops and see how it fares."
+  whole_hand | "From preflop to the river" | "Only big hands and missed draws get to the end."
 }
 
 pub fn Example.study(self) -> Study { @written().study() else panic("an example can't be read") }
@@ -40,6 +41,35 @@ fn Example.written(self) -> Written {
     }
     :button => Written {
       raise: "22+, A2s+, K2s+, Q4s+, J6s+, T6s+, 96s+, 85s+, 75s+, 64s+, 54s, A3o+, K8o+, Q9o+, J9o+, T8o+, 98o",
+    }
+    :whole_hand => Written {
+      board: "Ks9h4h2c7d",
+      plans: [
+        WrittenPlan {
+          stage: :preflop,
+          followed: :raises,
+          raise: "66+, ATs+, A5s-A4s, KTs+, QTs+, JTs-98s, AJo+, KQo",
+          call: "55-22, A9s-A6s, 87s, 76s",
+          fold: "A3s-A2s, K9s, ATo, KJo, QJo",
+        },
+        WrittenPlan {
+          stage: :flop,
+          followed: :both,
+          raise: "KK+, 99, AK, KQ, QTs+, JTs, AhQh, AhJh, AhTh, Ah5h",
+          call: "QQ-TT, AQ, A4s, KJs-KTs, T9s, 98s",
+          fold: "88-66, AJ, ATs, A5s",
+        },
+        WrittenPlan {
+          stage: :turn,
+          followed: :raises,
+          raise: "KK+, 99, AK, QTs+, JTs, AhQh, AhJh, AhTh, Ah5h",
+          call: "QQ-JJ, KTs+, KQo",
+          fold: "TT, AQ, A4s, T9s, 98s",
+        },
+      ],
+      raise: "KK+, 99, AKs, QTs, JTs",
+      call: "AKo",
+      fold: "QJs, AhQh, AhJh, AhTh, Ah5h",
     }
   }
 }

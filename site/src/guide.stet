@@ -14,6 +14,7 @@ pub view Guide(on.close) {
       <div>
         <h3>"Keys"</h3><shortcuts.Sheet commands={commands.all}/>
         <p>"In the chart and the deck, the arrows move, and Enter paints or picks."</p>
+        <p>"In the row of streets, Left and Right open another."</p>
       </div>
     </div>
   </dialog.Dialog>
@@ -24,6 +25,22 @@ view Terms() {
   <p>
     "A pair can be dealt in 6 ways, a suited hand (s) in 4 and an offsuit one (o) in 12, for 1,326 "
     "in all. The small number in a cell is how many the known cards leave."
+  </p>
+  <h3>"Streets"</h3>
+  <p>
+    "Follow the raises, the calls or both to keep this chart as your preflop, flop or turn plan, "
+    "and start a new one for the next street. That needs a board of 0, 3 or 4 cards, with no gap, "
+    "and more than the street before has. Dealing never starts a street."
+  </p>
+  <p>
+    "A combination " <b>"arrives"</b> " if it took a followed action on every earlier street. Range "
+    "and the cells count all that arrive, which are gray until they're painted. The others are "
+    <b>"out"</b> ". They're striped and can't be painted, but get their old paint back if they "
+    "arrive again."
+  </p>
+  <p>
+    "Open any street from the row to look back, or to change what it follows. An earlier street "
+    "doesn't know the later cards, which are dimmed. Dropping the last street leaves the cards."
   </p>
   <h3>"Strength"</h3>
   <ul>

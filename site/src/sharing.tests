@@ -117,17 +117,18 @@ test "a change during a visit leaves the focus, and the zone that's being picked
 test "a visit's notice covers nothing, and leaves the whole chart in the window" {
   set_time_limit(120s)
   tab = open_tab("/#study=AA////Kh9h4s")
+  if each(false, true) { open_example(tab, Example.whole_hand) }
   for (width, height) in [
     (1920, 950), (1366, 650), (1280, 720), (900, 600), (390, 660), (360, 560),
   ] {
     tab.resize(width, height)
     (notice, chart) = (tab.bounding_box(css(".visit")), tab.bounding_box(css(".chart")))
     for box in [notice, chart] { expect box.y >= 0.0 and box.y + box.height <= F64(height) }
-    for box in tab.bounding_boxes(css(".page > header, .easel, .findings")) {
+    for box in tab.bounding_boxes(css(".page > header, .streets, .easel, .findings")) {
       expect not notice.overlaps(box)
     }
 
-    expect not tab.overflows_horizontally(css("html, .visit"))
+    expect not tab.overflows_horizontally(css("html, .visit, [role=tab], .follow"))
   }
 }
 

@@ -25,7 +25,7 @@ pub view TopBar() {
       <ExampleMenu/>
       <BarButton
         label="New"
-        data-tip="Clear the chart and the cards"
+        data-tip="Start over with one blank chart"
         on.click={
           start_over()
           session.open(Study {})
