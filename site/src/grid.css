@@ -38,6 +38,7 @@
 .cell.blocked b { text-decoration: line-through }
 .cell[aria-current="true"] { outline: 1px solid white }
 .cell.lit { background: #3b4448; color: white }
+.cell.lit.out { background: var(--out) }
 .cell.lit::after { content: ""; position: absolute; inset: 0; border: 2px solid var(--gold); border-radius: inherit }
 .cell.dim { opacity: 0.32 }
 .cell:hover { filter: brightness(1.25) }

@@ -34,13 +34,13 @@ pub view RangeEditor(on.close) {
       <RangeField paint={:raise} text={edit @draft.raise}/>
       <RangeField paint={:call} text={edit @draft.call}/>
       <RangeField paint={:fold} text={edit @draft.fold}/>
-      if @left_out > 0 {
-        <p class="alert warning" role="status">
-          "{@left_out.with_noun("combination", "combinations")} will be left out. Only hands that "
-          "arrive on this street can be painted."
-        </p>
-      }
       <footer>
+        if @left_out > 0 {
+          <small class="warning" role="status">
+            "{@left_out.with_noun("combination", "combinations")} will be left out. "
+            "Only what arrives is painted."
+          </small>
+        }
         <button type="button" on.click={on.close()}>"Cancel"</button>
         <button class="primary" disabled={@edited is none}>"Paint the chart"</button>
       </footer>

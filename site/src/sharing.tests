@@ -117,7 +117,11 @@ test "a change during a visit leaves the focus, and the zone that's being picked
 test "a visit's notice covers nothing, and leaves the whole chart in the window" {
   set_time_limit(120s)
   tab = open_tab("/#study=AA////Kh9h4s")
-  if each(false, true) { open_example(tab, Example.whole_hand) }
+
+  // This has every street, with the widest figures.
+  everything = "22+,A2+,K2+,Q2+,J2+,T2+,92+,82+,72+,62+,52+,42+,32"
+  plans = ["preflop", "flop", "turn"].map(stage => "{stage}/raises/{everything}///").join("")
+  if each(false, true) { tab.visit("/#study={plans}////Kh9h4sAh2c") }
   for (width, height) in [
     (1920, 950), (1366, 650), (1280, 720), (900, 600), (390, 660), (360, 560),
   ] {

@@ -28,7 +28,8 @@ small { color: var(--soft-ink); font-size: 11px; font-weight: 400 }
 .segmented button[aria-pressed="true"] { background: var(--gold); color: #1b1f23 }
 p { flex: 1; margin: 0; color: var(--soft-ink); font-size: 12.5px; line-height: 1.15 }
 
-@media (width < 520px) {
+/* These are a phone, and the column beside the chart in a narrow window. */
+@media (width < 520px), (900px <= width < 1100px) {
   .name { font-size: 12px }
   .follow { flex-wrap: wrap; justify-content: space-between }
   p { flex: 1 0 100%; order: 1 }
