@@ -26,7 +26,7 @@ A web page for studying Texas hold'em ranges. Paint raise, call or fold onto the
 - The last street is named for the furthest board card that's face up, and always comes after the street before it. So if you deal the turn without following the flop, that chart becomes the turn's.
 - Board cards keep their places. Taking one back leaves a gap, and meanwhile a street counts those of its cards that are face up. A pick fills the first gap, and Deal fills the first street that lacks a card.
 - Clear board and New flop keep every chart. New leaves one blank chart.
-- Following, changing what's followed and dropping are each one Undo step, and opening a street isn't one. Undo and Redo show the street that they change. For a card, they stay on the open street if it knows that card, and otherwise show the first that does.
+- Following, changing what's followed and dropping are each one Undo step, and opening a street isn't one. Undo and Redo show the street that they change. If they change several, that's the latest. For a card, they stay on the open street if it knows that card, and otherwise show the first that does.
 - Saving, links and visits carry every street, its remembered paint and any gap, and open on the last street. Old links and saved studies open as one chart. Keep as mine stays on the open street, and so does a tab that another one changes, if that street is still there.
 - Whenever another street opens, a stroke that's still held stops, and an open Text dialog starts over.
 

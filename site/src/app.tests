@@ -2,7 +2,7 @@ import test_tabs { BrowserTab, css, open_blank_tab, open_tab }
 import ./examples { Example }
 import ./page_helpers {
   open_blank_study, open_example, open_street, paint_cells, painted_cells, painted_counts,
-  shown_street, streets,
+  shown_street, streets, three_streets,
 }
 
 with test_tabs
@@ -213,5 +213,5 @@ test "a later street's bars take in what's unpainted, and leave room in a cell f
 
 test "random clicks and typing never break the page" {
   set_time_limit(120s)
-  open_tab("/").run_random_steps(60)
+  open_tab(each("/", "/#study={three_streets}")).run_random_steps(60)
 }

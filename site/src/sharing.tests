@@ -2,10 +2,14 @@ import json
 import test_tabs { BrowserTab, css, open_blank_tab, open_tab }
 import ./cards { deck }
 import ./chart { Paint }
-import ./combos { all_cells }
+import ./combos { Combo, all_cells }
 import ./examples { Example }
+import ./helpers { study_of }
 import ./notation { read_range }
-import ./page_helpers { open_example, paint_cells, painted_cells, painted_counts, pick_cards }
+import ./page_helpers {
+  open_example, open_street, paint_cells, painted_cells, painted_counts, pick_cards, shown_street,
+  three_streets,
+}
 import ./study { Study, Written }
 
 with test_tabs
@@ -87,6 +91,18 @@ test "one Back ends a visit, and shows what another tab painted meanwhile" {
   tab.back()
   expect painted_cells(tab) == "33 22" and painted_counts(tab) == ["6", "0", "6"]
   expect saved_study(tab).written() == Written { raise: "22", fold: "33" } and not is_a_visit(tab)
+}
+
+test "Keep as mine stays on the open street, and one's own study comes back on its last" {
+  set_time_limit(120s)
+  tab = open_with_own_study("/#study={three_streets}")
+  open_street(tab, "Flop")
+  tab.click("Keep as mine")
+  expect shown_street(tab) == "Flop" and saved_study(tab) == study_of(three_streets)
+  open_example(tab, Example.whole_hand)
+  open_street(tab, "Preflop")
+  if each(true, false) { tab.back() } else { tab.click("Back to mine") }
+  expect shown_street(tab) == "Turn"
 }
 
 test "reloading a visit adds nothing to the browser's history" {
@@ -176,14 +192,22 @@ fn Model.begin_visit(edit self, study: Study) {
   @visit = Timeline { now: study }
 }
 
+// These runs stay on the last street, and only ever follow raises.
+fn arrives(study: Study, combo: Combo) -> Bool {
+  study.plans.all(plan => plan.chart.paint_of(combo) == :raise)
+}
+
 fn with_paint(take study: Study, range: Str, paint: Paint) -> Study {
-  study.chart.paint(read_range(range), paint)
+  arriving = read_range(range).filter(combo => arrives(study, combo))
+  study.chart.paint(arriving, paint)
   study
 }
 
-table Link | range: Str {
-  aces     | "AA"
-  kings    | "KK"
+table Link | text: Str {
+  aces     | "AA////"
+  kings    | "KK////"
+  // Some of the moves' cells arrive at its flop, where queens have paint but are out.
+  streets  | "preflop/raises/KK,72o,52o,32o///KK-QQ////Khxx4s"
 }
 
 type Move =
@@ -192,6 +216,8 @@ type Move =
   | paint
   | type_text
   | pick_card
+  | follow
+  | drop
   | new
   | undo
   | redo
@@ -203,14 +229,14 @@ type Move =
 
 type Moves = List<Move> where it.size <= 7
 
-// Each move has a cell and a card of its own, so that it always changes something.
+// Each move has a cell and a card of its own, so that none repeats another.
 fn make_move(tab: BrowserTab, edit model: Model, move: Move, number: Int) {
   (cell, card) = (all_cells[all_cells.size - 2 - number].name(), deck[number * 4])
   var shown = copy model.open().now
   match move {
-    :open(link) => if tab.address() != "/#study={link.range}////" {
-      tab.visit("/#study={link.range}////")
-      model.begin_visit(with_paint(Study {}, link.range, :raise))
+    :open(link) => if tab.address() != "/#study={link.text}" {
+      tab.visit("/#study={link.text}")
+      model.begin_visit(study_of(link.text))
     }
     :example => {
       open_example(tab, Example.button)
@@ -230,6 +256,16 @@ fn make_move(tab: BrowserTab, edit model: Model, move: Move, number: Int) {
     :pick_card => if not shown.known.is_full(:board) {
       tab.click(card.name())
       shown.known.add(:board, card)
+      model.change(shown)
+    }
+    :follow => if shown.can_follow() {
+      tab.click("Follow raises")
+      shown.follow(:raises)
+      model.change(shown)
+    }
+    :drop => if not shown.plans.is_empty() {
+      tab.click("Drop last street")
+      shown.drop_last()
       model.change(shown)
     }
     :new => {
@@ -266,7 +302,11 @@ fn make_move(tab: BrowserTab, edit model: Model, move: Move, number: Int) {
 }
 
 fn cells_of(study: Study) -> Text {
-  painted = all_cells.filter(cell => study.chart.paint_of(cell.combos()[0]) != :blank)
+  painted = all_cells.filter(cell => {
+    combo = cell.combos()[0]
+    arrives(study, combo) and study.chart.paint_of(combo) != :blank
+  })
+
   painted.map(cell => cell.name()).join(" ")
 }
 
@@ -278,11 +318,16 @@ fn check_moves(moves: [Move]) {
 
   for number, move in moves {
     make_move(tab, edit model, move, number)
+
+    // Undoing Keep as mine may change only an earlier street, and so show that one.
+    if move is :undo | :redo { tab.press_in(css("[role=tab][aria-selected=true]"), "end") }
     expect saved_study(tab) == model.own.now
 
     (open, is_visiting) = (model.open(), model.visit is not none)
     expect painted_cells(tab) == cells_of(open.now)
     expect tab.count(css(".zone-board .face")) == open.now.known.board().size
+    expect tab.count(css("[role=tab][aria-selected=false]")) == open.now.plans.size
+    expect tab.attribute(css("[role=tab]:last-child"), "aria-selected") == "true"
     expect tab.address() == if is_visiting { "/#{write_link(open.now.written())}" } else { "/" }
     expect is_a_visit(tab) == is_visiting
     expect tab.is_disabled("Undo") == open.past.is_empty()
@@ -301,6 +346,7 @@ test "Undo after Keep as mine saves the former study, whatever came before" {
   before: List<Move> = each(
     [:paint, :type_text, :paint_in_another_tab, :undo],
     [:back, :paint, :example, :new, :example, :pick_card],
+    [:back, :follow, :open(:streets), :paint, :reload],
     // The visit is the same as one's own study.
     [:back, :paint, :new, :open(:kings), :new],
   )

@@ -109,12 +109,11 @@ pub fn Study.shares_street(self, index: Int, other: Study) -> Bool {
 pub fn Study.changed_street(self, before: Study, open: Int) -> Int {
   require 0 <= open <= before.last()
 
-  if @last() != before.last() { return @last() }
-  for index, plan in @plans {
+  if @last() != before.last() or @chart != before.chart { return @last() }
+  for index, plan in reverse @plans {
     if plan != before.plans[index] { return index }
   }
 
-  if @chart != before.chart { return @last() }
   for index in open..=@last() {
     if @street(index).known != before.street(index).known { return index }
   }

@@ -85,6 +85,12 @@ test "a change to the opponent, or none at all, is seen on the street that's ope
   expect [0, 1, 2].map(open => after.changed_street(before, open)) == [0, 1, 2]
 }
 
+test "a change to several streets, as when a visit is kept, is seen on the latest of them" {
+  before = study_of("preflop/both////flop/both////////")
+  expect study_of("preflop/calls////flop/calls////////").changed_street(before, 0) == 1
+  expect study_of("preflop/calls////flop/both////AA////").changed_street(before, 0) == 2
+}
+
 test "dropping a street forgets its paint, and the only one stays" {
   var study = study_of("preflop/raises/AA/////AA//Kh9h4s")
   for _ in 0..2 {
