@@ -1,13 +1,13 @@
 // Studies to start from. Each is made up to show one idea, and none is a solver's advice.
 import ./study { Study, Written, WrittenPlan }
 
-pub table Example | title: Str                 | lesson: Str {
-  bare_calls      | "Raising every good hand"  | "That leaves the calls with nothing strong."
-  bluffs          | "A raise that's all bluff" | "The sets only call, so a raise is always a draw."
-  low_flop        | "Big cards on a low flop"  | "The straights and sets all belong to the calls."
-  river           | "The flush comes in"       | "How much of the range beats top two pair?"
-  button          | "Opening from the button"  | "No cards yet. Deal flops and see how it fares."
-  whole_hand | "From preflop to the river" | "Only big hands and missed draws get to the end."
+pub table Example | title: Str                  | lesson: Str {
+  bare_calls      | "Raising every good hand"   | "That leaves the calls with nothing strong."
+  bluffs          | "A raise that's all bluff"  | "The sets only call, so a raise is always a draw."
+  low_flop        | "Big cards on a low flop"   | "The straights and sets all belong to the calls."
+  river           | "The flush comes in"        | "How much of the range beats top two pair?"
+  button          | "Opening from the button"   | "No cards yet. Deal flops and see how it fares."
+  whole_hand      | "From preflop to the river" | "Only big hands and missed draws get to the end."
 }
 
 pub fn Example.study(self) -> Study { @written().study() else panic("an example can't be read") }

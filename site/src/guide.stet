@@ -33,7 +33,9 @@ view Terms() {
     "and more than the street before has. Dealing never starts a street."
   </p>
   <p>
-    "A combination " <b>"arrives"</b> " if it took a followed action on every earlier street. Range "
+    "A combination "
+    <b>"arrives"</b>
+    " if it took a followed action on every earlier street. Range "
     "and the cells count all that arrive, which are gray until they're painted. The others are "
     <b>"out"</b> ". They're striped and can't be painted, but get their old paint back if they "
     "arrive again."

@@ -171,6 +171,22 @@ pub fn Study.copy_changes(edit self, index: Int, before: Chart, after: Chart) {
   @set_chart(index, street.chart)
 }
 
+// Every figure on a street comes from its Street, so these two say that none of them changes.
+pub proof fn later_paint_changes_nothing(study: Study, changed: Study, earlier: Int, later: Int) {
+  require 0 <= earlier < later <= study.last() and differ_only_on(later, changed, study)
+
+  claim changed.street(earlier) == study.street(earlier)
+}
+
+pub proof fn later_cards_change_nothing(study: Study, known: Known, earlier: Int) {
+  require 0 <= earlier < study.last() and known.opponent == study.known.opponent
+  require every place in 0..study.plans[earlier].stage.board_size {
+    known.places[place] == study.known.places[place]
+  }
+
+  claim Study { ..study, known }.street(earlier) == study.street(earlier)
+}
+
 // The three ranges are the last street's, so what was saved before there were streets is one chart.
 pub data Written {
   raise: Text = "",

@@ -134,7 +134,9 @@ pub fn tally(group: Group, holdings: [Holding], street: Street) -> Tally {
 
 // This needs no hands to be worked out, so it's quick enough to show for every street.
 pub fn range_size(street: Street) -> Int {
-  claim result == size_of(Total { scope: :range }, find_holdings(street.known), street)
+  claim if find_holdings(street.known) returns holdings {
+    result == size_of(Total { scope: :range }, holdings, street)
+  }
 
   remaining_combos(street.known).count(combo => covers(:range, street.mark_of(combo)))
 }
@@ -208,12 +210,12 @@ pub proof fn actions_add_up(group: Group, holdings: [Holding], street: Street) {
 pub proof fn range_is_what_arrives(street: Street, combo: Combo) {
   require not street.is_first()
 
-  spec range = Total { scope: :range }.combos(find_holdings(street.known), street)
+  spec is_blocked = street.known.has(combo.high) or street.known.has(combo.low)
 
-  claim range.has(combo)
-    == (street.arrives(combo)
-      and not street.known.has(combo.high)
-      and not street.known.has(combo.low))
+  claim if find_holdings(street.known) returns holdings {
+    Total { scope: :range }.combos(holdings, street).has(combo)
+      == (street.arrives(combo) and not is_blocked)
+  }
 }
 
 // A hand that was folded or left unpainted counts under no action and in no range afterward,

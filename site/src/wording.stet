@@ -25,7 +25,9 @@ pub fn group_label(group: Group, board: [Card]) -> Text {
 }
 
 // To follow a count that leaves them out, or takes them in.
-pub fn out_note(out: Int) -> Text { if out == 0 { "" } else { ", {out.with_commas()} out" } }
+pub fn out_note(out: Int) -> Text {
+  if out == 0 { "" } else { ", {out.with_commas()} out" }
+}
 
 // It's rounded to a whole number, but says 0% or 100% only when that's exact.
 pub fn percent(part: Int, whole: Int) -> Text {
