@@ -1,12 +1,13 @@
 #!/usr/bin/env python3
-"""Tests the built site for two things that a page test can't reach.
+"""Tests the built site on its longest link, and for two things that a page test can't reach.
 
-Its browser never refuses to copy, and doesn't say whether a context menu was held back. So this
-drives Chromium itself, over the DevTools pipe.
+A page test's browser never refuses to copy, and doesn't say whether a context menu was held back.
+So this drives Chromium itself, over the DevTools pipe.
 """
 import contextlib
 import functools
 import http.server
+import itertools
 import json
 import os
 import shutil
@@ -127,6 +128,27 @@ def test_share(browser, site):
         assert said == expected, f"with copying {setting}, Share said: {said}"
 
 
+def test_longest_link(browser, site):
+    def wait_for_streets(expected):
+        names = "[...document.querySelectorAll('[role=tab] .size')].map(size => size.textContent)"
+        browser.wait_for(f"{names}.join(' ') == '{expected}'")
+
+    # Every cell has both raises and calls, so each street lists all 1,326 combinations singly.
+    deck = [rank + suit for rank in "AKQJT98765432" for suit in "shdc"]
+    combos = [high + low for high, low in itertools.combinations(deck, 2)]
+    raises = [combo for combo in combos if combo[1] == "s"]
+    calls = [combo for combo in combos if combo[1] != "s"]
+    chart = f"{','.join(raises)}/{','.join(calls)}/"
+    plans = "".join(f"{stage}/both/{chart}/" for stage in ["preflop", "flop", "turn"])
+    browser.open(f"{site}/#study={plans}{chart}//Kh9h4sAh")
+    wait_for_streets("1,326 1,176 1,128 1,128")
+
+    browser.evaluate("""document.querySelector('[aria-label="2 of clubs"]').click()""")
+    browser.wait_for("location.hash.endsWith('2c') && location.hash.length > 26000")
+    browser.open(browser.evaluate("location.href"))
+    wait_for_streets("1,326 1,176 1,128 1,081")
+
+
 def main():
     signal.signal(signal.SIGALRM, lambda *_: sys.exit("the test ran out of time"))
     signal.alarm(TIME_LIMIT_SECONDS)
@@ -134,6 +156,7 @@ def main():
         site = serve_site()
         test_context_menu(browser, site)
         test_share(browser, site)
+        test_longest_link(browser, site)
 
 
 main()
