@@ -60,6 +60,7 @@ test "the turn has the flop's calls, and the earlier streets keep their own figu
 
   open_street(tab, "Preflop")
   expect totals(tab) == "34 10 6 50 1,326" and tab.count(css(".later")) == 4
+  expect tab.has_text(css(".verdicts"), "Open a later street")
   open_street(tab, "Flop")
   expect totals(tab) == "6 19 9 34 1,176" and tab.texts(css(".later")) == ["A ♥"]
   expect tab.is_visible("Call: Overpair, 6") and tab.is_visible("Call: Flush draw, 1")

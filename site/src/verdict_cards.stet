@@ -16,6 +16,8 @@ pub view VerdictCards() {
           "One card makes a {threat.label} here, so lesser hands count a step weaker."
         </p>
       }
+    } else if session.study.plans.get(session.street_index)?.stage == :preflop {
+      <p class="note panel">"Open a later street to see which actions hold only weak hands."</p>
     } else {
       <p class="note panel">"Pick or deal a flop to see which actions hold only weak hands."</p>
     }
