@@ -10,6 +10,7 @@ A web page for studying Texas hold'em ranges. Paint raise, call or fold onto the
 
 - **Paint** by dragging across the chart. The panel under it expands a cell into its suits, and each of those can have its own paint.
 - **Pick the board** from the deck, or deal it. Give the opponent two cards to see what's ahead of them.
+- **Follow** the raises, the calls or both into a chart for the next street.
 - **Read the verdicts.** Each action says whether it holds only weak hands. A raise or a call with nothing strong is flagged.
 - **Point at a total** to light its cells. Click to pin it, and you can repaint all of it at once, as when you want to raise every flush draw.
 - **Text** reads and writes ranges such as `TT+, AQs+, 9h8h`, and **Share** copies a link. **Guide** has the terms and the keys.
@@ -18,7 +19,7 @@ A web page for studying Texas hold'em ranges. Paint raise, call or fold onto the
 
 - A study starts as one chart, on any board. Dealing never starts a street.
 - From the last street, **Follow** the raises, the calls or both. That keeps its chart as your preflop, flop or turn plan, and opens the next street without dealing. It needs a board of 0, 3 or 4 cards, with no gap, and more cards than the street before has.
-- A combination **arrives** if it took a followed action on every earlier street, and starts unpainted. The others are **out**. One that drops out and arrives again has its old paint back.
+- A combination **arrives** if it took a followed action on every earlier street, and starts unpainted. The others are **out**, and are drawn striped. One that drops out and arrives again has its old paint back.
 - On a later street, Range and its shares count all that arrive, painted or not, and Chart still counts everything that the known cards leave. A cell's number counts those that arrive, unless a Chart total is lit.
 - Painting of every kind changes only the open street, and only combinations that arrive. Text shows only those, and warns how many typed ones it will leave out. A combination that a card blocks still arrives, so it has its paint if the card changes.
 - The row of streets opens any of them. On an earlier one, the Follow buttons change what it follows. **Drop** removes the last street, unless it's the only one, and leaves the cards.
@@ -28,7 +29,7 @@ A web page for studying Texas hold'em ranges. Paint raise, call or fold onto the
 - Clear board and New flop keep every chart. New leaves one blank chart.
 - Following, changing what's followed and dropping are each one Undo step, and opening a street isn't one. Undo and Redo show the street that they change. If they change several, that's the latest. For a card, they stay on the open street if it knows that card, and otherwise show the first that does.
 - Saving, links and visits carry every street, its remembered paint and any gap, and open on the last street. Old links and saved studies open as one chart. Keep as mine stays on the open street, and so does a tab that another one changes, if that street is still there.
-- Whenever another street opens, a stroke that's still held stops, and an open Text dialog starts over.
+- Whenever another street or study opens, a stroke that's still held stops, and an open Text dialog starts over.
 
 ## Your own study, and visits
 
@@ -57,19 +58,22 @@ These are proved. The files are in site/src.
 |-|-|
 | With no cards known, there are exactly 1,326 combinations. Every two cards are listed once, and a cell expands into just the combinations that belong to it. | combos, holdings |
 | A combination that contains a known card is never counted, and every other one is. No card is known twice. | holdings, known |
-| Adding a card or taking one back leaves the others in their zones and their order, and clearing the board leaves the opponent's. The cards that can be dealt are just those that aren't known. | known |
-| Each remaining combination falls under exactly one best hand, so the best hands add up to the whole, for each action too. Draws have no part in that sum. | holdings, totals |
+| Adding a card or taking one back leaves the board's others in their places and the opponent's in their order. A card that's added to the board takes the first empty place, and clearing the board leaves the opponent's. The cards that can be dealt are just those that aren't known. | known |
+| A later street's range is exactly the combinations that took a followed action on every earlier street, less those with a card that's known there. One that was folded or unpainted on an earlier street is in no action and no range. The size in the row of streets is that of the same range. | street, totals |
+| The last street knows the whole board, and an earlier one just its own places. Each knows the opponent's cards. Painting a later street, or changing a later board card, changes nothing that an earlier street's figures are worked out from. | study |
+| The last street can be followed exactly when the board has 0, 3 or 4 cards, with no gap, and more than the street before. Following leaves that street as it was, and starts a blank one. Changing what's followed changes nothing else. Dropping keeps the other charts and the cards, and never takes the only street. | study |
+| On every street, each remaining combination falls under exactly one best hand, so the best hands add up to the whole, for each action too. Draws have no part in that sum. | holdings, totals |
 | That hand's category, such as pair or flush, is the highest that its cards make by the rules of poker. | poker, hands |
 | Its finer name, such as top pair, set, trips or the board's own hand, fits its cards. | `deserved_name` in hands |
 | It's graded strong, medium or weak as described above. Three of a kind or better, in a higher category than the board's, is never weak. Two cards that pair nothing, in a hand below a straight, always are. | `promised_strength` in hands, holdings |
 | A hand beats every hand that has a lower grade, on any flop, turn or river that isn't a straight or better by itself. | `grades_follow_the_showdown` in hands |
 | A combination has exactly the draws that its cards give it, on the flop and on the turn, and has none at any other time. Only a flush draw, an open-ended draw or a gutshot counts as "drawing". | `has_draw` in draws, holdings, totals |
 | A combination is ahead of the opponent, tied or behind by the rules of poker, kickers included. It's compared exactly when there's a flop and the opponent has both cards. | `settles_ties` in poker, holdings |
-| A total, its lit cells and what "Paint as" is given are the same combinations. Each cell counts its own by their paint. Raise, call and fold add up to the range. | totals |
+| A total, its lit cells and what "Paint as" is given are the same combinations. Each cell counts its own by their paint, and those that are out. Raise, call and fold add up to the range, with any that arrived and are unpainted. | totals |
 | An action is said to hold only weak hands exactly when it holds some, and all of them are graded weak. | verdict |
 | A raise or a call is flagged exactly when it holds hands and none is strong. A fold never is. | verdict |
 | Each of an action's combinations is in exactly one of its four bands, so they add up to its heading. | verdict |
-| Painting changes the combinations that it's given, and no others. Applying the changes between two charts, as Text does, repaints just the combinations that differ. | chart |
+| Painting a street changes those of the given combinations that arrive there, and nothing else in the study. Applying the changes between two charts, as Text does, repaints just those that differ and arrive. | chart, study |
 | The saved study is never written during a visit. "Keep as mine" ends the visit before it saves. | `save` in session, app |
 
 Where the proofs stop:
@@ -82,11 +86,12 @@ These are only tested:
 
 - On a sample of boards, a hand that nothing beats is never called weak, and grades follow the showdown where the board is a straight or better.
 - Which combinations each row or band picks out (`Group.has` and `Total.has`). The claims about totals share those small helpers with the code.
+- Which street is open, what each is named, which one Undo shows, and that a held stroke or a Text draft stops when another opens. That the streets are in order is checked at run time.
 - Range text, saving, links, undo and dealing. Any range that the page writes, as text or in a link, reads back as the same combinations.
-- Visits. Generated runs of links, examples, changes, Undo, Redo, reloads, Back, the notice's buttons and another tab's painting are compared with a plain model.
+- Visits. Generated runs of links, examples, changes, following, dropping, Undo, Redo, reloads, Back in and out of a visit, the notice's buttons and another tab's painting are compared with a plain model.
 - What the page draws, and its handlers. Page tests read back the tables, verdicts, warnings, lit cells and bars, and compare them with counts that were worked out by hand.
-- Share says "Copied" only if the browser copied the link, and a context menu is held back only in mid-stroke. A page test can't reach those, so test/in_chromium.py drives the built site.
+- Share says "Copied" only if the browser copied the link, and a context menu is held back only in mid-stroke. A page test can't reach those, so test/in_chromium.py drives the built site. It also opens a link of 26 KB, with every combination listed singly on four streets.
 
 ## Stet's parts
 
-The tables are extra/data_table, and the page uses the starter's look (whose alert is the visit's notice), icons, dialog, menus, toasts, tooltips, shortcuts and extra/undo. The chart and the deck don't use data_table's grid, which is for selecting and editing records as in a spreadsheet. They're plain buttons, since the chart is painted by freehand strokes and neither has rows of records. There are no tabs, so that best hands and draws can be read together.
+The tables are extra/data_table, the row of streets is widgets/tabs, and the page uses the starter's look (whose alert is the visit's notice), icons, dialog, menus, toasts, tooltips, shortcuts and extra/undo. The chart and the deck don't use data_table's grid, which is for selecting and editing records as in a spreadsheet. They're plain buttons, since the chart is painted by freehand strokes and neither has rows of records. Best hands and draws aren't in tabs, so that they can be read together.
