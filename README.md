@@ -13,7 +13,7 @@ A web page for studying Texas hold'em ranges. Paint raise, call or fold onto the
 - **Follow** the raises, the calls or both into a chart for the next street.
 - **Read the verdicts.** Each action says whether it holds only weak hands. A raise or a call with nothing strong is flagged.
 - **Point at a total** to light its cells. Click to pin it, and you can repaint all of it at once, as when you want to raise every flush draw.
-- **Text** reads and writes ranges such as `TT+, AQs+, 9h8h`, and **Share** copies a link. **Guide** has the terms and the keys.
+- **Text** reads and writes ranges such as `TT+, AQs+, 9h8h`, and a board such as `[Kh 9h 4s] [Ah]`. **Share** copies a link. **Guide** has the terms and the keys.
 
 ## Streets
 
@@ -30,6 +30,16 @@ A web page for studying Texas hold'em ranges. Paint raise, call or fold onto the
 - Following, changing what's followed and dropping are each one Undo step, and opening a street isn't one. Undo and Redo show the street that they change. If they change several, that's the latest. For a card, they stay on the open street if it knows that card, and otherwise show the first that does.
 - Saving, links and visits carry every street, its remembered paint and any gap, and open on the last street. Old links and saved studies open as one chart. Keep as mine stays on the open street, and so does a tab that another one changes, if that street is still there.
 - Whenever another street or study opens, a stroke that's still held stops, and an open Text dialog starts over.
+
+## Typing the board
+
+- Text's **Board** box shows the board cards that the open street knows, as `Kh 9h 4s Ah`, with `xx` for a gap before the last of them. Whatever it shows reads back as the same cards in the same places.
+- A card is a rank and then a suit, in either case, and `10` means `T`. Spaces, commas and square brackets between cards are optional, so you can paste `[Kh 9h 4s] [Ah]` from a hand history.
+- What you type replaces the open street's board cards, from the first place on. `xx`, or stopping short, leaves those places empty. It changes no other card and no paint, the open street stays open, and it never starts a street.
+- The last street takes up to five places. An earlier flop takes three and an earlier turn four, so you can try another flop under the same turn. An `xx` counts as a place, even at the end. An earlier preflop has no box.
+- "Paint the chart", or Enter in the box, applies the board and the ranges together. That's one Undo step, or none if it changed nothing.
+- If the box can't be used, a line under it says why, and nothing can be applied. That's when something in it isn't a card, it has too many places, or a card is there twice, is the opponent's or is on a later street. A card is never taken from the opponent or a later street to make room.
+- If you haven't changed the box's cards, the board is left alone, even if another tab changed it meanwhile. Writing the same cards another way isn't a change. If you have changed them, the box replaces all of that street's places, and has to fit the study as it is now. If another tab follows your preflop, the box goes, and what was typed in it isn't applied.
 
 ## Your own study, and visits
 
