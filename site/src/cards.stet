@@ -50,7 +50,7 @@ pub fn read_rank(letter: u8) -> Rank? {
   Rank.of(try rank_letters.bytes.find(letter.upper_ascii()) + 2)
 }
 
-fn read_card(code: [u8]) -> Card? {
+pub fn read_card(code: [u8]) -> Card? {
   deck.first_where(card => card.code().bytes.equals_no_case_ascii(code))
 }
 
@@ -64,7 +64,9 @@ pub fn read_cards(text: Str) -> List<Card>? {
 
 pub fn write_cards(cards: [Card]) -> Text { cards.map(card => card.code()).join("") }
 
-const gap_code = "xx"
+pub const gap_code = "xx"
+
+pub fn place_code(place: Card?) -> Text { place?.code() else gap_code }
 
 // A board may have gaps, as in "Khxx4s".
 pub fn read_places(text: Str) -> List<Card?>? {
@@ -76,6 +78,4 @@ pub fn read_places(text: Str) -> List<Card?>? {
   places
 }
 
-pub fn write_places(places: [Card?]) -> Text {
-  places.map(place => place?.code() else gap_code).join("")
-}
+pub fn write_places(places: [Card?]) -> Text { places.map(place_code).join("") }
