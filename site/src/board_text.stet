@@ -1,7 +1,23 @@
 // A board as people type it, and as hand histories give it, such as "[Kh 9h 4s] [10d]".
 import ./cards { Card, gap_code, place_code, read_card }
+import ./known { Known }
 
 pub data UnknownCard { code: Text }
+
+// What's in the Board box, and the cards that it showed at first.
+pub type BoardDraft { pub readonly shown: List<Card?>, pub text: Text }
+
+pub fn BoardDraft.new(known: Known) -> BoardDraft {
+  BoardDraft { shown: known.dealt_places(), text: write_board(known.dealt_places()) }
+}
+
+// It's none if the cards haven't been changed, however they're written. Gaps at the end are no
+// change while there's room for them.
+pub fn BoardDraft.new_board(self, room: Int) -> List<Card?>? {
+  board = read_board(@text)
+  is_same = board.starts_with(@shown) and board[@shown.size..].all(place => place is none)
+  if is_same and board.size <= max(room, @shown.size) { none } else { board }
+}
 
 pub fn write_board(places: [Card?]) -> Text { places.map(place_code).join(" ") }
 

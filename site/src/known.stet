@@ -103,6 +103,9 @@ pub fn Known.reach(self) -> Int {
   if @places.find_last_where(card => card is not none) is some(last) { last + 1 } else { 0 }
 }
 
+// The board's places up to its last card.
+pub fn Known.dealt_places(self) -> [Card?] { @places[..@reach()] }
+
 pub fn Known.has(self, card: Card) -> Bool { @places.has(card) or @opponent.has(card) }
 pub fn Known.has_flop(self) -> Bool { @board().size >= flop_size }
 pub fn Known.is_full(self, zone: Zone) -> Bool { @next_place(zone) == zone.capacity }
@@ -153,4 +156,35 @@ pub fn Known.clear_board(edit self) {
   claim @board().is_empty() and @opponent == old @opponent
 
   @places.fill(none)
+}
+
+// Why a board can't take the place of the one that's there.
+pub type Misfit = too_many(room: Int) | twice(Card) | later(Card) | opponents(Card)
+
+// Replaces the cards in the board's first `room` places, and empties those that `board` doesn't reach.
+pub fn Known.replace_board(edit self, room: Size, board: [Card?]) {
+  require room <= Zone.board.capacity
+
+  spec are_free = every given in board {
+    if given is some(card) { not (old @opponent).has(card) and not (old @places)[room..].has(card) }
+  }
+
+  claim succeeds == (board.size <= room and are_distinct_places(board) and are_free)
+  claim succeeds or identical(self, old self)
+  claim @opponent == old @opponent
+  claim if succeeds {
+    every place, card in @places {
+      card == if place < board.size { board[place] } else if place < room { none } else { (old @places)[place] }
+    }
+  }
+
+  if board.size > room { fail Misfit.too_many(room) }
+  for place, given in board {
+    card = given else continue
+    if board[..place].has(card) { fail Misfit.twice(card) }
+    if @places[room..].has(card) { fail Misfit.later(card) }
+    if @opponent.has(card) { fail Misfit.opponents(card) }
+  }
+
+  for place in 0..room { @places[place] = if place < board.size { board[place] } else { none } }
 }

@@ -1,9 +1,10 @@
 // Everything that a student sets up, and the form in which it's saved.
 import json { Json }
+import ./board_text { BoardDraft }
 import ./cards { read_cards, read_places, write_cards, write_places }
 import ./chart { Chart, Paint }
 import ./combos { Combo }
-import ./known { Known }
+import ./known { Known, Zone }
 import ./notation { read_range, write_range }
 import ./street { Followed, Plan, Stage, Street }
 
@@ -171,6 +172,23 @@ pub fn Study.copy_changes(edit self, index: Int, before: Chart, after: Chart) {
   @set_chart(index, street.chart)
 }
 
+// How many of the board's places can be typed on that street.
+pub fn Study.board_room(self, index: Int) -> Size {
+  require 0 <= index <= @last()
+
+  if index == @last() { Zone.board.capacity } else { @plans[index].stage.board_size }
+}
+
+// An earlier preflop has no box, so a draft that was begun before it was followed is dropped.
+pub fn Study.type_board(edit self, index: Int, draft: BoardDraft) {
+  require 0 <= index <= @last()
+
+  room = @board_room(index)
+  if room == 0 { return }
+  board = draft.new_board(room) else return
+  @known.replace_board(room, board)
+}
+
 // Every figure on a street comes from its Street, so these two say that none of them changes.
 pub proof fn later_paint_changes_nothing(study: Study, changed: Study, earlier: Int, later: Int) {
   require 0 <= earlier < later <= study.last() and differ_only_on(later, changed, study)
@@ -210,7 +228,7 @@ pub fn Study.written(self) -> Written {
     raise: range_text(@chart, :raise),
     call: range_text(@chart, :call),
     fold: range_text(@chart, :fold),
-    board: write_places(@known.places[..@known.reach()]),
+    board: write_places(@known.dealt_places()),
     opponent: write_cards(@known.opponent),
     plans: @plans.map(plan => WrittenPlan {
       stage: plan.stage,

@@ -1,5 +1,7 @@
+import ./board_text { UnknownCard }
 import ./combos { Cell }
-import ./helpers { chart_of, known_of, study_of }
+import ./helpers { cards_of, chart_of, known_of, study_of }
+import ./known { Misfit }
 
 test "a study reads back as it was saved" (
   cells: List<(Cell, Paint)>,
@@ -100,4 +102,59 @@ test "dropping a street forgets its paint, and the only one stays" {
 
   study.follow(:both)
   expect study == study_of("flop/both/AA///////Kh9h4s")
+}
+
+const every_street = "preflop/both/AA,KK///flop/both/AA/KK//turn/raises/AA//KK//AA//AsKs/Kh9h4sAh2c"
+
+fn typed_into(take study: Study, index: Int, text: Str, shown: Known? = none) -> Study {
+  var draft = BoardDraft(shown else study.street(index).known)
+  draft.text = text
+  study.type_board(index, draft)
+  study
+}
+
+test "a typed board replaces the street's own places, and nothing else" {
+  (index, text, board) = each(
+    (1, "Qd 7c 2s", "Qd7c2sAh2c"),
+    (1, "4s Kh", "4sKhxxAh2c"),
+    (1, "", "xxxxxxAh2c"),
+    (2, "Ah xx Kh 9h", "AhxxKh9h2c"),
+    (2, "Kh 9h 4s", "Kh9h4sxx2c"),
+    (3, "2c Ah 4s 9h Kh", "2cAh4s9hKh"),
+    (3, "xx 9h xx", "xx9h"),
+    (3, "", ""),
+  )
+
+  study = study_of(every_street)
+  expect typed_into(study, index, text) == Study { ..study, known: known_of(board, "AsKs") }
+}
+
+test "a typed board is refused if it's too long, or would have a card known twice" {
+  study = study_of(every_street)
+  [queen, turn, river, held] = cards_of("QdAh2cKs") else panic("those are four cards")
+  expect typed_into(study, 1, each("Qd 7c 2s 3d", "Kh 9h 4s xx")) fails Misfit.too_many(3)
+  expect typed_into(study, 2, "Kh 9h 4s Ah 2c") fails Misfit.too_many(4)
+  expect typed_into(study, 3, "Kh 9h 4s Ah 2c 3c") fails Misfit.too_many(5)
+  expect typed_into(study, 1, "Qd xx qD") fails Misfit.twice(queen)
+  expect typed_into(study, 1, "Kh 9h Ah") fails Misfit.later(turn)
+  expect typed_into(study, 2, "2c") fails Misfit.later(river)
+  expect typed_into(study, 3, "Qd Ks") fails Misfit.opponents(held)
+  expect typed_into(study, 3, "Qd K") fails UnknownCard { code: "K" }
+}
+
+test "a box whose cards weren't changed leaves the board alone, even if they no longer fit" {
+  study = study_of(every_street)
+  (index, shown, text) = each(
+    (3, "Qd7c2s", "[qd,7C 2s] xx xx"),
+    (3, "", "xx"),
+    (3, "Ks", "Ks"),
+    (1, "Kh9h4sAh", "Kh 9h 4s Ah"),
+  )
+
+  expect typed_into(study, index, text, shown: known_of(shown)) == study
+}
+
+test "an earlier preflop takes no board" {
+  study = study_of(every_street)
+  expect typed_into(study, 0, each("Qd", "nonsense")) == study
 }
