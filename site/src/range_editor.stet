@@ -1,7 +1,9 @@
-// A dialog for typing or pasting the three ranges, or copying them to another tool.
+// A dialog for typing or pasting the three ranges and the board, or copying them to another tool.
 import widgets/dialog
+import ./board_text { BoardDraft, UnknownCard }
 import ./chart { Chart, Paint }
 import ./combos { all_combos }
+import ./known { Misfit }
 import ./notation { read_range }
 import ./session
 import ./study { Study }
@@ -9,12 +11,16 @@ import ./study { Study }
 pub view RangeEditor(on.close) {
   var chart_at_first = session.street.without_out(session.street.chart)
   var draft = Study { chart: @chart_at_first }.written()
+  var board = BoardDraft(session.known)
   live edited = @draft.study()
   live left_out = @edited.map(typed => count_left_out(typed.chart)) else 0
+  live board_room = session.study.board_room(session.street_index)
+  live objection = objection_to(@board, session.study, session.street_index)
 
   fn apply() {
     study = @edited else return
-    session.copy_changes(@chart_at_first, study.chart)
+    if @objection is not none { return }
+    session.apply_text(@chart_at_first, study.chart, @board)
     on.close()
   }
 
@@ -34,6 +40,9 @@ pub view RangeEditor(on.close) {
       <RangeField paint={:raise} text={edit @draft.raise}/>
       <RangeField paint={:call} text={edit @draft.call}/>
       <RangeField paint={:fold} text={edit @draft.fold}/>
+      if @board_room > 0 {
+        <BoardField room={@board_room} objection={@objection} text={edit @board.text}/>
+      }
       <footer>
         if @left_out > 0 {
           <small class="warning" role="status">
@@ -42,7 +51,9 @@ pub view RangeEditor(on.close) {
           </small>
         }
         <button type="button" on.click={on.close()}>"Cancel"</button>
-        <button class="primary" disabled={@edited is none}>"Paint the chart"</button>
+        <button class="primary" disabled={@edited is none or @objection is not none}>
+          "Paint the chart"
+        </button>
       </footer>
     </form>
   </dialog.AlertDialog>
@@ -72,4 +83,48 @@ view RangeField(paint: Paint, edit text: Text) {
 fn unknown_word(text: Str) -> Text? {
   _ = read_range(text) catch e { return e.word }
   none
+}
+
+view BoardField(room: Int, objection: Text?, edit text: Text) {
+  <label class="board">
+    "Board"
+    <small id="board-help">
+      "Replaces this street's cards. Write up to {room}, like "
+      <code>"[Kh 9h 4s]"</code>
+      " or "
+      <code>"kh,10d"</code>
+      ". An " <code>"xx"</code> ", or stopping short, leaves a place empty."
+    </small>
+    <input
+      aria-label="Board"
+      aria-describedby="board-help"
+      aria-invalid={objection is not none}
+      autocapitalize="off"
+      autocomplete="off"
+      spellcheck="false"
+      value={edit @text}
+    />
+    if objection is some(reason) { <small class="danger" role="status">{reason}</small> }
+  </label>
+}
+
+// Tries the board on a copy of the study, and says why it can't be used.
+fn objection_to(board: BoardDraft, take study: Study, index: Int) -> Text? {
+  study.type_board(index, board) catch e {
+    return match e {
+      UnknownCard(unknown) => "“{unknown.code}” isn't a card."
+      Misfit(misfit) => misfit_reason(misfit)
+    }
+  }
+
+  none
+}
+
+fn misfit_reason(misfit: Misfit) -> Text {
+  match misfit {
+    :too_many(room) => "This street has only {room} places."
+    :twice(card) => "{card.code()} is there twice."
+    :later(card) => "{card.code()} is on a later street."
+    :opponents(card) => "{card.code()} is one of the opponent's cards."
+  }
 }

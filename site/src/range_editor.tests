@@ -1,9 +1,10 @@
 import json
-import test_tabs { css, open_blank_tab, open_tab }
+import test_tabs { BrowserTab, css, open_blank_tab, open_tab }
 import ./combos { all_combos }
 import ./page_helpers {
-  open_blank_study, open_own_study, open_street, paint_by_text, paint_cells, painted_cells,
-  painted_counts, set_up_small_study, three_streets,
+  board_places, open_blank_study, open_own_study, open_street, paint_by_text, paint_cells,
+  painted_cells, painted_counts, pick_cards, set_up_small_study, shown_street, streets,
+  three_streets, totals,
 }
 
 import ./study { Study }
@@ -125,4 +126,215 @@ test "text neither shows nor changes the paint that's remembered for a hand that
   tab.click("Follow both")
   open_street(tab, "Flop")
   expect painted_counts(tab) == ["12", "0", "6"]
+}
+
+fn type_board(tab: BrowserTab, text: Str) {
+  tab.click("Text")
+  tab.type("Board", text)
+  tab.click("Paint the chart")
+}
+
+fn board_box(tab: BrowserTab) -> Text {
+  tab.click("Text")
+  text = tab.value("Board")
+  tab.click("Cancel")
+  text
+}
+
+fn table_board(tab: BrowserTab) -> Text { board_places(tab).join(", ") }
+fn objections(tab: BrowserTab) -> List<Text> { tab.texts(css("dialog .board .danger")) }
+
+const no_board = "flop, flop, flop, turn, river"
+
+test "the board and the ranges are applied together, as one step" {
+  set_time_limit(120s)
+  tab = open_tab("/")
+  tab.click("New")
+  tab.click("Text")
+  tab.type("Raise range", "QQ+, AK")
+  tab.type("Call range", "99, 87s")
+  tab.type("Fold range", "22")
+  tab.type("Board", "[Kh 9h 4s]")
+  tab.click("Paint the chart")
+  expect streets(tab) == "Flop 40" and totals(tab) == "27 7 6 40 1,176"
+  tab.click("Undo")
+  expect painted_cells(tab) == "" and table_board(tab) == no_board
+  tab.click("Redo")
+  expect totals(tab) == "27 7 6 40 1,176" and table_board(tab) == "K ♥, 9 ♥, 4 ♠, turn, river"
+}
+
+test "typing a river starts no street, and applying it again isn't a step" {
+  set_time_limit(120s)
+  tab = open_own_study("QQ+,AK/99,87s/22//Kh9h4s")
+  expect board_box(tab) == "Kh 9h 4s"
+  type_board(tab, "kh,9H 4s 10d2c")
+  expect streets(tab) == "River 37" and totals(tab) == "27 7 3 37 1,081"
+  expect board_box(tab) == "Kh 9h 4s Td 2c"
+  type_board(tab, each("Kh 9h 4s Td 2c", "kh,9H 4s 10d2c"))
+  tab.click("Undo")
+  expect board_box(tab) == "Kh 9h 4s" and tab.is_disabled("Undo")
+}
+
+test "xx leaves a gap, and an empty box leaves no board" {
+  set_time_limit(120s)
+  tab = open_own_study("QQ+,AK/99,87s/22//Kh9h4sTd2c")
+  type_board(tab, "Kh xx 4s Ah")
+  expect table_board(tab) == "K ♥, flop, 4 ♠, A ♥, river" and totals(tab) == "21 10 6 37 1,176"
+  type_board(tab, "")
+  expect table_board(tab) == no_board and totals(tab) == "34 10 6 50 1,326"
+}
+
+test "a board that can't be used says why, and holds back the ranges too" {
+  set_time_limit(120s)
+  tab = open_own_study("QQ+,AK/99,87s/22//")
+  tab.click("Text")
+  tab.type("Raise range", "JJ+")
+  expect objections(tab) == [] and not tab.is_disabled("Paint the chart")
+  for (text, reason) in [
+    ("Kh 9h 4", "“4” isn't a card."),
+    ("Kh 9z 4s", "“9z” isn't a card."),
+    ("2c 3c 4c 5c 6c 7c", "This street has only 5 places."),
+    ("10h 9h th", "Th is there twice."),
+  ] {
+    tab.type("Board", text)
+    tab.press_in("Board", "enter")
+    expect objections(tab) == [reason] and tab.is_disabled("Paint the chart")
+  }
+
+  tab.click("Cancel")
+  expect totals(tab) == "34 10 6 50 1,326" and table_board(tab) == no_board
+  expect tab.is_disabled("Undo") and board_box(tab) == ""
+}
+
+test "Enter in the box applies it once the ranges can be read, and its letters aren't shortcuts" {
+  set_time_limit(120s)
+  tab = open_blank_study()
+  tab.click("Text")
+  tab.type("Raise range", "AA, K")
+  for key in ["2", "d", "3", "c", "enter"] { tab.press_in("Board", key) }
+  expect table_board(tab) == no_board and tab.is_disabled("Paint the chart")
+  tab.type("Raise range", "AA")
+  tab.press_in("Board", "enter")
+  expect table_board(tab) == "2 ♦, 3 ♣, flop, turn, river" and totals(tab) == "6 0 0 6 1,225"
+  expect tab.texts(css(".tools [aria-pressed=true] .label")) == ["Raise"]
+}
+
+test "another flop can be typed under the same turn, and a visit keeps it to itself" {
+  set_time_limit(120s)
+  tab = open_own_study("33////")
+  saved = tab.stored(:local, "poker-range-study")
+  tab.visit("/#study={three_streets}")
+  open_street(tab, "Flop")
+  tab.click("Text")
+  expect tab.value("Board") == "Kh 9h 4s"
+  for (text, reason) in [
+    ("Qd 7c 2s 3d", "This street has only 3 places."),
+    ("Qd 7c Ah", "Ah is on a later street."),
+  ] {
+    tab.type("Board", text)
+    expect objections(tab) == [reason] and tab.is_disabled("Paint the chart")
+  }
+
+  tab.type("Board", "Qd 7c 2s")
+  tab.click("Paint the chart")
+  expect table_board(tab) == "Q ♦, 7 ♣, 2 ♠, A ♥, river" and shown_street(tab) == "Flop"
+  expect totals(tab) == "12 23 5 40 1,176" and streets(tab) == "Preflop 50, Flop 40, Turn 16"
+  tab.reload()
+  expect table_board(tab) == "Q ♦, 7 ♣, 2 ♠, A ♥, river"
+  expect tab.stored(:local, "poker-range-study") == saved
+}
+
+test "a short flop leaves a gap before the turn, and an earlier preflop has no box" {
+  set_time_limit(120s)
+  tab = open_tab("/#study={three_streets}")
+  open_street(tab, "Flop")
+  type_board(tab, "Kh 9h")
+  expect tab.is_visible("Chart: All hands, 1225") and board_box(tab) == "Kh 9h"
+  open_street(tab, "Turn")
+  expect board_box(tab) == "Kh 9h xx Ah"
+  open_street(tab, "Preflop")
+  tab.click("Text")
+  expect tab.count(css("dialog input")) == 0 and not tab.is_disabled("Paint the chart")
+}
+
+test "a river that's typed on the last street renames it, and leaves the flop's figures" {
+  set_time_limit(120s)
+  tab = open_tab("/#study={three_streets}")
+  type_board(tab, "[Kh 9h 4s] [Kd] [7h]")
+  expect streets(tab) == "Preflop 50, Flop 34, River 14" and shown_street(tab) == "River"
+  expect totals(tab) == "6 0 0 14 1,081"
+  open_street(tab, "Flop")
+  expect totals(tab) == "6 19 9 34 1,176"
+}
+
+test "Undo shows the street whose board and paint were typed" {
+  set_time_limit(120s)
+  tab = open_own_study(three_streets)
+  open_street(tab, "Flop")
+  tab.click("Text")
+  tab.type("Fold range", "")
+  tab.type("Board", "Qd 7c 2s")
+  tab.click("Paint the chart")
+  open_street(tab, "Preflop")
+  tab.click("Undo")
+  expect shown_street(tab) == "Flop" and totals(tab) == "6 19 9 34 1,176"
+  expect tab.is_disabled("Undo")
+}
+
+test "a card that another tab picked stays, unless the box's cards were changed" {
+  set_time_limit(120s)
+  (text, board, figures) = each(
+    (none, "K ♥, 9 ♥, 4 ♠, 2 ♣, river", "6 0 0 6 1,128"),
+    (some("[kh,9h 4S] xx"), "K ♥, 9 ♥, 4 ♠, 2 ♣, river", "6 0 0 6 1,128"),
+    (some("9h Kh 4s"), "9 ♥, K ♥, 4 ♠, turn, river", "6 0 0 6 1,176"),
+  )
+
+  tab = open_own_study("////Kh9h4s")
+  tab.click("Text")
+  pick_cards(open_tab("/"), "2c")
+  tab.type("Raise range", "AA")
+  if text is some(typed) { tab.type("Board", typed) }
+  tab.click("Paint the chart")
+  expect table_board(tab) == board and totals(tab) == figures
+}
+
+test "a typed board has to fit what another tab has done since" {
+  set_time_limit(120s)
+  tab = open_own_study("AA////Kh9h4s")
+  tab.click("Text")
+  tab.type("Board", "Kh 9h Qd 2c")
+  other = open_tab("/")
+  other.click("Pick opponent card 1")
+  pick_cards(other, "Qd")
+  expect objections(tab) == ["Qd is one of the opponent's cards."]
+  other.click("Follow raises")
+  expect objections(tab) == ["This street has only 3 places."]
+  expect tab.is_disabled("Paint the chart")
+  tab.type("Board", "Kh 9h 2c")
+  tab.click("Paint the chart")
+  expect shown_street(tab) == "Flop" and table_board(other) == "K ♥, 9 ♥, 2 ♣, turn, river"
+}
+
+test "if another tab follows preflop, the box goes and the ranges still apply" {
+  set_time_limit(120s)
+  tab = open_blank_study()
+  tab.click("Text")
+  tab.type("Raise range", "AA")
+  tab.type("Board", each("Kh 9h 4s", "Kh 9"))
+  open_tab("/").click("Follow raises")
+  expect tab.count(css("dialog input")) == 0
+  tab.click("Paint the chart")
+  expect streets(tab) == "Preflop 6, Flop 6" and table_board(tab) == no_board
+}
+
+test "a board that was typed during a visit doesn't reach one's own study after Back" {
+  set_time_limit(120s)
+  tab = open_own_study("22////Kh9h4s")
+  tab.visit("/#study=AA////2c")
+  tab.click("Text")
+  tab.type("Board", "Qd 7c 2s")
+  tab.back()
+  expect tab.value("Board") == "Kh 9h 4s"
+  tab.click("Paint the chart")
+  expect board_box(tab) == "Kh 9h 4s" and tab.is_disabled("Undo")
 }

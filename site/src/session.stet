@@ -3,6 +3,7 @@
 import router
 import storage
 import extra/undo { History }
+import ./board_text { BoardDraft }
 import ./cards { Card }
 import ./chart { Chart, Paint }
 import ./combos { Combo, all_combos }
@@ -164,10 +165,13 @@ pub fn drop_last_street() {
   take_step(next, min(@street_index, next.last()))
 }
 
-// The chart may have changed since `before` was copied from it, and that work has to stay.
-pub fn copy_changes(before: Chart, after: Chart) {
-  @study.copy_changes(@street_index, before, after)
-  end_step()
+// The chart may have changed since `before` was copied from it, and that work has to stay. If the
+// board is refused, nothing changes.
+pub fn apply_text(before: Chart, after: Chart, board: BoardDraft) {
+  var next = copy @study
+  next.type_board(@street_index, board)
+  next.copy_changes(@street_index, before, after)
+  take_step(next, @street_index)
 }
 
 // The caller ends the step when the stroke is over.
