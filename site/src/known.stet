@@ -161,12 +161,15 @@ pub fn Known.clear_board(edit self) {
 // Why a board can't take the place of the one that's there.
 pub type Misfit = too_many(room: Int) | twice(Card) | later(Card) | opponents(Card)
 
-// Replaces the cards in the board's first `room` places, and empties those that `board` doesn't reach.
+// Replaces the cards in the board's first `room` places, and empties those that `board` doesn't
+// reach.
 pub fn Known.replace_board(edit self, room: Size, board: [Card?]) {
   require room <= Zone.board.capacity
 
   spec are_free = every given in board {
-    if given is some(card) { not (old @opponent).has(card) and not (old @places)[room..].has(card) }
+    if given is some(card) {
+      not (old @opponent).has(card) and not (old @places)[room..].has(card)
+    }
   }
 
   claim succeeds == (board.size <= room and are_distinct_places(board) and are_free)
@@ -174,7 +177,14 @@ pub fn Known.replace_board(edit self, room: Size, board: [Card?]) {
   claim @opponent == old @opponent
   claim if succeeds {
     every place, card in @places {
-      card == if place < board.size { board[place] } else if place < room { none } else { (old @places)[place] }
+      card
+        == if place < board.size {
+          board[place]
+        } else if place < room {
+          none
+        } else {
+          (old @places)[place]
+        }
     }
   }
 
@@ -186,5 +196,7 @@ pub fn Known.replace_board(edit self, room: Size, board: [Card?]) {
     if @opponent.has(card) { fail Misfit.opponents(card) }
   }
 
-  for place in 0..room { @places[place] = if place < board.size { board[place] } else { none } }
+  for place in 0..room {
+    @places[place] = if place < board.size { board[place] } else { none }
+  }
 }

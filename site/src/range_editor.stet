@@ -24,25 +24,27 @@ pub view RangeEditor(on.close) {
     on.close()
   }
 
-  <dialog.AlertDialog aria-label="Ranges as text" on.close={on.close()}>
+  <dialog.AlertDialog class="editor" aria-label="Ranges as text" on.close={on.close()}>
     <form on.submit={apply()}>
       <h2>
         "Ranges as text"
         if session.study.last() > 0 { ": {session.study.stage(session.street_index).name}" }
       </h2>
-      <p class="muted">
-        "Write hands like "
-        <code>"TT+, AQs+, A5s-A2s, KQ, 9h8h"</code>
-        ". A + raises a pair or a kicker, so 86s+ is 86s and 87s. If the two ranks are adjacent, it "
-        "raises both, so 76s+ is 76s, 87s and so on up to AKs. A hand that's in two boxes takes the "
-        "upper one."
-      </p>
-      <RangeField paint={:raise} text={edit @draft.raise}/>
-      <RangeField paint={:call} text={edit @draft.call}/>
-      <RangeField paint={:fold} text={edit @draft.fold}/>
-      if @board_room > 0 {
-        <BoardField room={@board_room} objection={@objection} text={edit @board.text}/>
-      }
+      <div class="fields">
+        <p class="muted">
+          "Write hands like "
+          <code>"TT+, AQs+, A5s-A2s, KQ, 9h8h"</code>
+          ". A + raises a pair or a kicker, so 86s+ is 86s and 87s. If the two ranks are adjacent, it "
+          "raises both, so 76s+ is 76s, 87s and so on up to AKs. A hand that's in two boxes takes the "
+          "upper one."
+        </p>
+        <RangeField paint={:raise} text={edit @draft.raise}/>
+        <RangeField paint={:call} text={edit @draft.call}/>
+        <RangeField paint={:fold} text={edit @draft.fold}/>
+        if @board_room > 0 {
+          <BoardField room={@board_room} objection={@objection} text={edit @board.text}/>
+        }
+      </div>
       <footer>
         if @left_out > 0 {
           <small class="warning" role="status">
@@ -89,7 +91,7 @@ view BoardField(room: Int, objection: Text?, edit text: Text) {
   <label class="board">
     "Board"
     <small id="board-help">
-      "Replaces this street's cards. Write up to {room}, like "
+      "Replaces this street's cards, up to {room}. Each is a rank and a suit, as in "
       <code>"[Kh 9h 4s]"</code>
       " or "
       <code>"kh,10d"</code>
@@ -104,7 +106,9 @@ view BoardField(room: Int, objection: Text?, edit text: Text) {
       spellcheck="false"
       value={edit @text}
     />
-    if objection is some(reason) { <small class="danger" role="status">{reason}</small> }
+    <small class="objection" class.danger={objection is not none} role="status">
+      {objection else ""}
+    </small>
   </label>
 }
 

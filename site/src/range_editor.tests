@@ -338,3 +338,31 @@ test "a board that was typed during a visit doesn't reach one's own study after 
   tab.click("Paint the chart")
   expect board_box(tab) == "Kh 9h 4s" and tab.is_disabled("Undo")
 }
+
+test "the buttons stay in the window, and so does the reason under the box that's being typed in" {
+  set_time_limit(120s)
+  tab = open_own_study(three_streets)
+  tab.click("Text")
+  expect tab.is_focused("Raise range")
+  long_range = all_combos()[..200].map(combo => combo.code()).join(", ")
+  tab.paste("Call range", each("QQ", long_range))
+  for (width, height) in [
+    (1920, 950), (1366, 650), (900, 600), (390, 660), (360, 560), (660, 340),
+  ] {
+    tab.resize(width, height)
+    tab.focus("Raise range")
+    tab.focus("Board")
+    tab.type("Board", "Kh 9z")
+    (frame, fields) = (tab.bounding_box(css("dialog")), tab.bounding_box(css("dialog .fields")))
+    expect frame.y >= 0.0 and frame.y + frame.height <= F64(height)
+    for box in tab.bounding_boxes(css("dialog button, dialog .warning")) {
+      expect box.y >= fields.y + fields.height and box.y + box.height <= frame.y + frame.height
+    }
+
+    for box in [tab.bounding_box("Board"), tab.bounding_box(css("dialog .board .danger"))] {
+      expect box.y >= fields.y and box.y + box.height <= fields.y + fields.height
+    }
+
+    expect not tab.overflows_horizontally(css("dialog, dialog .fields"))
+  }
+}

@@ -39,7 +39,11 @@ pub view TopBar() {
       <BarButton label="Redo" disabled={not session.can_redo} on.click={session.step_forward()}>
         <Icon name={icons.redo_2}/>
       </BarButton>
-      <BarButton label="Text" data-tip="Type or copy the ranges and the board" on.click={@is_editing_text = true}>
+      <BarButton
+        label="Text"
+        data-tip="Type or copy the ranges and the board"
+        on.click={@is_editing_text = true}
+      >
         <Icon name={icons.text_cursor_input}/>
       </BarButton>
       <BarButton label="Share" data-tip="Copy a link to this study" on.click={sharing.copy_link()}>
