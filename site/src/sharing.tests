@@ -215,6 +215,7 @@ type Move =
   | example
   | paint
   | type_text
+  | type_board
   | pick_card
   | follow
   | drop
@@ -251,6 +252,17 @@ fn make_move(tab: BrowserTab, edit model: Model, move: Move, number: Int) {
       tab.click("Text")
       tab.type("Raise range", "{tab.value("Raise range")} {cell}")
       tab.click("Paint the chart")
+      model.change(with_paint(shown, cell, :raise))
+    }
+    :type_board => {
+      // These are diamonds, so they're never picked, and never block a whole cell.
+      flop = [0, 1, 2].map(step => deck[(number + step) * 4 + 1])
+      tab.click("Text")
+      tab.type("Raise range", "{tab.value("Raise range")} {cell}")
+      tab.type("Board", flop.map(dealt => dealt.code()).join(" "))
+      tab.click("Paint the chart")
+      shown.known.clear_board()
+      for dealt in flop { shown.known.add(:board, dealt) }
       model.change(with_paint(shown, cell, :raise))
     }
     :pick_card => if not shown.known.is_full(:board) {
@@ -295,7 +307,8 @@ fn make_move(tab: BrowserTab, edit model: Model, move: Move, number: Int) {
       model.visit = if entry is :visit(study) { Timeline { now: study } } else { none }
     }
     :paint_in_another_tab => {
-      model.own = Timeline { now: with_paint(model.own.now, cell, :fold) }
+      painted = with_paint(model.own.now, cell, :fold)
+      if painted != model.own.now { model.own = Timeline { now: painted } }
       tab.store(:local, key, json.encode(model.own.now))
     }
   }
@@ -347,11 +360,17 @@ test "Undo after Keep as mine saves the former study, whatever came before" {
     [:paint, :type_text, :paint_in_another_tab, :undo],
     [:back, :paint, :example, :new, :example, :pick_card],
     [:back, :follow, :open(:streets), :paint, :reload],
+    [:type_board, :follow, :pick_card, :type_board, :undo],
     // The visit is the same as one's own study.
     [:back, :paint, :new, :open(:kings), :new],
   )
 
   check_moves(before + [:keep, :undo, :undo, :redo, :redo])
+}
+
+test "Undo outlasts another tab's stroke on a hand that's out, which changes nothing" {
+  set_time_limit(120s)
+  check_moves([:follow, :keep, :paint_in_another_tab, :undo])
 }
 
 test "Back outside a visit stays in one's own study, or returns to an earlier visit" {
