@@ -1,6 +1,6 @@
 // Everything that a student sets up, and the form in which it's saved.
 import json { Json }
-import ./board_text { BoardDraft }
+import ./board_text { BoardDraft, write_board }
 import ./cards { read_cards, read_places, write_cards, write_places }
 import ./chart { Chart, Paint }
 import ./combos { Combo }
@@ -182,6 +182,26 @@ pub fn Study.board_room(self, index: Int) -> Size {
 // An earlier preflop has no box, so a draft that was begun before it was followed is dropped.
 pub fn Study.type_board(edit self, index: Int, draft: BoardDraft) {
   require 0 <= index <= @last()
+
+  // These are the places that the street knows.
+  spec own = if index == old @last() { 5 } else { (old @plans)[index].stage.board_size }
+
+  claim @plans == old @plans and @chart == old @chart and @known.opponent == old @known.opponent
+  claim every place in own..5 { @known.places[place] == (old @known.places)[place] }
+  claim succeeds or identical(self, old self)
+
+  // A box that wasn't touched is never refused and changes nothing, whatever has happened since.
+  claim if draft.text == write_board(draft.shown) { succeeds and identical(self, old self) }
+
+  claim if succeeds and own > 0 {
+    if draft.new_board(own) returns some(board) {
+      board.size <= own and every place in 0..own {
+        @known.places[place] == if place < board.size { board[place] } else { none }
+      }
+    } else {
+      identical(self, old self)
+    }
+  }
 
   room = @board_room(index)
   if room == 0 { return }
