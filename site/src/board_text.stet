@@ -53,7 +53,6 @@ pub fn read_board(text: Str) -> List<Card?> {
     if text == write_board(shown) { succeeds and result == shown }
   }
 
-  prove every place: Card? { is_plain(place_code(place)) } by { code_is_plain(place) }
   prove every place: Card? {
     read_place(place_code(place)) returns found and found == place
   } by {

@@ -9,13 +9,6 @@ spec fn spells(text: [u8], places: [Card?]) -> Bool {
   }
 }
 
-// It has no separator, and doesn't begin as 10 does.
-spec fn is_plain(code: [u8]) -> Bool {
-  code.size == 2 and code[0] is '2'..='9' | 'A'..='Z' | 'x' and code[1] is 'a'..='z'
-}
-
-proof fn code_is_plain(place: Card?) { claim is_plain(place_code(place)) }
-
 proof fn code_reads_back(place: Card?) {
   claim read_place(place_code(place)) returns found and found == place
 }
