@@ -148,6 +148,19 @@ def test_longest_link(browser, site):
     browser.open(browser.evaluate("location.href"))
     wait_for_streets("1,326 1,176 1,128 1,081")
 
+    def paste_board(text):
+        browser.evaluate(f"{labeled('Board')}.select()")
+        browser.call("Input.insertText", text=text)
+
+    browser.evaluate(f"{labeled('Text')}.click()")
+    browser.wait_for(f"{labeled('Board')}?.value == 'Kh 9h 4s Ah 2c'")
+    paste_board("[Qd 7c 2s] " * 10_000)
+    browser.wait_for("document.querySelector('.objection').textContent.includes('only 5 places')")
+    paste_board("[Qd 7c] xx [10s]")
+    browser.call("Input.dispatchKeyEvent", type="keyDown", key="Enter", text="\r")
+    wait_for_streets("1,326 1,225 1,176 1,176")
+    browser.wait_for("location.hash.endsWith('/Qd7cxxTs') && location.hash.length > 26000")
+
 
 def main():
     signal.signal(signal.SIGALRM, lambda *_: sys.exit("the test ran out of time"))
