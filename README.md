@@ -37,9 +37,10 @@ A web page for studying Texas hold'em ranges. Paint raise, call or fold onto the
 - A card is a rank and then a suit, in either case, and `10` means `T`. Spaces, commas and square brackets between cards are optional, so you can paste `[Kh 9h 4s] [Ah]` from a hand history.
 - What you type replaces the open street's board cards, from the first place on. `xx`, or stopping short, leaves those places empty. It changes no other card and no paint, the open street stays open, and it never starts a street.
 - The last street takes up to five places. An earlier flop takes three and an earlier turn four, so you can try another flop under the same turn. An `xx` counts as a place, even at the end. An earlier preflop has no box.
-- "Paint the chart", or Enter in the box, applies the board and the ranges together. That's one Undo step, or none if it changed nothing.
+- "Paint the chart", or Enter in the box, applies the board and the ranges together. That's one Undo step, or none if it changed nothing. If it changed paint too, Undo and Redo show the street that was painted.
 - If the box can't be used, a line under it says why, and nothing can be applied. That's when something in it isn't a card, it has too many places, or a card is there twice, is the opponent's or is on a later street. A card is never taken from the opponent or a later street to make room.
 - If you haven't changed the box's cards, the board is left alone, even if another tab changed it meanwhile. Writing the same cards another way isn't a change. If you have changed them, the box replaces all of that street's places, and has to fit the study as it is now. If another tab follows your preflop, the box goes, and what was typed in it isn't applied.
+- In a short window the dialog's fields scroll, and its buttons stay in view.
 
 ## Your own study, and visits
 
@@ -84,6 +85,9 @@ These are proved. The files are in site/src.
 | A raise or a call is flagged exactly when it holds hands and none is strong. A fold never is. | verdict |
 | Each of an action's combinations is in exactly one of its four bands, so they add up to its heading. | verdict |
 | Painting a street changes those of the given combinations that arrive there, and nothing else in the study. Applying the changes between two charts, as Text does, repaints just those that differ and arrive. | chart, study |
+| Typing a board changes only the open street's board cards, and no paint. Those places get the cards that were read from the box, in order, and the rest of them are emptied. A board that's refused changes nothing. | `type_board` in study |
+| A board fits exactly when it has no more places than there's room for, and no card that's there twice, is the opponent's or is in a later place. | `replace_board` in known |
+| The Board box starts with the board cards that it's given, and whatever it shows reads back as the same cards in the same places. A box that wasn't touched is never refused, and leaves the board alone. So does one that's read as the same cards, unless gaps at its end make it too long. | board_text, study |
 | The saved study is never written during a visit. "Keep as mine" ends the visit before it saves. | `save` in session, app |
 
 Where the proofs stop:
@@ -97,10 +101,11 @@ These are only tested:
 - On a sample of boards, a hand that nothing beats is never called weak, and grades follow the showdown where the board is a straight or better.
 - Which combinations each row or band picks out (`Group.has` and `Total.has`). The claims about totals share those small helpers with the code.
 - Which street is open, what each is named, which one Undo shows, and that a held stroke or a Text draft stops when another opens. That the streets are in order is checked at run time.
+- That the Board box reads other spellings, such as `10`, either case, commas and brackets, and refuses what isn't a card. The reasons that it gives, that it's given the open street's cards, and that one press of "Paint the chart" is one Undo step or none.
 - Range text, saving, links, undo and dealing. Any range that the page writes, as text or in a link, reads back as the same combinations.
-- Visits. Generated runs of links, examples, changes, following, dropping, Undo, Redo, reloads, Back in and out of a visit, the notice's buttons and another tab's painting are compared with a plain model.
+- Visits. Generated runs of links, examples, changes, typed boards, following, dropping, Undo, Redo, reloads, Back in and out of a visit, the notice's buttons and another tab's painting are compared with a plain model.
 - What the page draws, and its handlers. Page tests read back the tables, verdicts, warnings, lit cells and bars, and compare them with counts that were worked out by hand.
-- Share says "Copied" only if the browser copied the link, and a context menu is held back only in mid-stroke. A page test can't reach those, so test/in_chromium.py drives the built site. It also opens a link of 26 KB, with every combination listed singly on four streets.
+- Share says "Copied" only if the browser copied the link, and a context menu is held back only in mid-stroke. A page test can't reach those, so test/in_chromium.py drives the built site. It also opens a link of 26 KB, with every combination listed singly on four streets, and pastes a board there.
 
 ## Stet's parts
 
