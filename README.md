@@ -65,36 +65,52 @@ A web page for studying Texas hold'em ranges. Paint raise, call or fold onto the
 
 These are proved. The files are in site/src.
 
-| Rule | Where |
+| Cards and counts | Where |
 |-|-|
-| With no cards known, there are exactly 1,326 combinations. Every two cards are listed once, and a cell expands into just the combinations that belong to it. | combos, holdings |
-| A combination that contains a known card is never counted, and every other one is. No card is known twice. | holdings, known |
-| Adding a card or taking one back leaves the board's others in their places and the opponent's in their order. A card that's added to the board takes the first empty place, and clearing the board leaves the opponent's. The cards that can be dealt are just those that aren't known. | known |
-| A later street's range is exactly the combinations that took a followed action on every earlier street, less those with a card that's known there. One that was folded or unpainted on an earlier street is in no action and no range. The size in the row of streets is that of the same range. | street, totals |
-| The last street knows the whole board, and an earlier one just its own places. Each knows the opponent's cards. Painting a later street, or changing a later board card, changes nothing that an earlier street's figures are worked out from. | study |
-| The last street can be followed exactly when the board has 0, 3 or 4 cards, with no gap, and more than the street before. Following leaves that street as it was, and starts a blank one. Changing what's followed changes nothing else. Dropping keeps the other charts and the cards, and never takes the only street. | study |
-| On every street, each remaining combination falls under exactly one best hand, so the best hands add up to the whole, for each action too. Draws have no part in that sum. | holdings, totals |
-| That hand's category, such as pair or flush, is the highest that its cards make by the rules of poker. | poker, hands |
-| Its finer name, such as top pair, set, trips or the board's own hand, fits its cards. | `deserved_name` in hands |
-| It's graded strong, medium or weak as described above. Three of a kind or better, in a higher category than the board's, is never weak. Two cards that pair nothing, in a hand below a straight, always are. | `promised_strength` in hands, holdings |
-| A hand beats every hand that has a lower grade, on any flop, turn or river that isn't a straight or better by itself. | `grades_follow_the_showdown` in hands |
-| A combination has exactly the draws that its cards give it, on the flop and on the turn, and has none at any other time. Only a flush draw, an open-ended draw or a gutshot counts as "drawing". | `has_draw` in draws, holdings, totals |
-| A combination is ahead of the opponent, tied or behind by the rules of poker, kickers included. It's compared exactly when there's a flop and the opponent has both cards. | `settles_ties` in poker, holdings |
-| A total, its lit cells and what "Paint as" is given are the same combinations. Each cell counts its own by their paint, and those that are out. Raise, call and fold add up to the range, with any that arrived and are unpainted. | totals |
+| With no cards known, there are exactly 1,326 combinations. Each is listed once, and a cell expands into just its own. | combos, holdings |
+| A combination that contains a known card is never counted, and every other one is. | holdings |
+| No card is known twice. The cards that can be dealt are just those that aren't known. | known |
+| A new board card takes the first empty place. Adding a card or taking one back moves no other board card, and clearing the board leaves the opponent's cards. | known |
+| On every street, each remaining combination falls under exactly one best hand. So the best hands add up to the whole, and to each action, without the draws. | holdings, totals |
+| Raise, call and fold add up to the range, together with any combinations that arrived and are unpainted. | totals |
+| A total counts the same combinations that it lights, and that it gives to "Paint as". A cell's colors come from its own combinations. | totals |
+
+| Hands and verdicts | Where |
+|-|-|
+| A hand's category, such as pair or flush, is the highest that its cards make by the rules of poker. | poker, hands |
+| Its finer name, such as top pair, set or trips, fits its cards. | `deserved_name` in hands |
+| It's graded strong, medium or weak as described above. Three of a kind or better is never weak if it's a higher category than the board's. Two cards that pair nothing, in a hand below a straight, are always weak. | `promised_strength` in hands, holdings |
+| From the flop on, a hand is ahead of every hand with a lower grade, unless the board is a straight or better by itself. Cards still to come aren't counted. | `grades_follow_the_showdown` in hands |
+| On the flop and the turn, a combination has exactly the draws that its cards give it. At any other time it has none. Only a flush draw, an open-ended draw or a gutshot counts as "drawing". | `has_draw` in draws, holdings, totals |
+| Once there's a flop and the opponent has both cards, each combination is ahead, tied or behind by the rules of poker, kickers included. Until then it isn't compared. | `settles_ties` in poker, holdings |
 | An action is said to hold only weak hands exactly when it holds some, and all of them are graded weak. | verdict |
 | A raise or a call is flagged exactly when it holds hands and none is strong. A fold never is. | verdict |
-| Each of an action's combinations is in exactly one of its four bands, so they add up to its heading. | verdict |
-| Painting a street changes those of the given combinations that arrive there, and nothing else in the study. Applying the changes between two charts, as Text does, repaints just those that differ and arrive. | chart, study |
-| Typing a board changes only the open street's board cards, and no paint. Those places get the cards that were read from the box, in order, and the rest of them are emptied. A board that's refused changes nothing. | `type_board` in study |
-| A board fits exactly when it has no more places than there's room for, and no card that's there twice, is the opponent's or is in a later place. | `replace_board` in known |
-| The Board box starts with the board cards that it's given, and whatever it shows reads back as the same cards in the same places. A box that wasn't touched is never refused, and leaves the board alone. So does one that's read as the same cards, unless gaps at its end make it too long. | board_text, study |
-| The saved study is never written during a visit. "Keep as mine" ends the visit before it saves. | `save` in session, app |
+| An action's four bands (strong, medium, and weak with or without a draw) add up to its total, and no combination is in two. | verdict |
+
+| Streets | Where |
+|-|-|
+| A later street's range is exactly the combinations that took a followed action on every earlier street, less those that contain a card it knows. The row of streets gives that range's size. | street, totals |
+| A combination that was folded or unpainted on an earlier street is in no later action or range. | totals |
+| The last street knows the whole board, and an earlier one just its own cards. Each knows the opponent's. | study |
+| Painting a later street, or changing a later board card, leaves an earlier street's figures alone. | study |
+| The last street can be followed exactly when the board has 0, 3 or 4 cards, with no gap, and more than the street before. Following leaves that street as it was, and starts a blank one. | study |
+| Changing what's followed changes nothing else. Dropping a street keeps the other charts and the cards, and the only street can't be dropped. | study |
+| Painting changes just the chosen combinations that arrive on that street. Text's ranges repaint just those that you changed and that arrive. | chart, study |
+
+| Typing the board, and saving | Where |
+|-|-|
+| Typing a board changes only the open street's board cards, and no paint. The cards fill its places in order, and its other places are emptied. A board that's refused changes nothing. | `type_board` in study |
+| A board fits unless it has too many places, or a card is there twice, is the opponent's or is on a later street. That Text accepts every board that fits is only tested. | `replace_board` in known |
+| Whatever the Board box shows reads back as the same cards in the same places. | board_text |
+| If you haven't changed the box's cards, the board is left alone. A box that you haven't touched is never refused. | board_text, study |
+| A tab never writes your saved study while it's on a visit. When a visit begins and ends, and what's saved afterward, are only tested. | `save` in session, app |
 
 Where the proofs stop:
 
-- Apart from the last, they cover the functions that work things out, and not the page that calls them and draws their answers. The last doesn't say when a visit begins or ends, or what's saved afterward.
-- They cover calls that return. Indexes and sums are checked at run time, and it's only tested that those checks never fail.
-- Names, grades, draws and kickers are proved against the definitions named in the table. Whether those are what a player means is tested: by examples, against every next card on sampled flops and turns, and against a plain version that tries every five of seven cards.
+- Apart from the rule on saving, they cover the functions that work things out. That the page gives those the right street, cards and clicks, and draws their answers, is only tested.
+- For hands, draws and the opponent, the flop, the turn and the river mean three, four and five board cards face up, whatever the street is named. So a river with one gap has draws, as a turn does.
+- They don't rule out a crash. Indexes and sums are checked as the page runs, and it's only tested that those checks never fail.
+- Names, grades, draws and kickers are proved against the definitions named in the tables. Whether those are what a player means is tested: by examples, against every next card on sampled flops and turns, and against a plain version that tries every five of seven cards.
 
 These are only tested:
 
