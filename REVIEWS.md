@@ -1,5 +1,47 @@
 # Reviews
 
+## 2027-01-08, second review, at 229d96a
+
+I looked where the review below didn't, and found three bugs in using the chart. I found no wrong count. The code hasn't changed since that review, so its two bugs are still open.
+
+### Bugs, worst first
+
+**1. On a small phone held sideways, the chart traps you, and each try at scrolling paints over your study.**
+
+- Input: on a touch screen of 640 x 360, open `/#study=QQ+,AK/99,87s/22//Kh9h4s` and press "Keep as mine". With Raise in hand, as it is at first, flick up from just above the chart. The chart now fills the screen. Swipe to go on to the board, or back to the tools.
+- Right answer: there's some way to scroll, or to reach Inspect and Undo, without changing the study.
+- What it did: nothing scrolled, either way, even from the margins. A swipe on the chart paints and is saved. At 667 x 375, one up the middle took Raise from 27 to 60. The tools and Undo are off the screen. A reload comes back to the same place, and loses the Undo.
+- It's the same at 568 x 320. At 667 x 375, only a swipe at the very edge of the screen scrolls. At 740 x 360 and 844 x 390, the margins do. With Inspect chosen beforehand, the chart scrolls.
+
+**2. In a high-contrast theme, the chart shows no paint.**
+
+- Input: turn on forced colors, as a Windows contrast theme does, and open the same link. I used DevTools' `forced-colors: active`, both light and dark.
+- Right answer: raises, calls, folds and unpainted cells can be told apart, since SPEC.md's page is "a chart of starting hands painted with actions".
+- What it did: QQ (a raise), 99 (a call), 22 (a fold) and JJ (unpainted) look alike. Only the chosen cell shows its color. The suits under the chart show no paint either, and the bars and strength dots are gone. The counts are still right.
+
+**3. A double-click on a pinned total's buttons also paints the cell beneath, and saves it.**
+
+This is like bug 1 of the review below, but has no dialog in it, so a fix to Text alone would leave it.
+
+- Input: in a window of 800 x 700, keep the same link as yours. Pin Raise's Medium, which is QQ, and scroll to the top to see it lit. Double-click Call in the bar at the foot of the window.
+- Right answer: QQ becomes a call, and nothing else changes.
+- What it did: Q4o also became a raise, without a word. A double tap does the like at 844 x 390 and 375 x 553. At 375 x 553, a double tap on Unpin turned 22 from a fold to a raise. It didn't happen at 375 x 667 or 390 x 664, where the chart ends above the buttons.
+
+### For the owner to decide
+
+- **Should "Paint as" reach blocked combinations, as a stroke and "Fold the rest" do?** Raise `AK` on `Kh 9h 4s`, pin all the raises and paint them as folds. Raise is 0, but after Clear board it's 4, since those with Kh were left. The opponent's cards do the same to a preflop plan, and the leftovers then arrive on the flop. A test asks for this, but README.md doesn't tell a user.
+- **Should the tools fit a narrow phone?** With the first example, they need 368 pixels, and 376 after "Fold the rest". At 360 wide Inspect is cut, and at 320 it's off the screen until you scroll sideways.
+
+### What I tried
+
+All of it was on the built site, in Chromium 156. Touch was emulated, so I tried no real phone.
+
+- 2,250 random clicks, strokes and keys, of which 1,336 left a total pinned. After each, the pinned figure, the caption, the lit cells and the suits under the chart agreed. Each suit's hand category and blocking matched a model written apart from the code. Every Undo and Redo gave back the exact save.
+- Strokes that end off the chart, by mouse and by touch, and a pinch, which paints with its first finger. Clicks in the corners of cells at three zoom levels. Clicking away from Examples and Guide, and double-clicking their buttons, painted nothing.
+- The Tab order, pinning and painting by keyboard, and shortcuts with Caps Lock, with a Russian layout, in the menu and after the focused button is disabled.
+- 260 deals in six seconds during a visit, followed at once by a reload, Back or either of the notice's buttons. Blocked storage, which is reported.
+- Sixteen window sizes from 320 to 2,560 wide. On the longest study, each action that I timed took under half a second, or about two at most with the processor slowed six times. Memory stayed level over 900 deals.
+
 ## 2027-01-08, at 70d0096
 
 I found two small bugs, both in how the page takes input. I found no wrong count, grade or verdict.
