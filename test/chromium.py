@@ -106,6 +106,16 @@ class Browser:
         tips = [{"x": point[0], "y": point[1], "radiusX": 12, "radiusY": 12}] if point else []
         self.call("Input.dispatchTouchEvent", type=event, touchPoints=tips, **params)
 
+    def press(self, point):
+        """Clicks a point, or taps it on a touch screen."""
+        if self.touch:
+            self.finger("touchStart", point)
+            self.finger("touchEnd")
+        else:
+            self.mouse("mousePressed", point)
+            self.mouse("mouseReleased", point)
+        self.settle()
+
     def counts(self):
         """What the tools read, as in "27 7 6"."""
         tools = "[...document.querySelectorAll('.tools small')]"
