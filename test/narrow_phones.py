@@ -1,11 +1,14 @@
 #!/usr/bin/env python3
 """Tests that the page fits a narrow phone. Buttons are larger there, which a page test can't show."""
-from chromium import MY_STUDY, button, run
+from chromium import MY_STUDY, button, css, run
 
 FOUR_STREETS = (
     "/#study=preflop/both/QQ+,AK/99,87s/22/flop/calls/KK,99/AA,AK,8h7h/QQ,87s"
     "/turn/both/AA/AK//////Kh9h4sAh2c"
 )
+
+# One tool has four digits and the others three, which is the most that there can be.
+WIDEST_COUNTS = "/#study=A5+/K5+/22+,A2+,K2+,Q2+,J2+,T2+,92+,82+,72+,62+,52+,42+,32//"
 
 
 def expect_fit(browser):
@@ -34,4 +37,16 @@ def test_tools_at_320(browser):
         expect_fit(browser)
 
 
-run(test_tools_at_320)
+def test_every_width(browser):
+    for touch in [True, False]:
+        for address in ["/", FOUR_STREETS, WIDEST_COUNTS, "/#study=22+,A2+///AsKs/Qh9h8h7h"]:
+            browser.open(address, touch=touch)
+            for is_pinned in [False, True]:
+                if is_pinned:
+                    browser.evaluate(f"{css('.hands .figure')}.click()")
+                for width in [*range(320, 560, 3), *range(560, 1200, 20)]:
+                    browser.resize(width, 568)
+                    expect_fit(browser)
+
+
+run(test_tools_at_320, test_every_width)
