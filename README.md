@@ -52,6 +52,10 @@ A web page for studying Texas hold'em ranges. Paint raise, call or fold onto the
 - On going from your study to a visit or back, a stroke that's still held stops, and an open Text dialog starts over.
 - A visit starts with nothing to undo, and your own study's Undo is there again when it ends. Undo keeps 200 steps, until the page is reloaded or closed. When another tab changes your study, this tab can no longer undo in it.
 
+## Screens and pointers
+
+- From 320 pixels wide, the five tools, their counts and the top buttons are whole, and the page doesn't scroll sideways. On a narrow phone each count is under its tool's name.
+
 ## What the brief left open
 
 - A cell can be unpainted, which isn't a fold. On the first street, that leaves it out of the range. The tables count both the range and the whole chart.

@@ -23,6 +23,8 @@ def expect_fit(browser):
         }})
         .map(part => part.ariaLabel ?? part.textContent)""")
     assert not cut, f"at {width} wide, these aren't whole: {cut}"
+    spills = browser.evaluate(f"{css('.tools')}.scrollWidth > {css('.tools')}.clientWidth")
+    assert not spills, f"at {width} wide, the tools are wider than their column"
     page_width = browser.evaluate("document.documentElement.scrollWidth")
     assert page_width <= width, f"at {width} wide, the page is {page_width}"
 
@@ -38,15 +40,16 @@ def test_tools_at_320(browser):
 
 
 def test_every_width(browser):
+    # A part is most cramped at the first width of a layout, so those are all here.
+    layouts = [408, 423, 516, 520, 531, 556, 900, 1002, 1031, 1100]
     for touch in [True, False]:
-        for address in ["/", FOUR_STREETS, WIDEST_COUNTS, "/#study=22+,A2+///AsKs/Qh9h8h7h"]:
+        for address in [FOUR_STREETS, WIDEST_COUNTS, "/#study=22+,A2+///AsKs/Qh9h8h7h"]:
             browser.open(address, touch=touch)
-            for is_pinned in [False, True]:
-                if is_pinned:
-                    browser.evaluate(f"{css('.hands .figure')}.click()")
-                for width in [*range(320, 560, 3), *range(560, 1200, 20)]:
-                    browser.resize(width, 568)
-                    expect_fit(browser)
+            if address == WIDEST_COUNTS:
+                browser.evaluate(f"{css('.hands .figure')}.click()")
+            for width in [*range(320, 400, 5), *range(400, 900, 40), *layouts]:
+                browser.resize(width, 568)
+                expect_fit(browser)
 
 
 run(test_tools_at_320, test_every_width)

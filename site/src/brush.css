@@ -22,3 +22,16 @@ small { color: inherit; font-weight: 400; font-variant-numeric: tabular-nums }
   :is(.paint-erase, .paint-inspect) .label { display: none }
   button { gap: 4px; padding: 0 8px }
 }
+
+/* A touch screen's text is larger. */
+@media (any-pointer: coarse) {
+  @container (500px <= width < 540px) {
+    button { gap: 4px; padding: 0 7px }
+  }
+}
+
+/* There's no room for a long count beside each name, so it goes underneath. */
+@container (width < 392px) {
+  button:has(small) { flex-wrap: wrap; align-content: center; row-gap: 0; padding: 0 2px; line-height: 1.1 }
+  small { flex-basis: 100%; text-align: center }
+}

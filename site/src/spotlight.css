@@ -48,3 +48,8 @@ strong { display: block; overflow: hidden; color: var(--gold); text-overflow: el
   .repaint small { display: none }
   .repaint .ghost { margin-left: auto }
 }
+
+/* The small chart gives way to the buttons beside it. */
+@media (width < 360px) {
+  .thumbnail { grid-template-columns: repeat(13, 3px); grid-auto-rows: 3px }
+}

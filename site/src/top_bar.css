@@ -7,5 +7,5 @@ h1 :global(svg) { color: var(--gold); fill: var(--gold) }
 
 @media (width < 520px) {
   .buttons { flex: 1 0 100%; justify-content: space-between; gap: 0 }
-  .buttons :global(button) { min-width: 0; padding-inline: 9px }
+  .buttons :global(button) { min-width: 0; padding-inline: min(9px, 2.4vw) }
 }
