@@ -7,6 +7,37 @@ from chromium import MY_STUDY, css, labeled, run
 
 SIDEWAYS = [(568, 320), (640, 360), (667, 375), (915, 412)]
 
+# These are on each side of every change of layout, from the smallest screen to a tablet.
+SCREENS = SIDEWAYS + [
+    (320, 320), (360, 360), (423, 320), (424, 320), (320, 423), (320, 424), (320, 568), (375, 553),
+    (600, 600), (740, 360), (899, 412), (900, 320), (900, 519), (900, 520), (1024, 600),
+    (1024, 690), (1024, 768),
+]
+
+# Gives the stretches of the screen, across it and down it, where a finger can land and scroll the
+# chart without grazing it. Each is its two ends, and is at least 44 pixels long.
+FIND_LANES = """() => {
+  const chart = document.querySelector('.chart'), box = chart.getBoundingClientRect()
+  let scroller = chart.parentNode
+  while (scroller != document.documentElement && getComputedStyle(scroller).overflowY != 'auto')
+    scroller = scroller.parentNode
+  const lanes = []
+  const scan = (length, point) => {
+    const hits = Array.from({ length }, (_, at) => document.elementFromPoint(...point(at)))
+    const is_free = at => scroller.contains(hits[at])
+      && !hits.slice(Math.max(at - 15, 0), at + 16).some(hit => chart.contains(hit))
+    for (let start = 0, at = 0; at <= length; at++) {
+      if (at < length && is_free(at)) continue
+      if (at - start >= 44) lanes.push([point(start), point(at - 1)])
+      start = at + 1
+    }
+  }
+  scan(innerHeight, y => [box.x + box.width / 2, y])
+  if (box.top < innerHeight / 2 && box.bottom > innerHeight / 2)
+    scan(innerWidth, x => [x, innerHeight / 2])
+  return lanes
+}"""
+
 LANDMARKS = {
     "Undo": labeled("Undo"),
     "the tools": labeled("Inspect tool"),
@@ -80,4 +111,31 @@ def test_drag_paints(browser):
         assert browser.counts() == "27 7 6", browser.counts()
 
 
-run(test_swipes_beside_the_chart, test_swipe_back_to_the_tools, test_drag_paints)
+def swipe_in_a_lane(browser, where, direction):
+    """Swipes from whichever end of a lane leaves the most room, which is often next to the chart."""
+    ends = [end for lane in browser.evaluate(f"({FIND_LANES})()") for end in lane]
+    assert ends, f"{where}, with the chart's top at {chart_top(browser)}, there's no room to swipe"
+    x, y = min(ends, key=lambda end: end[1] * direction)
+    end = y + direction * browser.height * 0.6
+    drag(browser, (x, y), (x, min(max(end, 0), browser.height - 1)))
+
+
+def test_every_screen(browser):
+    for size in SCREENS:
+        where = f"at {size[0]} x {size[1]}"
+        open_at_chart(browser, size)
+        cell = browser.box(labeled("AA"))
+        assert min(cell["width"], cell["height"]) >= 21.3, f"{where}, the cells are too small"
+        before, seen = browser.saved(), set()
+        for direction, goal in [(-1, "the last table"), (1, "Undo")]:
+            for _ in range(30):
+                swipe_in_a_lane(browser, where, direction)
+                assert browser.saved() == before, f"{where}, a swipe painted"
+                seen |= (sights := in_sight(browser))
+                if goal in sights:
+                    break
+        missed = LANDMARKS.keys() - seen
+        assert not missed, f"{where}, swipes didn't reach {missed}"
+
+
+run(test_swipes_beside_the_chart, test_swipe_back_to_the_tools, test_drag_paints, test_every_screen)
