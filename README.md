@@ -3,8 +3,9 @@
 A web page for studying Texas hold'em ranges. Paint raise, call or fold onto the chart of starting hands, pick the shared cards, and see what each action really holds. It has no server. It's written in Stet, whose pages are experimental, and it has only been tried in Chromium.
 
     stet run --watch      # serves the page, and needs Node 22.15 or later
-    stet test --scripts   # some of the tests need Chromium, and one needs Python 3.10 or later
+    stet test --scripts   # some of the tests need Chromium, and the scripts need Python 3.10 or later
     stet prove
+    slow/every_screen.sh  # swipes through the page on more screens than the tests do
 
 ## Using it
 
@@ -55,6 +56,8 @@ A web page for studying Texas hold'em ranges. Paint raise, call or fold onto the
 ## Screens and pointers
 
 - From 320 pixels wide, the five tools, their counts and the top buttons are whole, and the page doesn't scroll sideways. On a narrow phone each count is under its tool's name.
+- A finger that's dragged on the chart paints. So a touch screen of 320 pixels or more each way always has 44 pixels off the chart to swipe in, beside it or else above or below it. The chart shrinks to leave them, but never below 304 pixels. A screen that's under 424 both ways has a strip to swipe along its foot.
+- A touch screen that's under 520 pixels high has a phone's single column, however wide it is.
 
 ## What the brief left open
 

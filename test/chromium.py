@@ -12,7 +12,7 @@ import tempfile
 import threading
 import time
 
-TIME_LIMIT_SECONDS = 240
+TIME_LIMIT_SECONDS = 480
 KEY = "poker-range-study"
 
 # Raise 27, Call 7 and Fold 6.

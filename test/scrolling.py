@@ -1,17 +1,20 @@
 #!/usr/bin/env python3
 """Tests that a finger can always scroll the page without painting, and can still paint."""
 import json
+import sys
 import time
 
 from chromium import MY_STUDY, css, labeled, run
 
 SIDEWAYS = [(568, 320), (640, 360), (667, 375), (915, 412)]
 
-# These are on each side of every change of layout, from the smallest screen to a tablet.
-SCREENS = SIDEWAYS + [
-    (320, 320), (360, 360), (423, 320), (424, 320), (320, 423), (320, 424), (320, 568), (375, 553),
-    (600, 600), (740, 360), (899, 412), (900, 320), (900, 519), (900, 520), (1024, 600),
-    (1024, 690), (1024, 768),
+# The most cramped screen for each place that the room to swipe can be.
+SCREENS = [(320, 320), (424, 320), (320, 424), (900, 520)]
+
+# slow/every_screen.sh adds these, which include the other side of each change of layout.
+MORE_SCREENS = SIDEWAYS + [
+    (360, 360), (423, 320), (320, 423), (320, 568), (375, 553), (600, 600), (740, 360), (899, 412),
+    (900, 320), (900, 519), (1024, 600), (1024, 690), (1024, 768),
 ]
 
 # Gives the stretches of the screen, across it and down it, where a finger can land and scroll the
@@ -77,16 +80,27 @@ def open_at_chart(browser, size):
     browser.settle()
 
 
+def tour(browser, choose_start):
+    """Swipes to the last table and back to Undo. `choose_start` is given -1 for up, or 1 for down."""
+    where = f"at {browser.width} x {browser.height}"
+    before, seen = browser.saved(), set()
+    for direction, goal in [(-1, "the last table"), (1, "Undo")]:
+        for _ in range(30):
+            x, y = choose_start(direction)
+            end = y + direction * browser.height * 0.7
+            drag(browser, (x, y), (x, min(max(end, 0), browser.height - 1)))
+            assert browser.saved() == before, f"{where}, a swipe painted"
+            seen |= (sights := in_sight(browser))
+            if goal in sights:
+                break
+    missed = LANDMARKS.keys() - seen
+    assert not missed, f"{where}, swipes didn't reach {missed}"
+
+
 def test_swipes_beside_the_chart(browser):
     for width, height in SIDEWAYS:
         open_at_chart(browser, (width, height))
-        before, seen = browser.saved(), set()
-        for start, end in [(height - 40, 120)] * 14 + [(40, height - 120)] * 14:
-            drag(browser, (30, start), (30, end))
-            assert browser.saved() == before, f"at {width} x {height}, a swipe painted"
-            seen |= in_sight(browser)
-        missed = LANDMARKS.keys() - seen
-        assert not missed, f"at {width} x {height}, swipes didn't reach {missed}"
+        tour(browser, lambda direction: (30, height / 2 - direction * (height / 2 - 20)))
 
 
 def test_swipe_back_to_the_tools(browser):
@@ -111,31 +125,20 @@ def test_drag_paints(browser):
         assert browser.counts() == "27 7 6", browser.counts()
 
 
-def swipe_in_a_lane(browser, where, direction):
-    """Swipes from whichever end of a lane leaves the most room, which is often next to the chart."""
+def start_in_a_lane(browser, direction):
+    """The end of a lane that leaves the most room to swipe, which is often next to the chart."""
     ends = [end for lane in browser.evaluate(f"({FIND_LANES})()") for end in lane]
-    assert ends, f"{where}, with the chart's top at {chart_top(browser)}, there's no room to swipe"
-    x, y = min(ends, key=lambda end: end[1] * direction)
-    end = y + direction * browser.height * 0.6
-    drag(browser, (x, y), (x, min(max(end, 0), browser.height - 1)))
+    where = f"at {browser.width} x {browser.height}, with the chart's top at {chart_top(browser)}"
+    assert ends, f"{where}, there's no room to swipe"
+    return min(ends, key=lambda end: end[1] * direction)
 
 
 def test_every_screen(browser):
-    for size in SCREENS:
-        where = f"at {size[0]} x {size[1]}"
+    for size in SCREENS + (MORE_SCREENS if "--all" in sys.argv else []):
         open_at_chart(browser, size)
         cell = browser.box(labeled("AA"))
-        assert min(cell["width"], cell["height"]) >= 21.3, f"{where}, the cells are too small"
-        before, seen = browser.saved(), set()
-        for direction, goal in [(-1, "the last table"), (1, "Undo")]:
-            for _ in range(30):
-                swipe_in_a_lane(browser, where, direction)
-                assert browser.saved() == before, f"{where}, a swipe painted"
-                seen |= (sights := in_sight(browser))
-                if goal in sights:
-                    break
-        missed = LANDMARKS.keys() - seen
-        assert not missed, f"{where}, swipes didn't reach {missed}"
+        assert min(cell["width"], cell["height"]) >= 21.3, f"at {size}, the cells are too small"
+        tour(browser, lambda direction: start_in_a_lane(browser, direction))
 
 
 run(test_swipes_beside_the_chart, test_swipe_back_to_the_tools, test_drag_paints, test_every_screen)

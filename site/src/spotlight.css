@@ -30,7 +30,7 @@ strong { display: block; overflow: hidden; color: var(--gold); text-overflow: el
 .thumbnail i { background: var(--edge) }
 .thumbnail .on { background: var(--gold) }
 
-@media (width < 900px) {
+@media (width < 900px), (any-pointer: coarse) and (height < 520px) {
   .caption.pinned {
     position: fixed;
     inset: auto 0 0;
