@@ -3,6 +3,7 @@ import contextlib
 import functools
 import http.server
 import json
+import math
 import os
 import shutil
 import signal
@@ -106,14 +107,25 @@ class Browser:
         tips = [{"x": point[0], "y": point[1], "radiusX": 12, "radiusY": 12}] if point else []
         self.call("Input.dispatchTouchEvent", type=event, touchPoints=tips, **params)
 
-    def press(self, point):
-        """Clicks a point, or taps it on a touch screen."""
-        if self.touch:
-            self.finger("touchStart", point)
-            self.finger("touchEnd")
-        else:
-            self.mouse("mousePressed", point)
-            self.mouse("mouseReleased", point)
+    def press(self, *points, gap=0.1):
+        """Clicks each point, or taps it on a touch screen, `gap` seconds after the last."""
+        start = time.time()
+        for number, point in enumerate(points):
+            # The page goes by these times, so a slow machine doesn't change what it sees.
+            at = start + number * gap
+            time.sleep(max(at - time.time(), 0))
+            if self.touch:
+                self.finger("touchStart", point, timestamp=at)
+                self.finger("touchEnd", timestamp=at + 0.01)
+            else:
+                count = sum(math.dist(point, other) < 5 for other in points[: number + 1])
+                self.mouse("mousePressed", point, count, timestamp=at)
+                self.mouse("mouseReleased", point, count, timestamp=at + 0.01)
+        self.settle()
+
+    def activate(self, element):
+        """Presses a button wherever it is, with no pointer."""
+        self.evaluate(f"{element}.click()")
         self.settle()
 
     def counts(self):

@@ -46,7 +46,7 @@ def test_every_width(browser):
         for address in [FOUR_STREETS, WIDEST_COUNTS, "/#study=22+,A2+///AsKs/Qh9h8h7h"]:
             browser.open(address, touch=touch)
             if address == WIDEST_COUNTS:
-                browser.evaluate(f"{css('.hands .figure')}.click()")
+                browser.activate(css(".hands .figure"))
             for width in [*range(320, 400, 5), *range(400, 900, 40), *layouts]:
                 browser.resize(width, 568)
                 expect_fit(browser)

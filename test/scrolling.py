@@ -120,8 +120,7 @@ def test_drag_paints(browser):
         top = chart_top(browser)
         drag(browser, browser.middle(labeled("AQo")), browser.middle(labeled("ATo")))
         assert (browser.counts(), chart_top(browser)) == ("63 7 6", top), browser.counts()
-        browser.evaluate(f"{labeled('Undo')}.click()")
-        browser.settle()
+        browser.activate(labeled("Undo"))
         assert browser.counts() == "27 7 6", browser.counts()
 
 
