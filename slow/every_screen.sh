@@ -1,6 +1,8 @@
 #!/bin/sh
-# Runs test/scrolling.py on all its screens, which takes about two minutes.
+# Runs the tests of swipes and double presses on all their screens, which takes several minutes.
 set -e
 cd "$(dirname "$0")/.."
 stet build
-SITE=site/tmp/site test/scrolling.py --all
+export SITE=site/tmp/site
+test/scrolling.py --all
+test/double_presses.py --all
