@@ -1,4 +1,6 @@
 // The thirteen-by-thirteen chart, which is painted by pointer or by keyboard.
+import browser
+import ./aim
 import ./brush
 import ./chart { Paint }
 import ./combos { Cell, chart_side }
@@ -32,7 +34,7 @@ fn point_of(event: PointerEvent) -> Point {
 
 fn press(event: PointerEvent) {
   is_second_finger = @drag is some(held) and held.pointer != event.id
-  if event.button != 0 or is_second_finger { return }
+  if event.button != 0 or is_second_finger or aim.is_stray(event) { return }
   @chosen = point_of(event).cell() else return
   paint = brush.tool.paint else return
   @drag = Drag { pointer: event.id, paint, at: point_of(event) }
@@ -59,6 +61,11 @@ fn keep_menu_shut(event: PointerEvent) {
   if @drag is not none { event.prevent_default() }
 }
 
+// The focus would choose the cell, and show its suits.
+fn keep_focus(event: PointerEvent) {
+  if aim.is_stray(event) { event.prevent_default() }
+}
+
 // A key or a screen reader clicks with no pointer, so `press` never hears of it.
 fn activate(cell: Cell) {
   @chosen = cell
@@ -81,7 +88,9 @@ pub view Grid() {
     class.painting={brush.tool.paint is not none}
     role="group"
     aria-label="Starting hands"
+    on.mount={aim.watch(element)}
     on.pointerdown={press(event)}
+    on.mousedown={keep_focus(event)}
     on.pointermove={move(event)}
     on.pointerup={release(event)}
     on.pointercancel={release(event)}
