@@ -1,5 +1,5 @@
 #!/usr/bin/env python3
-"""Tests that a finger can always scroll the page without painting, and can still paint."""
+"""Tests that the page can always be scrolled, that scrolling never paints, and that a drag does."""
 import json
 import sys
 import time
@@ -124,6 +124,54 @@ def test_drag_paints(browser):
         assert browser.counts() == "27 7 6", browser.counts()
 
 
+def catch_gliding_chart(browser):
+    """Flicks the chart down the screen, and swipes on it. Says whether it was still moving then."""
+    browser.open(size=(375, 667), touch=True, saved=MY_STUDY)
+    browser.evaluate("scrollTo(0, 560)")
+    browser.settle()
+    browser.evaluate("""
+      addEventListener('scrollend', () => window.has_stopped = true)
+      addEventListener('pointerdown', event => {
+        window.was_caught = !window.has_stopped && event.target.closest('.chart') != null
+      })""")
+    now = time.time()
+    browser.finger("touchStart", (180, 100), timestamp=now)
+    for step in range(1, 5):
+        browser.finger("touchMove", (180, 100 + step * 40), timestamp=now + step * 0.03)
+    browser.finger("touchEnd", timestamp=now + 0.13)
+    browser.finger("touchStart", (180, 60))
+    browser.finger("touchMove", (180, 120))
+    browser.finger("touchEnd")
+    browser.settle()
+    return browser.evaluate("was_caught")
+
+
+def test_finger_on_a_gliding_chart(browser):
+    # A busy machine may be too late with the second finger.
+    assert any(catch_gliding_chart(browser) for _ in range(10)), "the chart was never caught"
+    assert browser.counts() == "27 7 6", f"stopping the page painted {browser.counts()}"
+
+    browser.press(browser.middle(labeled("33")))
+    assert browser.counts() == "33 7 6", f"a tap on the resting chart gave {browser.counts()}"
+
+
+def test_wheel_during_a_press(browser):
+    for size in [(800, 600), (1280, 500)]:
+        browser.open(size=size, saved=MY_STUDY)
+        point, top = browser.middle(labeled("AJs")), chart_top(browser)
+        browser.mouse("mousePressed", point)
+        browser.mouse("mouseWheel", point, deltaX=0, deltaY=150)
+        browser.wait_for(f"{css('.chart')}.getBoundingClientRect().y < {top - 140}")
+        browser.settle()
+        for nudge in [1, 2]:
+            browser.mouse("mouseMoved", (point[0] + nudge, point[1]), buttons=1)
+        browser.mouse("mouseReleased", point)
+        browser.settle()
+        assert browser.counts() == "31 7 6", f"at {size}, the wheel painted {browser.counts()}"
+        browser.activate(labeled("Undo"))
+        assert browser.counts() == "27 7 6", browser.counts()
+
+
 def start_in_a_lane(browser, direction):
     """The end of a lane that leaves the most room to swipe, which is often next to the chart."""
     ends = [end for lane in browser.evaluate(f"({FIND_LANES})()") for end in lane]
@@ -140,4 +188,11 @@ def test_every_screen(browser):
         tour(browser, lambda direction: start_in_a_lane(browser, direction))
 
 
-run(test_swipes_beside_the_chart, test_swipe_back_to_the_tools, test_drag_paints, test_every_screen)
+run(
+    test_swipes_beside_the_chart,
+    test_swipe_back_to_the_tools,
+    test_drag_paints,
+    test_finger_on_a_gliding_chart,
+    test_wheel_during_a_press,
+    test_every_screen,
+)
