@@ -58,6 +58,7 @@ A web page for studying Texas hold'em ranges. Paint raise, call or fold onto the
 - From 320 pixels wide, the five tools, their counts and the top buttons are whole, and the page doesn't scroll sideways. On a narrow phone each count is under its tool's name.
 - A finger that's dragged on the chart paints. So a touch screen of 320 pixels or more each way always has 44 pixels off the chart to swipe in, beside it or else above or below it. The chart shrinks to leave them, but never below 304 pixels. A screen that's under 424 both ways has a strip to swipe along its foot.
 - A touch screen that's under 520 pixels high has a phone's single column, however wide it is.
+- Scrolling never paints. A finger that lands on the chart while the page is gliding only stops it, and a stroke ends if the chart is scrolled under it.
 - A double-click or a double tap on a button that goes away does what one press does. The chart ignores a press within half a second of that one, and within 10 pixels of it, or 32 for a finger. Other quick presses on the chart all paint.
 
 ## What the brief left open

@@ -12,7 +12,7 @@ import ./stroke { Point, cell_after_key, cells_between }
 import ./totals { Tally, Total, tally_by_cell }
 import ./wording { out_note }
 
-type Drag { pointer: Int, paint: Paint, at: Point }
+type Drag { pointer: Int, paint: Paint, at: Point, chart_top: F64 }
 
 var drag: Drag? = none
 var chosen = Cell.at(1)
@@ -32,18 +32,23 @@ fn point_of(event: PointerEvent) -> Point {
   Point { x: event.x / event.width * side, y: event.y / event.height * side }
 }
 
+fn chart_top(event: PointerEvent) -> F64 { event.client_y - event.y }
+
 fn press(event: PointerEvent) {
   is_second_finger = @drag is some(held) and held.pointer != event.id
   if event.button != 0 or is_second_finger or aim.is_stray(event) { return }
   @chosen = point_of(event).cell() else return
   paint = brush.tool.paint else return
-  @drag = Drag { pointer: event.id, paint, at: point_of(event) }
+  @drag = Drag { pointer: event.id, paint, at: point_of(event), chart_top: chart_top(event) }
   session.extend_stroke(@chosen.combos(), paint)
 }
 
 fn move(event: PointerEvent) {
   @hovered = point_of(event).cell()
   if @drag is some(held) and held.pointer == event.id {
+    // The chart has been scrolled, and the pointer didn't cross the cells that went by.
+    if (chart_top(event) - held.chart_top).abs() > 1.0 { return release(event) }
+
     crossed = cells_between(held.at, point_of(event))
     session.extend_stroke(crossed.flat_map(cell => cell.combos()), held.paint)
     @drag = Drag { ..held, at: point_of(event) }
