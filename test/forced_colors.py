@@ -66,4 +66,78 @@ def test_paints(browser):
         assert suits == mixed and all(differ(blocked, it) for it in mixed), f"{theme}: {suits}"
 
 
-run(test_paints)
+# Within each of these, the usual theme tells some from others by their colors.
+FAMILIES = [
+    ".cell", ".combo", ".tools button", ".swatch", ".dot", ".bands i", ".track i, .track:not(:has(i))",
+    ".thumbnail i", ".figure", ".deck .face", ".verdicts article", "[role=tab]", ".segmented button",
+    ".repaint button:not(.ghost)",
+]
+
+# Gives each one's name, and its colors along its edge and just inside it, clear of any text.
+LOOKS = """family => [...document.querySelectorAll(family)].flatMap(mark => {
+  const box = mark.getBoundingClientRect()
+  if (box.width < 3 || box.bottom > innerHeight) return []
+  const [x, y] = [box.x + box.width / 2, box.y + box.height / 2]
+  const points = box.height <= 10 ? [[x, y]] : [[x, Math.round(box.y)], [box.right - 2.5, y]]
+  return [[mark.ariaLabel ?? mark.className, points.flatMap(point => pixel(...point))]]
+})"""
+
+# Gives each text whose strongest pixel has too little contrast with its commonest. It leaves out
+# what's faded because it can't be used: disabled buttons, and cards that are taken or still to come.
+FAINT_TEXTS = """(() => {
+  const linear = part => (part /= 255) <= 0.04045 ? part / 12.92 : ((part + 0.055) / 1.055) ** 2.4
+  const light = ([r, g, b]) => 0.2126 * linear(r) + 0.7152 * linear(g) + 0.0722 * linear(b) + 0.05
+  const texts = document.createTreeWalker(document.querySelector('.page'), NodeFilter.SHOW_TEXT)
+  const faint = []
+  for (let text; (text = texts.nextNode()); ) {
+    const range = new Range()
+    range.selectNode(text)
+    const box = range.getBoundingClientRect(), holder = text.parentNode
+    const top = document.elementFromPoint(box.x + box.width / 2, box.y + box.height / 2)
+    if (box.width < 5 || box.bottom > innerHeight || !holder.contains(top)) continue
+    if (holder.closest(':disabled:not(.combo), .deck [aria-pressed=true], .later')) continue
+    const seen = new Map()
+    for (let x = box.left; x < box.right; x++)
+      for (let y = box.top; y < box.bottom; y++) {
+        const here = light(pixel(x, y))
+        seen.set(here, (seen.get(here) ?? 0) + 1)
+      }
+    const [ground] = [...seen].sort((a, b) => b[1] - a[1])[0]
+    const contrast = Math.max(...[...seen.keys()].map(it => Math.max(it / ground, ground / it)))
+    if (contrast < 3) faint.push(text.data)
+  }
+  return faint
+})()"""
+
+
+def expect_nothing_lost(browser):
+    def looks():
+        return {family: browser.evaluate(f"({LOOKS})('{family}')") for family in FAMILIES}
+
+    photograph(browser, None)
+    usual = looks()
+    for theme in THEMES:
+        photograph(browser, theme)
+        alike = {}
+        for family, forced in looks().items():
+            pairs = itertools.combinations(zip(usual[family], forced, strict=True), 2)
+            for ((name, was), (_, now)), ((other, other_was), (_, other_now)) in pairs:
+                if differ(was, other_was) and math.dist(now, other_now) < 12:
+                    alike[family] = f"{name} and {other}"
+        assert not alike, f"{theme}: these look alike: {alike}"
+        faint = browser.evaluate(FAINT_TEXTS)
+        assert not faint, f"{theme}: these are hard to read: {faint}"
+
+
+def test_nothing_is_lost(browser):
+    browser.open(TWO_STREETS, size=WINDOW)
+    expect_nothing_lost(browser)
+    browser.activate(css("[role=tab]"))
+    expect_nothing_lost(browser)
+    for size in [WINDOW, (600, 2200)]:
+        browser.open(size=size)
+        browser.activate(css(".draws [aria-label^='Chart: Flush draw']"))
+        expect_nothing_lost(browser)
+
+
+run(test_paints, test_nothing_is_lost)
