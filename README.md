@@ -60,6 +60,7 @@ A web page for studying Texas hold'em ranges. Paint raise, call or fold onto the
 - A touch screen that's under 520 pixels high has a phone's single column, however wide it is.
 - Scrolling never paints. A finger that lands on the chart while the page is gliding only stops it, and a stroke ends if the chart is scrolled under it.
 - A double-click or a double tap on a button that goes away does what one press does. The chart ignores a press within half a second of that one, and within 10 pixels of it, or 32 for a finger. Other quick presses on the chart all paint.
+- In a high-contrast theme, the chart, the suits, the cards, the bars, the dots and the tools' colors stay as they are in the usual one, and the rest follows the theme. A cell that isn't lit keeps readable text, and a flagged action has a thick border.
 
 ## What the brief left open
 

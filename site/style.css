@@ -42,3 +42,9 @@ body { background: var(--room); color: var(--ink) }
 .band-weak { --band: #627076 }
 
 .dot { display: inline-block; flex: none; width: 8px; height: 8px; border-radius: 50%; background: var(--band) }
+
+/* A high-contrast theme takes every color away. Whatever says something by its color keeps it, here
+   and in the other sheets, and has an edge so that it shows on any background. */
+@media (forced-colors: active) {
+  .swatch, .dot { forced-color-adjust: none; outline: 1px solid CanvasText }
+}

@@ -68,9 +68,9 @@ def test_paints(browser):
 
 # Within each of these, the usual theme tells some from others by their colors.
 FAMILIES = [
-    ".cell", ".combo", ".tools button", ".swatch", ".dot", ".bands i", ".track i, .track:not(:has(i))",
-    ".thumbnail i", ".figure", ".deck .face", ".verdicts article", "[role=tab]", ".segmented button",
-    ".repaint button:not(.ghost)",
+    ".cell", ".combo", ".tools button", ".swatch", ".dot", ".bands i", ".thumbnail i",
+    ".track i, .track:not(:has(i))", ".totals .figure", ".deck .face", ".verdicts article",
+    "[role=tab]", ".segmented button", ".repaint button:not(.ghost)",
 ]
 
 # Gives each one's name, and its colors along its edge and just inside it, clear of any text.

@@ -22,3 +22,7 @@ small { width: 38px; color: var(--soft-ink); text-align: right; font-variant-num
   .totals :global(td) { height: 34px; font-size: 13px }
   .totals :global(.figure) { height: 30px; padding-left: 0 }
 }
+
+@media (forced-colors: active) {
+  .track { forced-color-adjust: none; outline: 1px solid CanvasText }
+}

@@ -28,3 +28,7 @@ i { font-family: Arial, sans-serif; font-style: normal; font-variant-emoji: text
 @keyframes turn-over {
   from { transform: rotateY(90deg) translateY(-6px) }
 }
+
+@media (forced-colors: active) {
+  .face { forced-color-adjust: none }
+}

@@ -47,3 +47,12 @@
 b, small { position: relative; color: inherit }
 b { font-size: max(2.45cqw, 10px); font-weight: 600 }
 small { font-size: max(1.85cqw, 8px); opacity: 0.85; font-variant-numeric: tabular-nums }
+
+/* Only the paint of a dim cell fades, so that its text can still be read. */
+@media (forced-colors: active) {
+  .chart { forced-color-adjust: none; background: var(--room); box-shadow: 0 0 0 3px var(--room) }
+  .cell { border: 0 }
+  .cell.dim { opacity: 1; color: var(--soft-ink) }
+  .cell.dim :global(.paint-bar) { opacity: 0.32 }
+  small { opacity: 1 }
+}

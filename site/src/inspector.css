@@ -45,3 +45,10 @@ small { margin-left: auto; font-size: 12px }
   .pair { --columns: 2 }
   small { display: none }
 }
+
+@media (forced-colors: active) {
+  .combos { forced-color-adjust: none; background: var(--panel); box-shadow: 0 0 0 3px var(--panel) }
+  .combo { border: 0 }
+  .combo:disabled:not(.out) { opacity: 0.7 }
+  .combo:focus-visible { outline: 2px solid white; outline-offset: 0 }
+}

@@ -53,3 +53,8 @@ strong { display: block; overflow: hidden; color: var(--gold); text-overflow: el
 @media (width < 360px) {
   .thumbnail { grid-template-columns: repeat(13, 3px); grid-auto-rows: 3px }
 }
+
+@media (forced-colors: active) {
+  .thumbnail, .repaint button:not(.ghost) { forced-color-adjust: none }
+  .thumbnail { background: var(--panel) }
+}

@@ -17,3 +17,8 @@ h2 { margin: 0; font: 700 14px var(--font-sans) }
   article :global(.figure) { gap: 3px; height: 28px; padding: 0 5px }
   .verdict { gap: 2px; padding: 0 5px; font-size: 12px }
 }
+
+@media (forced-colors: active) {
+  .bands { forced-color-adjust: none; outline: 1px solid CanvasText }
+  .exposed { outline: 3px solid Highlight; outline-offset: -3px }
+}
