@@ -152,6 +152,36 @@ test "a visit's notice covers nothing, and leaves the whole chart in the window"
   }
 }
 
+const damaged = `{"raise":"QQ+, AKs, AKo","call":"99, 87s`
+
+fn open_with_damaged_save(address: Str) -> BrowserTab {
+  tab = open_blank_tab()
+  tab.store(:local, key, damaged)
+  tab.visit(address)
+  tab
+}
+
+fn says_unreadable(tab: BrowserTab) -> Bool {
+  tab.is_visible("Your saved study couldn't be read. This is an example.")
+}
+
+test "the page says so when an example stands in for a save, and keeps the damaged text" {
+  set_time_limit(120s)
+  is_by_link = each(false, true)
+  tab = open_with_damaged_save(if is_by_link { "/#study=AA////" } else { "/" })
+  if is_by_link { tab.click("Back to mine") }
+  expect painted_counts(tab) == ["98", "145", "81"] and says_unreadable(tab)
+  pick_cards(tab, "2c")
+  tab.reload()
+  expect tab.is_visible("Take back the 2 of clubs") and not says_unreadable(tab)
+  expect tab.stored(:local, "{key}.unread") == damaged
+}
+
+test "someone with no save isn't told that it couldn't be read" {
+  tab = open_tab("/")
+  expect painted_counts(tab) == ["98", "145", "81"] and not says_unreadable(tab)
+}
+
 // A plain model of the page, from the rules in README.md.
 type Timeline { now: Study, past: List<Study> = [], future: List<Study> = [] }
 
