@@ -182,14 +182,66 @@ test "someone with no save isn't told that it couldn't be read" {
   expect painted_counts(tab) == ["98", "145", "81"] and not says_unreadable(tab)
 }
 
+test "a tab that's open when the save is damaged goes on showing the study, and doesn't say otherwise" {
+  tab = open_with_own_study("/")
+  tab.store(:local, key, damaged)
+  expect painted_cells(tab) == "22" and not says_unreadable(tab)
+}
+
+test "another tab says so too, when Undo goes back to the example" {
+  set_time_limit(120s)
+  (first, second) = (open_with_damaged_save("/"), open_tab("/"))
+  for tab in [first, second] {
+    pick_cards(tab, "2c")
+    expect not says_unreadable(first) and not says_unreadable(second)
+    tab.click("Undo")
+    for either in [first, second] {
+      expect says_unreadable(either) and painted_counts(either) == ["98", "145", "81"]
+    }
+  }
+}
+
+test "the example isn't called saved if the browser can't save it" {
+  tab = open_with_damaged_save("/")
+  is_full = each(false, true)
+  tab.set_storage_full(is_full)
+  pick_cards(tab, "2c")
+  expect says_unreadable(tab) == is_full
+  expect tab.is_visible("This is now your saved study.") == not is_full
+}
+
+test "a damaged link doesn't call the example one's own study" {
+  tab = open_with_damaged_save("/#study=K")
+  expect says_unreadable(tab) and tab.has_text(css(".toast"), "That link is damaged")
+  expect not tab.has_text(css(".toast"), "your own study")
+}
+
+test "the chart stays put when a first click saves the example, so a second paints the same cell" {
+  set_time_limit(120s)
+  tab = open_with_damaged_save("/")
+  tab.resize(each(320, 375, 800), 700)
+  before = tab.bounding_box(css(".chart"))
+  tab.double_click("J2o")
+  expect painted_counts(tab) == ["110", "145", "81"] and not says_unreadable(tab)
+  expect tab.bounding_box(css(".chart")) == before
+}
+
 // A plain model of the page, from the rules in README.md.
 type Timeline { now: Study, past: List<Study> = [], future: List<Study> = [] }
 
 // An entry in the browser's history.
 type Entry = own | visit(Study)
 
-// `behind` is where Back leads, with the nearest entry last.
-type Model { own: Timeline, visit: Timeline? = none, behind: List<Entry> = [] }
+// `behind` is where Back leads, with the nearest entry last. If `began_unreadable`, then `own`
+// begins with an example that the student never chose.
+type Model {
+  own: Timeline,
+  visit: Timeline? = none,
+  behind: List<Entry> = [],
+  began_unreadable: Bool = false,
+}
+
+fn Model.is_unreadable(self) -> Bool { @began_unreadable and @own.past.is_empty() }
 
 fn Timeline.add(edit self, next: Study) {
   @past.push(replace(edit @now, next))
@@ -257,6 +309,7 @@ type Move =
   | back_to_mine
   | back
   | paint_in_another_tab
+  | damage_and_reload
 
 type Moves = List<Move> where it.size <= 7
 
@@ -295,7 +348,7 @@ fn make_move(tab: BrowserTab, edit model: Model, move: Move, number: Int) {
       for dealt in flop { shown.known.add(:board, dealt) }
       model.change(with_paint(shown, cell, :raise))
     }
-    :pick_card => if not shown.known.is_full(:board) {
+    :pick_card => if not shown.known.is_full(:board) and not shown.known.has(card) {
       tab.click(card.name())
       shown.known.add(:board, card)
       model.change(shown)
@@ -324,6 +377,7 @@ fn make_move(tab: BrowserTab, edit model: Model, move: Move, number: Int) {
     }
     :reload => {
       tab.reload()
+      model.began_unreadable = model.is_unreadable()
       model.own = Timeline { now: model.own.now }
       model.visit = model.visit.map(visit => Timeline { now: visit.now })
     }
@@ -338,16 +392,26 @@ fn make_move(tab: BrowserTab, edit model: Model, move: Move, number: Int) {
     }
     :paint_in_another_tab => {
       painted = with_paint(model.own.now, cell, :fold)
-      if painted != model.own.now { model.own = Timeline { now: painted } }
-      tab.store(:local, key, json.encode(model.own.now))
+      if painted != model.own.now {
+        (model.own, model.began_unreadable) = (Timeline { now: painted }, false)
+      }
+
+      if not model.is_unreadable() { tab.store(:local, key, json.encode(model.own.now)) }
+    }
+    :damage_and_reload => {
+      tab.store(:local, key, damaged)
+      (model.own, model.began_unreadable) = (Timeline { now: Example.bare_calls.study() }, true)
+      make_move(tab, edit model, :reload, number)
     }
   }
 }
 
 fn cells_of(study: Study) -> Text {
   painted = all_cells.filter(cell => {
-    combo = cell.combos()[0]
-    arrives(study, combo) and study.chart.paint_of(combo) != :blank
+    cell.combos().any(combo => {
+      is_blocked = study.known.has(combo.high) or study.known.has(combo.low)
+      arrives(study, combo) and study.chart.paint_of(combo) != :blank and not is_blocked
+    })
   })
 
   painted.map(cell => cell.name()).join(" ")
@@ -364,9 +428,14 @@ fn check_moves(moves: [Move]) {
 
     // Undoing Keep as mine may change only an earlier street, and so show that one.
     if move is :undo | :redo { tab.press_in(css("[role=tab][aria-selected=true]"), "end") }
-    expect saved_study(tab) == model.own.now
+    if model.is_unreadable() {
+      expect tab.stored(:local, key) == damaged
+    } else {
+      expect saved_study(tab) == model.own.now
+    }
 
     (open, is_visiting) = (model.open(), model.visit is not none)
+    expect says_unreadable(tab) == (model.is_unreadable() and not is_visiting)
     expect painted_cells(tab) == cells_of(open.now)
     expect tab.count(css(".zone-board .face")) == open.now.known.board().size
     expect tab.count(css("[role=tab][aria-selected=false]")) == open.now.plans.size
@@ -396,6 +465,20 @@ test "Undo after Keep as mine saves the former study, whatever came before" {
   )
 
   check_moves(before + [:keep, :undo, :undo, :redo, :redo])
+}
+
+test "an example never stands in for the save without a word, however it's come back to" {
+  set_time_limit(120s)
+  way: List<Move> = each(
+    [:back, :example, :back_to_mine],
+    [:keep, :undo, :redo, :undo, :reload],
+    [:back, :paint, :undo, :reload, :new, :reload],
+    [:back, :paint, :example, :back, :undo, :redo],
+    [:back, :paint, :damage_and_reload, :paint_in_another_tab],
+  )
+
+  start: List<Move> = [:damage_and_reload]
+  check_moves(start + way)
 }
 
 test "Undo outlasts another tab's stroke on a hand that's out, which changes nothing" {
