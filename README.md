@@ -5,7 +5,7 @@ A web page for studying Texas hold'em ranges. Paint raise, call or fold onto the
     stet run --watch      # serves the page, and needs Node 22.15 or later
     stet test --scripts   # some of the tests need Chromium, and the scripts need Python 3.10 or later
     stet prove
-    slow/every_screen.sh  # swipes through the page on more screens than the tests do
+    slow/every_screen.sh  # swipes and double presses, on more screens than the tests try
 
 ## Using it
 
@@ -46,6 +46,7 @@ A web page for studying Texas hold'em ranges. Paint raise, call or fold onto the
 ## Your own study, and visits
 
 - The browser keeps one study of your own, which its tabs share. New clears it, and Undo restores it.
+- If your save can't be read, the first example stands in, and a notice says so whenever it does, including after a visit, a reload or an Undo back to it. Your first change makes it your own study. The damaged text is then kept in the browser's storage, under `poker-range-study.unread`. With no save at all, there's no notice.
 - A link or an example opens as a visit, with a notice that it isn't your saved study. Every change during a visit stays with it, including New, another example, Undo and Redo. The address follows, so a reload or Share gives the visit as it stands.
 - **Keep as mine** saves the visit in place of your study, and ends the visit. One Undo makes your former study the saved one again.
 - **Back to mine** drops the visit, and shows your study as last saved, with whatever another tab painted meanwhile.
@@ -129,10 +130,11 @@ These are only tested:
 - Which street is open, what each is named, which one Undo shows, and that a held stroke or a Text draft stops when another opens. That the streets are in order is checked at run time.
 - That the Board box reads other spellings, such as `10`, either case, commas and brackets, and refuses what isn't a card. The reasons that it gives, that it's given the open street's cards, and that one press of "Paint the chart" is one Undo step or none.
 - Range text, saving, links, undo and dealing. Any range that the page writes, as text or in a link, reads back as the same combinations.
-- Visits. Generated runs of links, examples, changes, typed boards, following, dropping, Undo, Redo, reloads, Back in and out of a visit, the notice's buttons and another tab's painting are compared with a plain model.
+- Visits. Generated runs of links, examples, changes, typed boards, following, dropping, Undo, Redo, reloads, damaged saves, Back in and out of a visit, the notice's buttons and another tab's painting are compared with a plain model. That includes when the page says that a save couldn't be read.
 - What the page draws, and its handlers. Page tests read back the tables, verdicts, warnings, lit cells and bars, and compare them with counts that were worked out by hand.
 - Share says "Copied" only if the browser copied the link, and a context menu is held back only in mid-stroke. A page test can't reach those, so test/in_chromium.py drives the built site. It also opens a link of 26 KB, with every combination listed singly on four streets, and pastes a board there.
+- All of "Screens and pointers", by the other scripts in test/. They swipe, press buttons twice, measure the page at many widths, and read its pixels with forced colors. Touch and forced colors are Chromium's emulation, and no real phone has been tried.
 
 ## Stet's parts
 
-The tables are extra/data_table, the row of streets is widgets/tabs, and the page uses the starter's look (whose alert is the visit's notice), icons, dialog, menus, toasts, tooltips, shortcuts and extra/undo. The chart and the deck don't use data_table's grid, which is for selecting and editing records as in a spreadsheet. They're plain buttons, since the chart is painted by freehand strokes and neither has rows of records. Best hands and draws aren't in tabs, so that they can be read together.
+The tables are extra/data_table, the row of streets is widgets/tabs, and the page uses the starter's look (whose alert is the notice of a visit or a damaged save), icons, dialog, menus, toasts, tooltips, shortcuts and extra/undo. The chart and the deck don't use data_table's grid, which is for selecting and editing records as in a spreadsheet. They're plain buttons, since the chart is painted by freehand strokes and neither has rows of records. Best hands and draws aren't in tabs, so that they can be read together.

@@ -9,7 +9,7 @@ import ./felt { Felt }
 import ./grid { Grid }
 import ./inspector { Inspector }
 import ./session
-import ./sharing { VisitNotice }
+import ./sharing { DamagedSaveNotice, VisitNotice }
 import ./spotlight { Caption }
 import ./street_row { FollowBar, StreetRow }
 import ./top_bar { TopBar }
@@ -22,7 +22,11 @@ view Page() {
   <div class="page dark" on.keydown={commands.press(event)}>
     <TopBar/>
     <main>
-      if session.is_visiting { <div class="notice-slot"><VisitNotice/></div> }
+      if session.is_visiting {
+        <div class="notice-slot"><VisitNotice/></div>
+      } else if session.example_stands_in or session.began_with_stand_in {
+        <div class="notice-slot"><DamagedSaveNotice/></div>
+      }
       <div class="streets-slot"><StreetRow/></div>
       <section class="easel" aria-label="Chart">
         <Tools/>

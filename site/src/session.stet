@@ -14,8 +14,19 @@ import ./links { write_link }
 import ./street { Followed }
 import ./study { Study, Written }
 
-live saved =
-  storage.slot("poker-range-study", Example.bare_calls.study(), on.outside_change: follow_saved())
+// This shows while there's no save that can be read.
+live first_example = Example.bare_calls.study()
+live saved = storage.slot("poker-range-study", @first_example, on.outside_change: follow_saved())
+
+// Undo can go back to the example that stood in for a damaged save. That saves it like any other
+// step, so this marks it as one that the student never chose.
+live is_stand_in_saved = storage.slot("poker-range-stand-in", false)
+
+pub live example_stands_in =
+  (@saved.is_unreadable or @is_stand_in_saved.value) and @saved.value == @first_example
+
+// Whether the first step of the student's history left such an example.
+pub var began_with_stand_in = false
 
 pub var study = @saved.value
 
@@ -80,6 +91,9 @@ fn save() {
   // Nothing that's done during a visit changes the saved study.
   proved require not @is_visiting
 
+  if @example_stands_in { @began_with_stand_in = true }
+  is_stand_in = @began_with_stand_in and @study == @first_example and not @history.can_undo()
+  if is_stand_in != @is_stand_in_saved.value { @is_stand_in_saved.set(is_stand_in) }
   @saved.set(@study)
 }
 
@@ -90,6 +104,7 @@ pub fn address() -> Href {
 
 // The student's history goes too, or Undo would erase another tab's work.
 fn follow_saved() {
+  @began_with_stand_in = false
   if edit @own_history is some(waiting) {
     waiting.clear()
   } else {

@@ -1,4 +1,4 @@
-// Copies a link to the open study, and visits the study in a link.
+// Copies a link to the open study, visits the study in a link, and says whose study is open.
 import browser
 import router
 import widgets/toasts
@@ -33,7 +33,8 @@ task follow_address {
   } else {
     end_visit()
     if router.fragment() != "" {
-      toasts.show("That link is damaged, so this is your own study.", kind: :error)
+      outcome = if session.example_stands_in { "" } else { ", so this is your own study" }
+      toasts.show("That link is damaged{outcome}.", kind: :error)
     }
   }
 }
@@ -74,11 +75,37 @@ fn back_to_mine() {
 }
 
 pub view VisitNotice() {
-  <section class="alert primary visit" aria-label="Visit">
+  <section class="alert primary notice visit" aria-label="Visit">
     <p role="status">"This isn't your saved study."</p>
     <button class="small" data-tip="Save this in place of your own" on.click={keep_as_mine()}>
       "Keep as mine"
     </button>
     <button class="small" on.click={back_to_mine()}>"Back to mine"</button>
+  </section>
+}
+
+// It stays once the example has been changed, or the chart would jump between two clicks.
+pub view DamagedSaveNotice() {
+  // A reload or Back may leave the page scrolled past it.
+  task come_into_view {
+    run while session.example_stands_in
+
+    _ = await Window.next_frame()
+    Window.scroll_into_view("damaged-save")
+  }
+
+  <section
+    id="damaged-save"
+    class="alert notice damaged"
+    class.warning={session.example_stands_in}
+    aria-label="Saved study"
+  >
+    <p role="status">
+      if session.example_stands_in {
+        "Your saved study couldn't be read. This is an example."
+      } else {
+        "This is now your own study."
+      }
+    </p>
   </section>
 }

@@ -1,5 +1,5 @@
 import json
-import test_tabs { BrowserTab, css, open_blank_tab, open_tab }
+import test_tabs { BrowserTab, becomes_true, css, open_blank_tab, open_tab }
 import ./cards { deck }
 import ./chart { Paint }
 import ./combos { Combo, all_cells }
@@ -201,13 +201,37 @@ test "another tab says so too, when Undo goes back to the example" {
   }
 }
 
-test "the example isn't called saved if the browser can't save it" {
+test "a change makes the example one's own, unless the browser couldn't save it" {
+  set_time_limit(120s)
   tab = open_with_damaged_save("/")
   is_full = each(false, true)
   tab.set_storage_full(is_full)
   pick_cards(tab, "2c")
-  expect says_unreadable(tab) == is_full
-  expect tab.is_visible("This is now your saved study.") == not is_full
+  expect tab.is_visible("This is now your own study.")
+  tab.reload()
+  expect says_unreadable(tab) == is_full and not tab.is_visible("This is now your own study.")
+}
+
+test "the first example isn't a stand-in once it's been kept on purpose" {
+  set_time_limit(120s)
+  tab = open_with_damaged_save("/")
+  for button in ["New", "Undo"] { tab.click(button) }
+  open_example(tab, Example.bare_calls)
+  tab.click("Keep as mine")
+  tab.reload()
+  expect painted_counts(tab) == ["98", "145", "81"] and not says_unreadable(tab)
+}
+
+test "the message is in sight after a visit, however far the page was scrolled" {
+  set_time_limit(120s)
+  tab = open_with_damaged_save("/")
+  tab.resize(375, 553)
+  tab.scroll_by(css(".felt"), 0, 200)
+  tab.visit("/#study=AA////")
+  tab.scroll_by(css(".felt"), 0, 200)
+  expect tab.bounding_box(css(".visit")).y < 0.0
+  tab.back()
+  expect becomes_true(1s, () => tab.bounding_box(css(".damaged")).y >= 0.0)
 }
 
 test "a damaged link doesn't call the example one's own study" {
@@ -221,8 +245,8 @@ test "the chart stays put when a first click saves the example, so a second pain
   tab = open_with_damaged_save("/")
   tab.resize(each(320, 375, 800), 700)
   before = tab.bounding_box(css(".chart"))
-  tab.double_click("J2o")
-  expect painted_counts(tab) == ["110", "145", "81"] and not says_unreadable(tab)
+  tab.double_click("Q5s")
+  expect painted_counts(tab) == ["101", "145", "81"] and not says_unreadable(tab)
   expect tab.bounding_box(css(".chart")) == before
 }
 
@@ -428,9 +452,11 @@ fn check_moves(moves: [Move]) {
 
     // Undoing Keep as mine may change only an earlier street, and so show that one.
     if move is :undo | :redo { tab.press_in(css("[role=tab][aria-selected=true]"), "end") }
-    if model.is_unreadable() {
-      expect tab.stored(:local, key) == damaged
-    } else {
+    if model.began_unreadable {
+      expect tab.stored(:local, key) == damaged or tab.stored(:local, "{key}.unread") == damaged
+    }
+
+    if not (model.is_unreadable() and tab.stored(:local, key) == damaged) {
       expect saved_study(tab) == model.own.now
     }
 
