@@ -50,7 +50,7 @@ A web page for studying Texas hold'em ranges. Paint raise, call or fold onto the
 - A link or an example opens as a visit, with a notice that it isn't your saved study. Every change during a visit stays with it, including New, another example, Undo and Redo. The address follows, so a reload or Share gives the visit as it stands.
 - **Keep as mine** saves the visit in place of your study, and ends the visit. One Undo makes your former study the saved one again.
 - **Back to mine** drops the visit, and shows your study as last saved, with whatever another tab painted meanwhile.
-- One press of the browser's Back also shows your study, even from a link that was opened in a new tab or during another visit. Forward then returns to the visit.
+- One press of the browser's Back also shows your study, even from a link that was opened in a new tab or during another visit. From a link, that works only once you've clicked in the page. Forward then returns to the visit.
 - On going from your study to a visit or back, a stroke that's still held stops, and an open Text dialog starts over.
 - A visit starts with nothing to undo, and your own study's Undo is there again when it ends. Undo keeps 200 steps, until the page is reloaded or closed. When another tab changes your study, this tab can no longer undo in it.
 
@@ -137,4 +137,4 @@ These are only tested:
 
 ## Stet's parts
 
-The tables are extra/data_table, the row of streets is widgets/tabs, and the page uses the starter's look (whose alert is the notice of a visit or a damaged save), icons, dialog, menus, toasts, tooltips, shortcuts and extra/undo. The chart and the deck don't use data_table's grid, which is for selecting and editing records as in a spreadsheet. They're plain buttons, since the chart is painted by freehand strokes and neither has rows of records. Best hands and draws aren't in tabs, so that they can be read together.
+The tables are extra/data_table, the row of streets is widgets/tabs, and the page uses the starter's look (whose alert is the notice of a visit or a damaged save), icons, dialog, menus, toasts, tooltips, shortcuts and extra/undo. The chart and the deck don't use data_table's grid, which is for selecting and editing records as in a spreadsheet. They're plain buttons, since the chart is painted by freehand strokes and neither has rows of records. Best hands and draws aren't in tabs, so that they can be read together. A damaged save isn't announced by a toast, since the message has to last exactly as long as the example does.

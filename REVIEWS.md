@@ -1,5 +1,7 @@
 # Reviews
 
+Since these were written, the second review's three bugs and the first review's bug 1 have been fixed. The tools now fit a narrow phone, and a save that can't be read is announced. The owner chose to leave the other points as they are.
+
 ## 2027-01-08, second review, at 229d96a
 
 I looked where the review below didn't, and found three bugs in using the chart. I found no wrong count. The code hasn't changed since that review, so its two bugs are still open.
