@@ -50,7 +50,7 @@ A web page for studying Texas hold'em ranges. Paint raise, call or fold onto the
 - A link or an example opens as a visit, with a notice that it isn't your saved study. Every change during a visit stays with it, including New, another example, Undo and Redo. The address follows, so a reload or Share gives the visit as it stands.
 - **Keep as mine** saves the visit in place of your study, and ends the visit. One Undo makes your former study the saved one again.
 - **Back to mine** drops the visit, and shows your study as last saved, with whatever another tab painted meanwhile.
-- One press of the browser's Back also shows your study, even from a link that was opened in a new tab or during another visit. From a link, that works only once you've clicked in the page. Forward then returns to the visit.
+- One press of the browser's Back also shows your study, even from a link that was opened in a new tab or during another visit. Forward then returns to the visit.
 - On going from your study to a visit or back, a stroke that's still held stops, and an open Text dialog starts over.
 - A visit starts with nothing to undo, and your own study's Undo is there again when it ends. Undo keeps 200 steps, until the page is reloaded or closed. When another tab changes your study, this tab can no longer undo in it.
 
@@ -71,6 +71,13 @@ A web page for studying Texas hold'em ranges. Paint raise, call or fold onto the
 - Draws are counted on the flop and the turn, and have to use one of the player's own cards. A double gutshot counts as open-ended. Nobody draws to a straight or a flush who has that or better. Two overcards are two different ranks that are both above every board card, in a hand below a straight, so AK has them on 7 7 2.
 - A `+` raises a pair to aces, and a kicker to just below its high card, so `86s+` is 86s and 87s. When the two ranks are adjacent it raises both, up to AK, keeping the `s` or `o`. So `76s+` is 76s, 87s and so on up to AKs. The page writes those out one by one, so that other tools read them the same way.
 - Text repaints only the hands that you changed in it, so what another tab painted meanwhile stays. Escape there is Cancel.
+
+## Limits
+
+- "Paint as" leaves blocked combinations in their old paint, though a stroke and "Fold the rest" reach them.
+- From a link, the browser's Back shows your own study only after a click in the page.
+- A pinch that starts on the chart paints with its first finger.
+- The page has no way to show a damaged save's text.
 
 ## The rules that it keeps
 
