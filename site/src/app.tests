@@ -1,8 +1,8 @@
 import test_tabs { BrowserTab, css, open_blank_tab, open_tab }
 import ./examples { Example }
 import ./page_helpers {
-  open_blank_study, open_example, open_street, paint_cells, painted_cells, painted_counts,
-  shown_street, streets, three_streets,
+  open_blank_study, open_example, open_street, open_with_save, paint_cells, painted_cells,
+  painted_counts, shown_street, streets, three_streets,
 }
 
 with test_tabs
@@ -50,9 +50,7 @@ test "the example of a whole hand is painted on every street, and ends with noth
 }
 
 test "a damaged save is set aside, and the page still opens" {
-  tab = open_blank_tab()
-  tab.store(:local, "poker-range-study", each("[", `{"board":"AsAs"}`, `{"call":"ZZ"}`))
-  tab.visit("/")
+  tab = open_with_save(each("[", `{"board":"AsAs"}`, `{"call":"ZZ"}`))
   expect tab.texts(css(".zone .face")) == ["Q ♥", "9 ♥", "8 ♣"]
 }
 

@@ -3,6 +3,28 @@ import test_tabs { BrowserTab, css, open_blank_tab }
 import ./examples { Example }
 import ./helpers { cards_of, study_of }
 
+// Studies that people have saved depend on this key.
+pub const save_key = "poker-range-study"
+
+// The page would write this at more length, so even saving the same study again would show.
+pub const deuces_save = `{"raise":"22"}`
+pub const damaged_save = `{"raise":"QQ+, AKs, AKo","call":"99, 87s`
+
+pub fn saved_text(tab: BrowserTab) -> Text? { tab.stored(:local, save_key) }
+
+// An open page takes this for another tab's doing.
+pub fn overwrite_save(tab: BrowserTab, text: Str) { tab.store(:local, save_key, text) }
+
+pub fn open_with_save(text: Str, address: Str = "/") -> BrowserTab {
+  tab = open_blank_tab()
+  overwrite_save(tab, text)
+  tab.visit(address)
+  tab
+}
+
+pub fn open_own_study(link: Str) -> BrowserTab { open_with_save(json.encode(study_of(link))) }
+pub fn open_blank_study() -> BrowserTab { open_with_save(`{}`) }
+
 // The combinations that raise, call and fold.
 pub fn painted_counts(tab: BrowserTab) -> List<Text> { tab.texts(css(".tools small")) }
 
@@ -27,13 +49,6 @@ pub fn set_up_small_study(tab: BrowserTab) {
 }
 
 pub fn rows(tab: BrowserTab, table: Str) -> List<Text> { tab.texts(css(".{table} tbody tr")) }
-
-pub fn open_blank_study() -> BrowserTab {
-  tab = open_blank_tab()
-  tab.store(:local, "poker-range-study", `{}`)
-  tab.visit("/")
-  tab
-}
 
 pub fn open_example(tab: BrowserTab, example: Example) {
   tab.click("Examples")
@@ -63,10 +78,3 @@ pub fn totals(tab: BrowserTab) -> Text { tab.texts(css(".hands tr:last-child .co
 // The preflop and flop plans are followed to the turn of K♥ 9♥ 4♠ A♥, where AA raises.
 pub const three_streets =
   "preflop/both/QQ+,AK/99,87s/22/flop/calls/KK,99/AA,AK,8h7h/QQ,87s/AA////Kh9h4sAh"
-
-pub fn open_own_study(link: Str) -> BrowserTab {
-  tab = open_blank_tab()
-  tab.store(:local, "poker-range-study", json.encode(study_of(link)))
-  tab.visit("/")
-  tab
-}

@@ -2,9 +2,9 @@ import json
 import test_tabs { BrowserTab, css, open_blank_tab, open_tab }
 import ./combos { all_combos }
 import ./page_helpers {
-  board_places, open_blank_study, open_own_study, open_street, paint_by_text, paint_cells,
-  painted_cells, painted_counts, pick_cards, set_up_small_study, shown_street, streets,
-  three_streets, totals,
+  board_places, open_blank_study, open_own_study, open_street, open_with_save, overwrite_save,
+  paint_by_text, paint_cells, painted_cells, painted_counts, pick_cards, saved_text,
+  set_up_small_study, shown_street, streets, three_streets, totals,
 }
 
 import ./study { Study }
@@ -81,17 +81,15 @@ test "a hand takes its paint from the text if that was changed, and otherwise ke
     expected.chart.paint([combo], if ours == was { theirs } else { ours })
   }
 
-  tab = open_blank_tab()
-  tab.store(:local, "poker-range-study", json.encode(at_first))
-  tab.visit("/")
+  tab = open_with_save(json.encode(at_first))
   tab.click("Text")
-  tab.store(:local, "poker-range-study", json.encode(newest))
+  overwrite_save(tab, json.encode(newest))
   text = typed.written()
   tab.type("Raise range", text.raise)
   tab.type("Call range", text.call)
   tab.type("Fold range", text.fold)
   tab.click("Paint the chart")
-  expect tab.stored(:local, "poker-range-study") == json.encode(expected)
+  expect saved_text(tab) == json.encode(expected)
 }
 
 test "on a later street, text warns of what doesn't arrive, and leaves it out" {
@@ -222,7 +220,7 @@ test "Enter in the box applies it once the ranges can be read, and its letters a
 test "another flop can be typed under the same turn, and a visit keeps it to itself" {
   set_time_limit(120s)
   tab = open_own_study("33////")
-  saved = tab.stored(:local, "poker-range-study")
+  saved = saved_text(tab)
   tab.visit("/#study={three_streets}")
   open_street(tab, "Flop")
   tab.click("Text")
@@ -241,7 +239,7 @@ test "another flop can be typed under the same turn, and a visit keeps it to its
   expect totals(tab) == "12 23 5 40 1,176" and streets(tab) == "Preflop 50, Flop 40, Turn 16"
   tab.reload()
   expect table_board(tab) == "Q ♦, 7 ♣, 2 ♠, A ♥, river"
-  expect tab.stored(:local, "poker-range-study") == saved
+  expect saved_text(tab) == saved
 }
 
 test "a short flop leaves a gap before the turn, and an earlier preflop has no box" {

@@ -1,7 +1,7 @@
 import test_tabs { BrowserTab, css, open_blank_tab, open_tab }
 import ./page_helpers {
-  open_blank_study, open_own_study, paint_cells, painted_cells, painted_counts, set_up_small_study,
-  shown_street, streets, three_streets,
+  open_blank_study, open_own_study, open_with_save, paint_cells, painted_cells, painted_counts,
+  set_up_small_study, shown_street, streets, three_streets,
 }
 
 with test_tabs
@@ -83,10 +83,7 @@ test "the study outlasts a reload, and so does an Undo" {
 
 test "each kind of change is saved at once, and is one step for Undo" {
   set_time_limit(120s)
-  start = `{"call":"AA","board":"Kh9h","opponent":"2c"}`
-  tab = open_blank_tab()
-  tab.store(:local, "poker-range-study", start)
-  tab.visit("/")
+  tab = open_with_save(`{"call":"AA","board":"Kh9h","opponent":"2c"}`)
   watcher = open_tab("/")
   before = shown_study(tab)
   tab.click(

@@ -7,26 +7,15 @@ import ./examples { Example }
 import ./helpers { study_of }
 import ./notation { read_range }
 import ./page_helpers {
-  open_example, open_street, paint_cells, painted_cells, painted_counts, pick_cards, shown_street,
-  three_streets,
+  damaged_save, deuces_save, open_example, open_street, open_with_save, overwrite_save, paint_cells,
+  painted_cells, painted_counts, pick_cards, save_key, saved_text, shown_street, three_streets,
 }
 import ./study { Study, Written }
 
 with test_tabs
 
-const key = "poker-range-study"
-
-const own_study = `{"raise":"22"}`
-
-fn open_with_own_study(address: Str) -> BrowserTab {
-  tab = open_blank_tab()
-  tab.store(:local, key, own_study)
-  tab.visit(address)
-  tab
-}
-
 fn saved_study(tab: BrowserTab) -> Study {
-  json.try_decode<Study>(tab.stored(:local, key) else "") else panic("no study is saved")
+  json.try_decode<Study>(saved_text(tab) else "") else panic("no study is saved")
 }
 
 fn is_a_visit(tab: BrowserTab) -> Bool {
@@ -37,27 +26,27 @@ fn is_a_visit(tab: BrowserTab) -> Bool {
 }
 
 test "dealing a card in a link's study leaves one's own saved" {
-  tab = open_with_own_study("/#study=AA////Kh9h4s")
+  tab = open_with_save(deuces_save, "/#study=AA////Kh9h4s")
   tab.click("Deal turn")
-  expect tab.stored(:local, key) == own_study
+  expect saved_text(tab) == deuces_save
 }
 
 test "choosing an example leaves one's own study saved" {
-  tab = open_with_own_study("/")
+  tab = open_with_save(deuces_save)
   open_example(tab, Example.button)
-  expect tab.stored(:local, key) == own_study
+  expect saved_text(tab) == deuces_save
 }
 
 test "a visit outlasts a reload, and Keep as mine saves it until it's undone" {
   set_time_limit(120s)
-  tab = open_with_own_study("/#study=AA////Kh9h4s")
+  tab = open_with_save(deuces_save, "/#study=AA////Kh9h4s")
   paint_cells(tab, "Call", "KK")
   pick_cards(tab, "2c")
   tab.reload()
   expect painted_counts(tab) == ["6", "3", "0"] and is_a_visit(tab)
   expect tab.texts(css(".zone .face")) == ["K ♥", "9 ♥", "4 ♠", "2 ♣"]
   other = open_tab("/")
-  expect tab.stored(:local, key) == own_study and painted_cells(other) == "22"
+  expect saved_text(tab) == deuces_save and painted_cells(other) == "22"
   tab.click("Share")
   expect (tab.copied() else "").ends_with("/#study=AA/KK///Kh9h4s2c")
 
@@ -70,11 +59,11 @@ test "a visit outlasts a reload, and Keep as mine saves it until it's undone" {
 
 test "New stays with a visit to an example, and Back to mine ends it" {
   set_time_limit(120s)
-  tab = open_with_own_study("/")
+  tab = open_with_save(deuces_save)
   open_example(tab, Example.button)
   tab.click("Deal flop")
   tab.click("New")
-  expect painted_cells(tab) == "" and is_a_visit(tab) and tab.stored(:local, key) == own_study
+  expect painted_cells(tab) == "" and is_a_visit(tab) and saved_text(tab) == deuces_save
   tab.click("Back to mine")
   expect painted_counts(tab) == ["6", "0", "0"] and tab.count(css(".zone .face")) == 0
   expect tab.address() == "/" and not is_a_visit(tab)
@@ -83,7 +72,7 @@ test "New stays with a visit to an example, and Back to mine ends it" {
 test "one Back ends a visit, and shows what another tab painted meanwhile" {
   set_time_limit(120s)
   is_new_tab = each(true, false)
-  tab = open_with_own_study(if is_new_tab { "/#study=AA////" } else { "/" })
+  tab = open_with_save(deuces_save, if is_new_tab { "/#study=AA////" } else { "/" })
   if not is_new_tab { tab.visit("/#study=AA////") }
   paint_cells(tab, "Raise", "KK QQ JJ")
   paint_cells(open_tab("/"), "Fold", "33")
@@ -95,7 +84,7 @@ test "one Back ends a visit, and shows what another tab painted meanwhile" {
 
 test "Keep as mine stays on the open street, and one's own study comes back on its last" {
   set_time_limit(120s)
-  tab = open_with_own_study("/#study={three_streets}")
+  tab = open_with_save(deuces_save, "/#study={three_streets}")
   open_street(tab, "Flop")
   tab.click("Keep as mine")
   expect shown_street(tab) == "Flop" and saved_study(tab) == study_of(three_streets)
@@ -107,7 +96,7 @@ test "Keep as mine stays on the open street, and one's own study comes back on i
 
 test "reloading a visit adds nothing to the browser's history" {
   set_time_limit(120s)
-  tab = open_with_own_study("/?earlier")
+  tab = open_with_save(deuces_save, "/?earlier")
   tab.visit("/#study=AA////")
   tab.reload()
   tab.back()
@@ -117,14 +106,14 @@ test "reloading a visit adds nothing to the browser's history" {
 }
 
 test "Back to mine doesn't lead back to a damaged link" {
-  tab = open_with_own_study("/#study=K")
+  tab = open_with_save(deuces_save, "/#study=K")
   open_example(tab, Example.button)
   tab.click("Back to mine")
   expect tab.address() == "/" and painted_cells(tab) == "22"
 }
 
 test "a change during a visit leaves the focus, and the zone that's being picked for" {
-  tab = open_with_own_study("/#study=AA////")
+  tab = open_with_save(deuces_save, "/#study=AA////")
   tab.click("Pick opponent card 1")
   pick_cards(tab, "AsKs")
   expect tab.address() == "/#study=AA///AsKs/" and tab.is_focused("king of spades")
@@ -152,15 +141,6 @@ test "a visit's notice covers nothing, and leaves the whole chart in the window"
   }
 }
 
-const damaged = `{"raise":"QQ+, AKs, AKo","call":"99, 87s`
-
-fn open_with_damaged_save(address: Str) -> BrowserTab {
-  tab = open_blank_tab()
-  tab.store(:local, key, damaged)
-  tab.visit(address)
-  tab
-}
-
 fn says_unreadable(tab: BrowserTab) -> Bool {
   tab.is_visible("Your saved study couldn't be read. This is an example.")
 }
@@ -168,13 +148,13 @@ fn says_unreadable(tab: BrowserTab) -> Bool {
 test "the page says so when an example stands in for a save, and keeps the damaged text" {
   set_time_limit(120s)
   is_by_link = each(false, true)
-  tab = open_with_damaged_save(if is_by_link { "/#study=AA////" } else { "/" })
+  tab = open_with_save(damaged_save, if is_by_link { "/#study=AA////" } else { "/" })
   if is_by_link { tab.click("Back to mine") }
   expect painted_counts(tab) == ["98", "145", "81"] and says_unreadable(tab)
   pick_cards(tab, "2c")
   tab.reload()
   expect tab.is_visible("Take back the 2 of clubs") and not says_unreadable(tab)
-  expect tab.stored(:local, "{key}.unread") == damaged
+  expect tab.stored(:local, "{save_key}.unread") == damaged_save
 }
 
 test "someone with no save isn't told that it couldn't be read" {
@@ -183,14 +163,14 @@ test "someone with no save isn't told that it couldn't be read" {
 }
 
 test "a tab that's open when the save is damaged goes on showing the study, and doesn't say otherwise" {
-  tab = open_with_own_study("/")
-  tab.store(:local, key, damaged)
+  tab = open_with_save(deuces_save)
+  overwrite_save(tab, damaged_save)
   expect painted_cells(tab) == "22" and not says_unreadable(tab)
 }
 
 test "another tab says so too, when Undo goes back to the example" {
   set_time_limit(120s)
-  (first, second) = (open_with_damaged_save("/"), open_tab("/"))
+  (first, second) = (open_with_save(damaged_save), open_tab("/"))
   for tab in [first, second] {
     pick_cards(tab, "2c")
     expect not says_unreadable(first) and not says_unreadable(second)
@@ -203,7 +183,7 @@ test "another tab says so too, when Undo goes back to the example" {
 
 test "a change makes the example one's own, unless the browser couldn't save it" {
   set_time_limit(120s)
-  tab = open_with_damaged_save("/")
+  tab = open_with_save(damaged_save)
   is_full = each(false, true)
   tab.set_storage_full(is_full)
   pick_cards(tab, "2c")
@@ -214,7 +194,7 @@ test "a change makes the example one's own, unless the browser couldn't save it"
 
 test "the first example isn't a stand-in once it's been kept on purpose" {
   set_time_limit(120s)
-  tab = open_with_damaged_save("/")
+  tab = open_with_save(damaged_save)
   for button in ["New", "Undo"] { tab.click(button) }
   open_example(tab, Example.bare_calls)
   tab.click("Keep as mine")
@@ -224,7 +204,7 @@ test "the first example isn't a stand-in once it's been kept on purpose" {
 
 test "the message is in sight after a visit, however far the page was scrolled" {
   set_time_limit(120s)
-  tab = open_with_damaged_save("/")
+  tab = open_with_save(damaged_save)
   tab.resize(375, 553)
   tab.scroll_by(css(".felt"), 0, 200)
   tab.visit("/#study=AA////")
@@ -235,14 +215,14 @@ test "the message is in sight after a visit, however far the page was scrolled" 
 }
 
 test "a damaged link doesn't call the example one's own study" {
-  tab = open_with_damaged_save("/#study=K")
+  tab = open_with_save(damaged_save, "/#study=K")
   expect says_unreadable(tab) and tab.has_text(css(".toast"), "That link is damaged")
   expect not tab.has_text(css(".toast"), "your own study")
 }
 
 test "the chart stays put when a first click saves the example, so a second paints the same cell" {
   set_time_limit(120s)
-  tab = open_with_damaged_save("/")
+  tab = open_with_save(damaged_save)
   tab.resize(each(320, 375, 800), 700)
   before = tab.bounding_box(css(".chart"))
   tab.double_click("Q5s")
@@ -420,10 +400,10 @@ fn make_move(tab: BrowserTab, edit model: Model, move: Move, number: Int) {
         (model.own, model.began_unreadable) = (Timeline { now: painted }, false)
       }
 
-      if not model.is_unreadable() { tab.store(:local, key, json.encode(model.own.now)) }
+      if not model.is_unreadable() { overwrite_save(tab, json.encode(model.own.now)) }
     }
     :damage_and_reload => {
-      tab.store(:local, key, damaged)
+      overwrite_save(tab, damaged_save)
       (model.own, model.began_unreadable) = (Timeline { now: Example.bare_calls.study() }, true)
       make_move(tab, edit model, :reload, number)
     }
@@ -443,7 +423,7 @@ fn cells_of(study: Study) -> Text {
 
 // It starts at a link, in a tab that has shown nothing before.
 fn check_moves(moves: [Move]) {
-  tab = open_with_own_study("/#study=AA////")
+  tab = open_with_save(deuces_save, "/#study=AA////")
   var model = Model { own: Timeline { now: saved_study(tab) } }
   model.begin_visit(with_paint(Study {}, "AA", :raise))
 
@@ -453,10 +433,11 @@ fn check_moves(moves: [Move]) {
     // Undoing Keep as mine may change only an earlier street, and so show that one.
     if move is :undo | :redo { tab.press_in(css("[role=tab][aria-selected=true]"), "end") }
     if model.began_unreadable {
-      expect tab.stored(:local, key) == damaged or tab.stored(:local, "{key}.unread") == damaged
+      expect saved_text(tab) == damaged_save
+        or tab.stored(:local, "{save_key}.unread") == damaged_save
     }
 
-    if not (model.is_unreadable() and tab.stored(:local, key) == damaged) {
+    if not (model.is_unreadable() and saved_text(tab) == damaged_save) {
       expect saved_study(tab) == model.own.now
     }
 
@@ -520,18 +501,18 @@ test "Back outside a visit stays in one's own study, or returns to an earlier vi
 }
 
 test "text that was typed during a visit doesn't reach one's own study after Back" {
-  tab = open_with_own_study("/#study=AA////")
+  tab = open_with_save(deuces_save, "/#study=AA////")
   tab.click("Text")
   tab.type("Raise range", "AA, KK")
   tab.back()
   expect tab.value("Raise range") == "22"
   tab.click("Paint the chart")
-  expect painted_cells(tab) == "22" and tab.stored(:local, key) == own_study
+  expect painted_cells(tab) == "22" and saved_text(tab) == deuces_save
 }
 
 test "a stroke that began during a visit doesn't go on in one's own study" {
   set_time_limit(120s)
-  tab = open_with_own_study("/#study=AA////")
+  tab = open_with_save(deuces_save, "/#study=AA////")
   tab.point_at("KK", 10, 10)
   tab.pointer_down()
   match each("Back", "Back to mine") {
@@ -541,7 +522,7 @@ test "a stroke that began during a visit doesn't go on in one's own study" {
 
   tab.point_at("JJ", 10, 10)
   tab.pointer_up()
-  expect painted_cells(tab) == "22" and tab.stored(:local, key) == own_study
+  expect painted_cells(tab) == "22" and saved_text(tab) == deuces_save
 }
 
 test "a change that's unfinished when a visit begins or ends goes no further" {
@@ -558,7 +539,7 @@ test "a change that's unfinished when a visit begins or ends goes no further" {
     ("text", "Back"),
   )
 
-  tab = open_with_own_study(if way == "link" { "/" } else { "/#study=AA////" })
+  tab = open_with_save(deuces_save, if way == "link" { "/" } else { "/#study=AA////" })
   if change == "stroke" {
     tab.point_at("KK", 10, 10)
     tab.pointer_down()
@@ -574,7 +555,7 @@ test "a change that's unfinished when a visit begins or ends goes no further" {
     button => tab.press_in(button, "enter")
   }
 
-  before = (painted_cells(tab), tab.address(), tab.stored(:local, key))
+  before = (painted_cells(tab), tab.address(), saved_text(tab))
   if change == "stroke" {
     tab.point_at("JJ", 10, 10)
     tab.pointer_up()
@@ -582,5 +563,5 @@ test "a change that's unfinished when a visit begins or ends goes no further" {
     tab.click("Paint the chart")
   }
 
-  expect (painted_cells(tab), tab.address(), tab.stored(:local, key)) == before
+  expect (painted_cells(tab), tab.address(), saved_text(tab)) == before
 }

@@ -1,7 +1,7 @@
 import test_tabs { BrowserTab, css, open_tab }
 import ./page_helpers {
   board_places, open_own_study, open_street, paint_by_text, paint_cells, painted_counts, pick_cards,
-  shown_street, streets, three_streets, totals,
+  saved_text, shown_street, streets, three_streets, totals,
 }
 
 with test_tabs
@@ -34,10 +34,10 @@ test "the flop's range is what was followed, and a stroke on anything else does 
   expect tab.texts(css(".hands .share small")).last() == "100%" and tab.is_visible("34 unpainted.")
   expect tab.texts(css(".cell:not(.out) b")).join(" ") == "AA AKs AKo KK QQ 99 87s"
 
-  saved = tab.stored(:local, "poker-range-study")
+  saved = saved_text(tab)
   tab.click("22")
   paint_cells(tab, "Call", "JJ")
-  expect totals(tab) == "0 0 0 34 1,176" and tab.stored(:local, "poker-range-study") == saved
+  expect totals(tab) == "0 0 0 34 1,176" and saved_text(tab) == saved
   tab.click("Undo")
   expect board_places(tab) == ["K ♥", "9 ♥", "flop", "turn", "river"]
 }
@@ -128,7 +128,7 @@ test "dropping the last street leaves its card to the one before" {
 test "an old link is one chart, which can be followed and shared without being saved" {
   set_time_limit(120s)
   tab = open_own_study("33////")
-  saved = tab.stored(:local, "poker-range-study")
+  saved = saved_text(tab)
   tab.visit("/#study=AA/KK/22//Kh9h4s")
   pick_cards(tab, "2c")
   expect streets(tab) == "Turn 12" and totals(tab) == "6 3 3 12 1,128"
@@ -141,7 +141,7 @@ test "an old link is one chart, which can be followed and shared without being s
   (_, some(fragment)) = (tab.copied() else "").cut('#') else panic("no link was copied")
   friend = open_tab("/#{fragment}", browser: "friend")
   expect streets(friend) == "Turn 12, River 3" and shown_street(friend) == "River"
-  expect tab.stored(:local, "poker-range-study") == saved
+  expect saved_text(tab) == saved
 }
 
 test "the keys open a street, which isn't a step for Undo" {
@@ -192,7 +192,7 @@ fn leave_the_turn(tab: BrowserTab, way: Str) {
 }
 
 fn all_paint(tab: BrowserTab) -> (Text, Text?, List<Text>) {
-  (tab.address(), tab.stored(:local, "poker-range-study"), painted_counts(tab))
+  (tab.address(), saved_text(tab), painted_counts(tab))
 }
 
 test "a held stroke stops when another street opens" {
