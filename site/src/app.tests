@@ -1,9 +1,6 @@
 import test_tabs { BrowserTab, css, open_blank_tab, open_tab }
 import ./examples { Example }
-import ./page_helpers {
-  open_blank_study, open_example, open_street, open_with_save, paint_cells, painted_cells,
-  painted_counts, shown_street, streets, three_streets,
-}
+import ./page_helpers { open_blank_study, open_example, open_street, open_with_save, paint_cells, painted_cells, painted_counts, shown_street, streets, three_streets }
 
 with test_tabs
 

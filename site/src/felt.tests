@@ -1,6 +1,8 @@
 import test_tabs { BrowserTab, css, open_tab }
 import ./examples { Example }
-import ./page_helpers { board_places, open_blank_study, open_example, painted_counts, pick_cards }
+import ./page_helpers {
+  board_places, board_size, open_blank_study, open_example, painted_counts, pick_cards,
+}
 
 with test_tabs
 
@@ -8,20 +10,20 @@ fn combos_left(tab: BrowserTab) -> Int {
   tab.texts(css(".cell small")).filter_map(text => text.to_int()).sum()
 }
 
-fn board(tab: BrowserTab) -> List<Text> { tab.texts(css(".zone-board .face")) }
 fn opponent(tab: BrowserTab) -> List<Text> { tab.texts(css(".zone-opponent .face")) }
 
 test "a known card takes its combinations out of the counts, until it's taken back" {
   tab = open_blank_study()
   tab.press_in("AA", "enter")
   pick_cards(tab, "AsAh7d")
-  expect board(tab) == ["A ♠", "A ♥", "7 ♦"]
+  expect board_places(tab) == ["A ♠", "A ♥", "7 ♦", "turn", "river"]
   expect combos_left(tab) == 1176 and painted_counts(tab) == ["1", "0", "0"]
   pick_cards(tab, "Ad")
   expect tab.texts(css(".cell.blocked b")) == ["AA"]
   tab.click("Take back the ace of spades")
   pick_cards(tab, "Ah")
-  expect board(tab) == ["7 ♦", "A ♦"] and painted_counts(tab) == ["3", "0", "0"]
+  expect board_places(tab) == ["flop", "flop", "7 ♦", "A ♦", "river"]
+    and painted_counts(tab) == ["3", "0", "0"]
   tab.click("Clear board")
   expect combos_left(tab) == 1326 and painted_counts(tab) == ["6", "0", "0"]
 }
@@ -30,14 +32,15 @@ test "the opponent takes two cards, and the picks then go back to the board" {
   tab = open_blank_study()
   tab.click("Pick opponent card 1")
   pick_cards(tab, "AsKs2c")
-  expect opponent(tab) == ["A ♠", "K ♠"] and board(tab) == ["2 ♣"]
+  expect opponent(tab) == ["A ♠", "K ♠"]
+    and board_places(tab) == ["2 ♣", "flop", "flop", "turn", "river"]
   expect combos_left(tab) == 1176
 }
 
 test "a sixth board card is refused, with a reason" {
   tab = open_blank_study()
   pick_cards(tab, "2c3c4c5c6c7c")
-  expect board(tab) == ["2 ♣", "3 ♣", "4 ♣", "5 ♣", "6 ♣"]
+  expect board_places(tab) == ["2 ♣", "3 ♣", "4 ♣", "5 ♣", "6 ♣"]
   expect tab.has_text(css(".toast"), "no room")
 }
 
@@ -45,9 +48,9 @@ test "the dealer goes a street at a time, and then starts over" {
   tab = open_blank_study()
   pick_cards(tab, "As")
   for (button, size) in [("Deal flop", 3), ("Deal turn", 4), ("Deal river", 5), ("New flop", 3)] {
-    expect board(tab).first() == "A ♠"
+    expect board_places(tab)[0] == "A ♠"
     tab.click(button)
-    expect board(tab).size == size
+    expect board_size(tab) == size
   }
 }
 
@@ -67,28 +70,30 @@ test "the dealer fills gaps a street at a time, and moves no card" {
   pick_cards(tab, "Kh9h4sAh2c")
   pick_cards(tab, "Kh4sAh")
   tab.click("Deal flop")
-  expect board(tab).size == 4 and board_places(tab)[3] == "turn"
+  expect board_size(tab) == 4 and board_places(tab)[3] == "turn"
   tab.click("Deal turn")
-  expect board(tab)[1] == "9 ♥" and board(tab)[4] == "2 ♣" and tab.is_visible("New flop")
+  expect board_places(tab)[1] == "9 ♥"
+    and board_places(tab)[4] == "2 ♣"
+    and tab.is_visible("New flop")
 }
 
 test "the dealer doesn't keep dealing the same flop" {
   tab = open_blank_study()
   tab.click("Deal flop")
-  first = board(tab)
+  first = board_places(tab)
   tab.click("Clear board")
   tab.click("Deal flop")
-  expect board(tab).size == 3 and board(tab) != first
+  expect board_size(tab) == 3 and board_places(tab) != first
 }
 
 test "the arrows move about the deck, and stop at its edges" {
   tab = open_blank_study()
   tab.focus("king of spades")
   for key in ["up", "down", "enter", "left", "left", "enter"] { tab.press(key) }
-  expect board(tab) == ["K ♥", "A ♥"]
+  expect board_places(tab) == ["K ♥", "A ♥", "flop", "turn", "river"]
   tab.focus("3 of diamonds")
   for key in ["right", "right", "down", "down", "enter", "up", "enter"] { tab.press(key) }
-  expect board(tab) == ["K ♥", "A ♥", "2 ♣", "2 ♦"]
+  expect board_places(tab) == ["K ♥", "A ♥", "2 ♣", "2 ♦", "river"]
 }
 
 test "the next pick replaces an opponent's card that was taken back" {
@@ -97,7 +102,8 @@ test "the next pick replaces an opponent's card that was taken back" {
   pick_cards(tab, "AsKs2c")
   tab.click("Take back the king of spades")
   pick_cards(tab, "Qd")
-  expect opponent(tab) == ["A ♠", "Q ♦"] and board(tab) == ["2 ♣"]
+  expect opponent(tab) == ["A ♠", "Q ♦"]
+    and board_places(tab) == ["2 ♣", "flop", "flop", "turn", "river"]
 }
 
 test "the opponent's cards stay, and still block, while the board is dealt and cleared" {
@@ -119,7 +125,7 @@ test "after New, the cards that are picked go to the board" {
   pick_cards(tab, "AsKs2c")
   tab.click("New")
   pick_cards(tab, "Qh9h8c")
-  expect board(tab) == ["Q ♥", "9 ♥", "8 ♣"] and opponent(tab) == []
+  expect board_places(tab) == ["Q ♥", "9 ♥", "8 ♣", "turn", "river"] and opponent(tab) == []
 }
 
 test "however the board starts over, the next pick goes to it" {
@@ -136,7 +142,7 @@ test "however the board starts over, the next pick goes to it" {
   }
 
   pick_cards(tab, "Qh")
-  expect board(tab) == ["Q ♥"]
+  expect board_places(tab) == ["Q ♥", "flop", "flop", "turn", "river"]
 }
 
 test "the opponent that was chosen in a link isn't chosen in one's own study" {
@@ -145,5 +151,5 @@ test "the opponent that was chosen in a link isn't chosen in one's own study" {
   tab.click("Pick opponent card 1")
   tab.back()
   pick_cards(tab, "Qh")
-  expect board(tab) == ["Q ♥"]
+  expect board_places(tab) == ["Q ♥", "flop", "flop", "turn", "river"]
 }

@@ -58,6 +58,10 @@ pub fn open_example(tab: BrowserTab, example: Example) {
 // Each of the board's five places, as its card or else as its name.
 pub fn board_places(tab: BrowserTab) -> List<Text> { tab.texts(css(".zone-board .slot")) }
 
+pub const no_board: List<Text> = ["flop", "flop", "flop", "turn", "river"]
+
+pub fn board_size(tab: BrowserTab) -> Int { board_places(tab).count(shown => not no_board.has(shown)) }
+
 pub fn paint_by_text(tab: BrowserTab, raise: Str, call: Str = "", fold: Str = "") {
   tab.click("Text")
   tab.type("Raise range", raise)

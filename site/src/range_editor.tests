@@ -2,8 +2,8 @@ import json
 import test_tabs { BrowserTab, css, open_blank_tab, open_tab }
 import ./combos { all_combos }
 import ./page_helpers {
-  board_places, open_blank_study, open_own_study, open_street, open_with_save, overwrite_save,
-  paint_by_text, paint_cells, painted_cells, painted_counts, pick_cards, saved_text,
+  board_places, no_board, open_blank_study, open_own_study, open_street, open_with_save,
+  overwrite_save, paint_by_text, paint_cells, painted_cells, painted_counts, pick_cards, saved_text,
   set_up_small_study, shown_street, streets, three_streets, totals,
 }
 
@@ -139,10 +139,7 @@ fn board_box(tab: BrowserTab) -> Text {
   text
 }
 
-fn table_board(tab: BrowserTab) -> Text { board_places(tab).join(", ") }
 fn objections(tab: BrowserTab) -> List<Text> { tab.texts(css("dialog .board .danger")) }
-
-const no_board = "flop, flop, flop, turn, river"
 
 test "the board and the ranges are applied together, as one step" {
   set_time_limit(120s)
@@ -156,9 +153,10 @@ test "the board and the ranges are applied together, as one step" {
   tab.click("Paint the chart")
   expect streets(tab) == "Flop 40" and totals(tab) == "27 7 6 40 1,176"
   tab.click("Undo")
-  expect painted_cells(tab) == "" and table_board(tab) == no_board
+  expect painted_cells(tab) == "" and board_places(tab) == no_board
   tab.click("Redo")
-  expect totals(tab) == "27 7 6 40 1,176" and table_board(tab) == "K ♥, 9 ♥, 4 ♠, turn, river"
+  expect totals(tab) == "27 7 6 40 1,176"
+    and board_places(tab) == ["K ♥", "9 ♥", "4 ♠", "turn", "river"]
 }
 
 test "typing a river starts no street, and applying it again isn't a step" {
@@ -177,9 +175,10 @@ test "xx leaves a gap, and an empty box leaves no board" {
   set_time_limit(120s)
   tab = open_own_study("QQ+,AK/99,87s/22//Kh9h4sTd2c")
   type_board(tab, "Kh xx 4s Ah")
-  expect table_board(tab) == "K ♥, flop, 4 ♠, A ♥, river" and totals(tab) == "21 10 6 37 1,176"
+  expect board_places(tab) == ["K ♥", "flop", "4 ♠", "A ♥", "river"]
+    and totals(tab) == "21 10 6 37 1,176"
   type_board(tab, "")
-  expect table_board(tab) == no_board and totals(tab) == "34 10 6 50 1,326"
+  expect board_places(tab) == no_board and totals(tab) == "34 10 6 50 1,326"
 }
 
 test "a board that can't be used says why, and holds back the ranges too" {
@@ -200,7 +199,7 @@ test "a board that can't be used says why, and holds back the ranges too" {
   }
 
   tab.click("Cancel")
-  expect totals(tab) == "34 10 6 50 1,326" and table_board(tab) == no_board
+  expect totals(tab) == "34 10 6 50 1,326" and board_places(tab) == no_board
   expect tab.is_disabled("Undo") and board_box(tab) == ""
 }
 
@@ -210,10 +209,11 @@ test "Enter in the box applies it once the ranges can be read, and its letters a
   tab.click("Text")
   tab.type("Raise range", "AA, K")
   for key in ["2", "d", "3", "c", "enter"] { tab.press_in("Board", key) }
-  expect table_board(tab) == no_board and tab.is_disabled("Paint the chart")
+  expect board_places(tab) == no_board and tab.is_disabled("Paint the chart")
   tab.type("Raise range", "AA")
   tab.press_in("Board", "enter")
-  expect table_board(tab) == "2 ♦, 3 ♣, flop, turn, river" and totals(tab) == "6 0 0 6 1,225"
+  expect board_places(tab) == ["2 ♦", "3 ♣", "flop", "turn", "river"]
+    and totals(tab) == "6 0 0 6 1,225"
   expect tab.texts(css(".tools [aria-pressed=true] .label")) == ["Raise"]
 }
 
@@ -235,10 +235,10 @@ test "another flop can be typed under the same turn, and a visit keeps it to its
 
   tab.type("Board", "Qd 7c 2s")
   tab.click("Paint the chart")
-  expect table_board(tab) == "Q ♦, 7 ♣, 2 ♠, A ♥, river" and shown_street(tab) == "Flop"
+  expect board_places(tab) == ["Q ♦", "7 ♣", "2 ♠", "A ♥", "river"] and shown_street(tab) == "Flop"
   expect totals(tab) == "12 23 5 40 1,176" and streets(tab) == "Preflop 50, Flop 40, Turn 16"
   tab.reload()
-  expect table_board(tab) == "Q ♦, 7 ♣, 2 ♠, A ♥, river"
+  expect board_places(tab) == ["Q ♦", "7 ♣", "2 ♠", "A ♥", "river"]
   expect saved_text(tab) == saved
 }
 
@@ -293,7 +293,7 @@ test "a card that another tab picked stays, unless the box's cards were changed"
   tab.type("Raise range", "AA")
   if text is some(typed) { tab.type("Board", typed) }
   tab.click("Paint the chart")
-  expect table_board(tab) == board and totals(tab) == figures
+  expect board_places(tab).join(", ") == board and totals(tab) == figures
 }
 
 test "a typed board has to fit what another tab has done since" {
@@ -310,7 +310,8 @@ test "a typed board has to fit what another tab has done since" {
   expect tab.is_disabled("Paint the chart")
   tab.type("Board", "Kh 9h 2c")
   tab.click("Paint the chart")
-  expect shown_street(tab) == "Flop" and table_board(other) == "K ♥, 9 ♥, 2 ♣, turn, river"
+  expect shown_street(tab) == "Flop"
+    and board_places(other) == ["K ♥", "9 ♥", "2 ♣", "turn", "river"]
 }
 
 test "if another tab follows preflop, the box goes and the ranges still apply" {
@@ -322,7 +323,7 @@ test "if another tab follows preflop, the box goes and the ranges still apply" {
   open_tab("/").click("Follow raises")
   expect tab.count(css("dialog input")) == 0
   tab.click("Paint the chart")
-  expect streets(tab) == "Preflop 6, Flop 6" and table_board(tab) == no_board
+  expect streets(tab) == "Preflop 6, Flop 6" and board_places(tab) == no_board
 }
 
 test "a board that was typed during a visit doesn't reach one's own study after Back" {

@@ -1,7 +1,7 @@
 import test_tabs { BrowserTab, css, open_blank_tab, open_tab }
 import ./page_helpers {
-  open_blank_study, open_own_study, open_with_save, paint_cells, painted_cells, painted_counts,
-  set_up_small_study, shown_street, streets, three_streets,
+  board_size, open_blank_study, open_own_study, open_with_save, paint_cells, painted_cells,
+  painted_counts, set_up_small_study, shown_street, streets, three_streets,
 }
 
 with test_tabs
@@ -13,7 +13,7 @@ test "Undo takes back a step at a time, and painting the same color twice isn't 
   paint_cells(tab, "Call", "AA AA")
   tab.click("Deal flop")
   tab.click("Undo")
-  expect tab.count(css(".zone-board .face")) == 0 and painted_cells(tab) == "AA"
+  expect board_size(tab) == 0 and painted_cells(tab) == "AA"
   tab.click("Undo")
   expect painted_cells(tab) == "" and tab.is_disabled("Undo")
   tab.click("Redo")
@@ -58,7 +58,7 @@ test "the keys pick tools, undo, redo and deal" {
   tab.press("ctrl+shift+z")
   expect painted_counts(tab) == ["0", "6", "4"]
   tab.press("d")
-  expect tab.count(css(".zone-board .face")) == 3
+  expect board_size(tab) == 3
 }
 
 test "each tool has its own key" {

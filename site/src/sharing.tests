@@ -6,10 +6,7 @@ import ./combos { Combo, all_cells }
 import ./examples { Example }
 import ./helpers { study_of }
 import ./notation { read_range }
-import ./page_helpers {
-  damaged_save, deuces_save, open_example, open_street, open_with_save, overwrite_save, paint_cells,
-  painted_cells, painted_counts, pick_cards, save_key, saved_text, shown_street, three_streets,
-}
+import ./page_helpers { board_size, damaged_save, deuces_save, open_example, open_street, open_with_save, overwrite_save, paint_cells, painted_cells, painted_counts, pick_cards, save_key, saved_text, shown_street, three_streets }
 import ./study { Study, Written }
 
 with test_tabs
@@ -444,7 +441,7 @@ fn check_moves(moves: [Move]) {
     (open, is_visiting) = (model.open(), model.visit is not none)
     expect says_unreadable(tab) == (model.is_unreadable() and not is_visiting)
     expect painted_cells(tab) == cells_of(open.now)
-    expect tab.count(css(".zone-board .face")) == open.now.known.board().size
+    expect board_size(tab) == open.now.known.board().size
     expect tab.count(css("[role=tab][aria-selected=false]")) == open.now.plans.size
     expect tab.attribute(css("[role=tab]:last-child"), "aria-selected") == "true"
     expect tab.address() == if is_visiting { "/#{write_link(open.now.written())}" } else { "/" }
