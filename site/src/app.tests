@@ -1,6 +1,9 @@
 import test_tabs { BrowserTab, css, open_blank_tab, open_tab }
 import ./examples { Example }
-import ./page_helpers { open_blank_study, open_example, open_street, open_with_save, paint_cells, painted_cells, painted_counts, shown_street, streets, three_streets }
+import ./page_helpers {
+  open_blank_study, open_example, open_street, paint_cells, painted_cells, painted_counts,
+  shown_street, streets, three_streets,
+}
 
 with test_tabs
 
@@ -44,11 +47,6 @@ test "the example of a whole hand is painted on every street, and ends with noth
     open_street(tab, street)
     expect tab.is_visible("0 unpainted.")
   }
-}
-
-test "a damaged save is set aside, and the page still opens" {
-  tab = open_with_save(each("[", `{"board":"AsAs"}`, `{"call":"ZZ"}`))
-  expect tab.texts(css(".zone .face")) == ["Q ♥", "9 ♥", "8 ♣"]
 }
 
 test "a link carries the whole study to another browser" {

@@ -1,5 +1,7 @@
 import test_tabs { css }
-import ./page_helpers { open_blank_study, open_own_study, painted_cells, painted_counts, three_streets }
+import ./page_helpers {
+  open_blank_study, open_own_study, painted_cells, painted_counts, three_streets,
+}
 
 with test_tabs
 

@@ -1,5 +1,7 @@
 import test_tabs { css, open_tab }
-import ./page_helpers { open_blank_study, open_own_study, paint_cells, painted_counts, set_up_small_study }
+import ./page_helpers {
+  open_blank_study, open_own_study, paint_cells, painted_counts, set_up_small_study,
+}
 
 with test_tabs
 

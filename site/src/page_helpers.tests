@@ -2,6 +2,7 @@ import json
 import test_tabs { BrowserTab, css, open_blank_tab }
 import ./examples { Example }
 import ./helpers { cards_of, study_of }
+import ./study { Study }
 
 // Studies that people have saved depend on this key.
 pub const save_key = "poker-range-study"
@@ -60,7 +61,9 @@ pub fn board_places(tab: BrowserTab) -> List<Text> { tab.texts(css(".zone-board 
 
 pub const no_board: List<Text> = ["flop", "flop", "flop", "turn", "river"]
 
-pub fn board_size(tab: BrowserTab) -> Int { board_places(tab).count(shown => not no_board.has(shown)) }
+pub fn board_size(tab: BrowserTab) -> Int {
+  board_places(tab).count(shown => not no_board.has(shown))
+}
 
 pub fn paint_by_text(tab: BrowserTab, raise: Str, call: Str = "", fold: Str = "") {
   tab.click("Text")
@@ -82,3 +85,18 @@ pub fn totals(tab: BrowserTab) -> Text { tab.texts(css(".hands tr:last-child .co
 // The preflop and flop plans are followed to the turn of K♥ 9♥ 4♠ A♥, where AA raises.
 pub const three_streets =
   "preflop/both/QQ+,AK/99,87s/22/flop/calls/KK,99/AA,AK,8h7h/QQ,87s/AA////Kh9h4sAh"
+
+pub fn saved_study(tab: BrowserTab) -> Study {
+  json.try_decode<Study>(saved_text(tab) else "") else panic("no study is saved")
+}
+
+pub fn is_a_visit(tab: BrowserTab) -> Bool {
+  parts = ["This isn't your saved study.", "Keep as mine", "Back to mine"]
+  shown = parts.count(part => tab.is_visible(part))
+  if 0 < shown < parts.size { panic("only part of the notice shows") }
+  shown > 0
+}
+
+pub fn says_unreadable(tab: BrowserTab) -> Bool {
+  tab.is_visible("Your saved study couldn't be read. This is an example.")
+}

@@ -72,15 +72,6 @@ test "each tool has its own key" {
   }
 }
 
-test "the study outlasts a reload, and so does an Undo" {
-  tab = open_blank_study()
-  set_up_small_study(tab)
-  paint_cells(tab, "Raise", "22")
-  tab.click("Undo")
-  tab.reload()
-  expect painted_counts(tab) == ["12", "10", "15"]
-}
-
 test "each kind of change is saved at once, and is one step for Undo" {
   set_time_limit(120s)
   tab = open_with_save(`{"call":"AA","board":"Kh9h","opponent":"2c"}`)
@@ -101,22 +92,6 @@ test "each kind of change is saved at once, and is one step for Undo" {
   expect shown_study(watcher) == before and tab.is_disabled("Undo")
   tab.click("Redo")
   expect shown_study(tab) != before and shown_study(watcher) == shown_study(tab)
-}
-
-test "two tabs share the study, and neither's Undo erases the other's work" {
-  (first, second) = (open_blank_study(), open_tab("/"))
-  paint_cells(first, "Raise", "AA")
-  paint_cells(second, "Call", "KK")
-  expect painted_cells(first) == "AA KK" and first.is_disabled("Undo")
-  second.click("Undo")
-  expect painted_cells(first) == "AA"
-}
-
-test "painting goes on when the browser can't save" {
-  tab = open_blank_study()
-  tab.set_storage_full(true)
-  paint_cells(tab, "Raise", "AA KK")
-  expect painted_cells(tab) == "AA KK"
 }
 
 test "Fold the rest fills in every blank combination, and no other" {

@@ -1,6 +1,9 @@
 import test_tabs { BrowserTab, css, open_tab }
 import ./examples { Example }
-import ./page_helpers { open_blank_study, open_example, open_own_study, open_street, painted_counts, pick_cards, set_up_small_study, three_streets }
+import ./page_helpers {
+  open_blank_study, open_example, open_own_study, open_street, painted_counts, pick_cards,
+  set_up_small_study, three_streets,
+}
 
 with test_tabs
 

@@ -1,5 +1,8 @@
 import test_tabs { BrowserTab, css, open_tab }
-import ./page_helpers { board_places, open_own_study, open_street, paint_by_text, paint_cells, painted_counts, pick_cards, saved_text, shown_street, streets, three_streets, totals }
+import ./page_helpers {
+  board_places, open_own_study, open_street, paint_by_text, paint_cells, painted_counts, pick_cards,
+  saved_text, shown_street, streets, three_streets, totals,
+}
 
 with test_tabs
 
