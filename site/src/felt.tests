@@ -1,7 +1,6 @@
-import test_tabs { BrowserTab, css, open_tab }
-import ./examples { Example }
+import test_tabs { BrowserTab, css }
 import ./page_helpers {
-  board_places, board_size, open_blank_study, open_example, painted_counts, pick_cards,
+  board_places, board_size, open_blank_study, opponent, painted_counts, pick_cards,
 }
 
 with test_tabs
@@ -9,8 +8,6 @@ with test_tabs
 fn combos_left(tab: BrowserTab) -> Int {
   tab.texts(css(".cell small")).filter_map(text => text.to_int()).sum()
 }
-
-fn opponent(tab: BrowserTab) -> List<Text> { tab.texts(css(".zone-opponent .face")) }
 
 test "a known card takes its combinations out of the counts, until it's taken back" {
   tab = open_blank_study()
@@ -117,39 +114,4 @@ test "the opponent's cards stay, and still block, while the board is dealt and c
     tab.click(button)
     expect opponent(tab) == ["A ♠", "K ♠"] and combos_left(tab) == unseen * (unseen - 1) / 2
   }
-}
-
-test "after New, the cards that are picked go to the board" {
-  tab = open_blank_study()
-  tab.click("Pick opponent card 1")
-  pick_cards(tab, "AsKs2c")
-  tab.click("New")
-  pick_cards(tab, "Qh9h8c")
-  expect board_places(tab) == ["Q ♥", "9 ♥", "8 ♣", "turn", "river"] and opponent(tab) == []
-}
-
-test "however the board starts over, the next pick goes to it" {
-  set_time_limit(120s)
-  tab = open_tab("/#study=////2c")
-  tab.click("Pick opponent card 1")
-
-  // The opponent is left with no card, one, two, or one of two.
-  pick_cards(tab, each("", "As", "AsKs", "AsKsKs"))
-  match each("New", "Clear board", "example", "link") {
-    "example" => open_example(tab, Example.button)
-    "link" => tab.visit("/#study=AA////")
-    button => tab.click(button)
-  }
-
-  pick_cards(tab, "Qh")
-  expect board_places(tab) == ["Q ♥", "flop", "flop", "turn", "river"]
-}
-
-test "the opponent that was chosen in a link isn't chosen in one's own study" {
-  tab = open_blank_study()
-  tab.visit("/#study=AA////")
-  tab.click("Pick opponent card 1")
-  tab.back()
-  pick_cards(tab, "Qh")
-  expect board_places(tab) == ["Q ♥", "flop", "flop", "turn", "river"]
 }

@@ -100,3 +100,12 @@ pub fn is_a_visit(tab: BrowserTab) -> Bool {
 pub fn says_unreadable(tab: BrowserTab) -> Bool {
   tab.is_visible("Your saved study couldn't be read. This is an example.")
 }
+
+pub fn board_box(tab: BrowserTab) -> Text {
+  tab.click("Text")
+  text = tab.value("Board")
+  tab.click("Cancel")
+  text
+}
+
+pub fn opponent(tab: BrowserTab) -> List<Text> { tab.texts(css(".zone-opponent .face")) }

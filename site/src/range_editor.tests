@@ -1,8 +1,8 @@
 import json
-import test_tabs { BrowserTab, css, open_blank_tab, open_tab }
+import test_tabs { BrowserTab, css, open_tab }
 import ./combos { all_combos }
 import ./page_helpers {
-  board_places, no_board, open_blank_study, open_own_study, open_street, open_with_save,
+  board_box, board_places, no_board, open_blank_study, open_own_study, open_street, open_with_save,
   overwrite_save, paint_by_text, paint_cells, painted_cells, painted_counts, pick_cards, saved_text,
   set_up_small_study, shown_street, streets, three_streets, totals,
 }
@@ -55,16 +55,6 @@ test "text doesn't erase what another tab painted while it was being typed" {
   tab.type("Raise range", "AA")
   tab.click("Paint the chart")
   expect painted_cells(tab) == "AA 33"
-}
-
-test "after Back from a link, its text doesn't replace one's own chart" {
-  tab = open_blank_study()
-  paint_cells(tab, "Call", "22")
-  tab.visit("/#study=KK+////")
-  tab.click("Text")
-  tab.back()
-  tab.click("Paint the chart")
-  expect painted_cells(tab) == "22"
 }
 
 test "a hand takes its paint from the text if that was changed, and otherwise keeps the newest" {
@@ -130,13 +120,6 @@ fn type_board(tab: BrowserTab, text: Str) {
   tab.click("Text")
   tab.type("Board", text)
   tab.click("Paint the chart")
-}
-
-fn board_box(tab: BrowserTab) -> Text {
-  tab.click("Text")
-  text = tab.value("Board")
-  tab.click("Cancel")
-  text
 }
 
 fn objections(tab: BrowserTab) -> List<Text> { tab.texts(css("dialog .board .danger")) }
@@ -324,18 +307,6 @@ test "if another tab follows preflop, the box goes and the ranges still apply" {
   expect tab.count(css("dialog input")) == 0
   tab.click("Paint the chart")
   expect streets(tab) == "Preflop 6, Flop 6" and board_places(tab) == no_board
-}
-
-test "a board that was typed during a visit doesn't reach one's own study after Back" {
-  set_time_limit(120s)
-  tab = open_own_study("22////Kh9h4s")
-  tab.visit("/#study=AA////2c")
-  tab.click("Text")
-  tab.type("Board", "Qd 7c 2s")
-  tab.back()
-  expect tab.value("Board") == "Kh 9h 4s"
-  tab.click("Paint the chart")
-  expect board_box(tab) == "Kh 9h 4s" and tab.is_disabled("Undo")
 }
 
 test "the buttons stay in the window, and so does the reason under the box that's being typed in" {

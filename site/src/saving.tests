@@ -1,4 +1,4 @@
-import test_tabs { BrowserTab, becomes_true, css, open_tab }
+import test_tabs { becomes_true, css, open_tab }
 import ./examples { Example }
 import ./page_helpers {
   damaged_save, deuces_save, open_blank_study, open_example, open_with_save, overwrite_save,

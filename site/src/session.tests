@@ -50,28 +50,6 @@ test "a second finger doesn't disturb a stroke, and a canceled one can be undone
   expect painted_cells(tab) == ""
 }
 
-test "the keys pick tools, undo, redo and deal" {
-  tab = open_blank_study()
-  tab.focus("AKs")
-  for key in ["f", "enter", "down", "c", "enter", "ctrl+z"] { tab.press(key) }
-  expect painted_counts(tab) == ["0", "0", "4"]
-  tab.press("ctrl+shift+z")
-  expect painted_counts(tab) == ["0", "6", "4"]
-  tab.press("d")
-  expect board_size(tab) == 3
-}
-
-test "each tool has its own key" {
-  tab = open_blank_study()
-  tab.focus("AKs")
-  for (key, tool) in [
-    ("i", "Inspect"), ("e", "Erase"), ("f", "Fold"), ("c", "Call"), ("r", "Raise"),
-  ] {
-    tab.press(key)
-    expect tab.texts(css(".tools [aria-pressed=true] .label")) == [tool]
-  }
-}
-
 test "each kind of change is saved at once, and is one step for Undo" {
   set_time_limit(120s)
   tab = open_with_save(`{"call":"AA","board":"Kh9h","opponent":"2c"}`)

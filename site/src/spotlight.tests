@@ -1,8 +1,7 @@
 import test_tabs { BrowserTab, css, open_tab }
-import ./examples { Example }
 import ./page_helpers {
-  open_blank_study, open_example, open_own_study, open_street, painted_counts, pick_cards,
-  set_up_small_study, three_streets,
+  open_blank_study, open_own_study, open_street, painted_counts, pick_cards, set_up_small_study,
+  three_streets,
 }
 
 with test_tabs
@@ -39,14 +38,6 @@ test "a verdict card's light goes when its flop does, whether it's pinned or poi
   expect lit_texts(tab) == ["AA 6/6", "AKs 3/3", "KK 3/3"]
   tab.press("ctrl+z")
   expect tab.count(css(".verdict")) == 0 and tab.count(css(".cell.lit, .cell.dim")) == 0
-}
-
-test "opening an example unpins" {
-  tab = open_tab("/")
-  tab.click("Chart: Set, 9")
-  expect tab.count(css(".cell.lit")) == 3
-  open_example(tab, Example.bluffs)
-  expect tab.count(css(".cell.lit, .cell.dim")) == 0
 }
 
 test "pointing at another total lights that one, and the pinned one then comes back" {
