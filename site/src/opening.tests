@@ -1,11 +1,49 @@
-import test_tabs { css, open_tab }
+import test_tabs { BrowserTab, css, open_tab }
 import ./examples { Example }
 import ./page_helpers {
-  board_box, board_places, deuces_save, open_blank_study, open_example, open_own_study,
+  board_box, board_places, deuces_save, one_flop, open_blank_study, open_example, open_own_study,
   open_with_save, opponent, paint_cells, painted_cells, pick_cards, saved_text,
 }
 
 with test_tabs
+
+// Makes each choice that the opening of another study might reset.
+fn make_choices(tab: BrowserTab) {
+  paint_cells(tab, "Inspect", "87s")
+  for button in ["Fold tool", "Pick opponent card 1", "Chart: Set, 9"] { tab.click(button) }
+}
+
+fn pinned_cells(tab: BrowserTab) -> Text? {
+  if tab.count(css(".caption.pinned")) == 0 { return none }
+  tab.texts(css(".cell.lit b")).join(" ")
+}
+
+test "each way of opening a study resets its own choices, and never the tool or the chosen cell" {
+  set_time_limit(120s)
+  (way, pinned, next_pick) = each(
+    ("link", some("KK 77 22"), "board"),
+    ("New", none, "board"),
+    ("example", none, "board"),
+    ("Keep as mine", some("QQ 99 33"), "opponent"),
+    ("Back to mine", some("KK 99 44"), "board"),
+  )
+
+  tab = open_own_study(one_flop)
+  if way.ends_with("mine") { tab.visit("/#study=99////Qs9d3c") }
+  make_choices(tab)
+  match way {
+    "link" => tab.visit("/#study=KK////Kd7c2s")
+    "example" => open_example(tab, Example.bluffs)
+    button => tab.click(button)
+  }
+
+  tab.hover(css("h1"))
+  expect pinned_cells(tab) == pinned
+  expect tab.texts(css(".tools [aria-pressed=true] .label")) == ["Fold"]
+  expect tab.texts(css(".inspector h2")) == ["87s"]
+  pick_cards(tab, "5d")
+  expect tab.texts(css(".zone-{next_pick} .face")).has("5 ♦")
+}
 
 test "after New, the cards that are picked go to the board" {
   tab = open_blank_study()

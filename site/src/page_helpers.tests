@@ -82,6 +82,9 @@ pub fn shown_street(tab: BrowserTab) -> Text { tab.texts(css("[aria-selected=tru
 // The open street's Raise, Call, Fold, Range and Chart.
 pub fn totals(tab: BrowserTab) -> Text { tab.texts(css(".hands tr:last-child .count")).join(" ") }
 
+// Raise 27, Call 7 and Fold 6, on K♥ 9♥ 4♠.
+pub const one_flop = "QQ+,AK/99,87s/22//Kh9h4s"
+
 // The preflop and flop plans are followed to the turn of K♥ 9♥ 4♠ A♥, where AA raises.
 pub const three_streets =
   "preflop/both/QQ+,AK/99,87s/22/flop/calls/KK,99/AA,AK,8h7h/QQ,87s/AA////Kh9h4sAh"
@@ -109,3 +112,9 @@ pub fn board_box(tab: BrowserTab) -> Text {
 }
 
 pub fn opponent(tab: BrowserTab) -> List<Text> { tab.texts(css(".zone-opponent .face")) }
+
+pub fn type_board(tab: BrowserTab, text: Str) {
+  tab.click("Text")
+  tab.type("Board", text)
+  tab.click("Paint the chart")
+}

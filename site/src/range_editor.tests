@@ -2,9 +2,10 @@ import json
 import test_tabs { BrowserTab, css, open_tab }
 import ./combos { all_combos }
 import ./page_helpers {
-  board_box, board_places, no_board, open_blank_study, open_own_study, open_street, open_with_save,
-  overwrite_save, paint_by_text, paint_cells, painted_cells, painted_counts, pick_cards, saved_text,
-  set_up_small_study, shown_street, streets, three_streets, totals,
+  board_box, board_places, no_board, one_flop, open_blank_study, open_own_study, open_street,
+  open_with_save, overwrite_save, paint_by_text, paint_cells, painted_cells, painted_counts,
+  pick_cards, saved_text, set_up_small_study, shown_street, streets, three_streets, totals,
+  type_board,
 }
 
 import ./study { Study }
@@ -116,12 +117,6 @@ test "text neither shows nor changes the paint that's remembered for a hand that
   expect painted_counts(tab) == ["12", "0", "6"]
 }
 
-fn type_board(tab: BrowserTab, text: Str) {
-  tab.click("Text")
-  tab.type("Board", text)
-  tab.click("Paint the chart")
-}
-
 fn objections(tab: BrowserTab) -> List<Text> { tab.texts(css("dialog .board .danger")) }
 
 test "the board and the ranges are applied together, as one step" {
@@ -144,7 +139,7 @@ test "the board and the ranges are applied together, as one step" {
 
 test "typing a river starts no street, and applying it again isn't a step" {
   set_time_limit(120s)
-  tab = open_own_study("QQ+,AK/99,87s/22//Kh9h4s")
+  tab = open_own_study(one_flop)
   expect board_box(tab) == "Kh 9h 4s"
   type_board(tab, "kh,9H 4s 10d2c")
   expect streets(tab) == "River 37" and totals(tab) == "27 7 3 37 1,081"

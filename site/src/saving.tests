@@ -2,7 +2,7 @@ import test_tabs { becomes_true, css, open_tab }
 import ./examples { Example }
 import ./page_helpers {
   damaged_save, deuces_save, open_blank_study, open_example, open_with_save, overwrite_save,
-  paint_cells, painted_cells, painted_counts, pick_cards, save_key, says_unreadable,
+  paint_cells, painted_cells, painted_counts, pick_cards, save_key, saved_text, says_unreadable,
   set_up_small_study,
 }
 
@@ -15,6 +15,19 @@ test "the study outlasts a reload, and so does an Undo" {
   tab.click("Undo")
   tab.reload()
   expect painted_counts(tab) == ["12", "10", "15"]
+}
+
+// Saved studies, and links that people have sent, depend on every letter of these.
+test "a study is saved, and put in the address, as exactly this text" {
+  set_time_limit(120s)
+  link = "/#study=preflop/both/QQ+,AK/99,87s/22/KK,AsKs/AA/87s/2c/Khxx4s"
+  tab = open_tab(link)
+  tab.click("Keep as mine")
+  expect saved_text(tab)
+    == `{"raise":"KK, AsKs","call":"AA","fold":"87s","board":"Khxx4s","opponent":"2c","plans":[{"stage":"preflop","followed":"both","raise":"QQ+, AKs, AKo","call":"99, 87s","fold":"22"}]}`
+  tab.visit(link)
+  pick_cards(tab, "Qd")
+  expect tab.address() == "/#study=preflop/both/QQ+,AKs,AKo/99,87s/22/KK,AsKs/AA/87s/2c/KhQd4s"
 }
 
 test "two tabs share the study, and neither's Undo erases the other's work" {
@@ -83,6 +96,21 @@ test "a change makes the example one's own, unless the browser couldn't save it"
   expect tab.is_visible("This is now your own study.")
   tab.reload()
   expect says_unreadable(tab) == is_full and not tab.is_visible("This is now your own study.")
+}
+
+test "the notice follows Undo and Redo of a visit that replaced a damaged save, in that tab alone" {
+  set_time_limit(120s)
+  tab = open_with_save(`{`, "/#study=AA////")
+  tab.click("Keep as mine")
+  expect tab.is_visible("This is now your own study.")
+  tab.click("Undo")
+  expect painted_counts(tab) == ["98", "145", "81"] and says_unreadable(tab)
+  tab.click("Redo")
+  expect painted_cells(tab) == "AA" and tab.is_visible("This is now your own study.")
+  other = open_tab("/")
+  expect other.count(css(".notice")) == 0 and tab.count(css(".notice")) == 1
+  pick_cards(other, "2c")
+  expect tab.count(css(".notice")) == 0
 }
 
 test "the first example isn't a stand-in once it's been kept on purpose" {

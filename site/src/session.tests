@@ -21,6 +21,21 @@ test "Undo takes back a step at a time, and painting the same color twice isn't 
   expect painted_cells(tab) == "AA KK" and tab.is_disabled("Redo")
 }
 
+test "Undo keeps 200 steps" {
+  set_time_limit(120s)
+  tab = open_blank_study()
+  tab.focus("AA")
+  for step in 0..201 {
+    tab.press(if step % 2 == 0 { "r" } else { "c" })
+    tab.press("enter")
+  }
+
+  for _ in 0..199 { tab.press("ctrl+z") }
+  expect painted_counts(tab) == ["0", "6", "0"]
+  tab.click("Undo")
+  expect painted_counts(tab) == ["6", "0", "0"] and tab.is_disabled("Undo")
+}
+
 test "a stroke is one step, even if it's let go off the chart" {
   tab = open_blank_study()
   tab.click("22")
@@ -33,6 +48,23 @@ test "a stroke is one step, even if it's let go off the chart" {
   expect painted_cells(tab) == "AA AKo AQo 22"
   tab.click("Undo")
   expect painted_cells(tab) == "22"
+}
+
+test "a card or paint that comes in mid-stroke joins the stroke's step, and Text has its own" {
+  set_time_limit(120s)
+  (change, left) = each(("2 of clubs", ""), ("Deal flop", ""), ("KK", ""), ("Text", "AA"))
+  tab = open_blank_study()
+  tab.point_at("AA", 10, 10)
+  tab.pointer_down()
+  tab.press_in(change, "enter")
+  if change == "Text" {
+    tab.type("Board", "2c")
+    tab.press_in("Board", "enter")
+  }
+
+  tab.pointer_up()
+  tab.press("ctrl+z")
+  expect painted_cells(tab) == left and board_size(tab) == 0
 }
 
 test "a second finger doesn't disturb a stroke, and a canceled one can be undone" {

@@ -88,6 +88,15 @@ test "painting a total leaves alone its row's other actions, and the combination
   expect tab.value("Fold range") == "T9s, 72o"
 }
 
+test "a blocked combination that Paint as left alone is back in its old paint on another board" {
+  tab = open_own_study("AK////Kh9h4s")
+  tab.click(css(".hands [aria-label='Raise: All hands, 12']"))
+  tab.click("Make these Fold")
+  expect painted_counts(tab) == ["0", "0", "12"]
+  tab.click("Clear board")
+  expect painted_counts(tab) == ["4", "0", "12"]
+}
+
 test "painting a Chart total, or folding the rest, reaches only what arrives on the open street" {
   set_time_limit(120s)
   tab = open_own_study(three_streets)

@@ -2,8 +2,9 @@ import test_tabs { css, open_tab }
 import ./examples { Example }
 import ./helpers { study_of }
 import ./page_helpers {
-  deuces_save, is_a_visit, open_blank_study, open_example, open_street, open_with_save, paint_cells,
-  painted_cells, painted_counts, pick_cards, saved_study, saved_text, shown_street, three_streets,
+  board_box, deuces_save, is_a_visit, one_flop, open_blank_study, open_example, open_own_study,
+  open_street, open_with_save, paint_cells, painted_cells, painted_counts, pick_cards, saved_study,
+  saved_text, shown_street, three_streets, type_board,
 }
 import ./study { Written }
 
@@ -192,6 +193,25 @@ test "a damaged link is refused" {
   paint_cells(open_blank_study(), "Call", "22")
   tab = open_tab(each("/#study=KK+/QQ", "/#study=KK+///As/AsKd2c", "/#study=K////"))
   expect painted_cells(tab) == "22" and tab.has_text(css(".toast"), "damaged")
+}
+
+test "a link's board is read more strictly than the Board box" {
+  set_time_limit(120s)
+  (board, opens, read_as) = each(
+    ("kh9H4Sxx", true, "Kh 9h 4s"),
+    ("Kh9h10d", false, "Kh 9h Td"),
+    ("KhXX4s", false, "Kh xx 4s"),
+    ("Kh,9h,4s", false, "Kh 9h 4s"),
+  )
+
+  tab = open_own_study(one_flop)
+  tab.visit("/#study=AA////{board}")
+  expect is_a_visit(tab) == opens and tab.is_visible(css(".toast")) == not opens
+  expect painted_counts(tab) == if opens { ["6", "0", "0"] } else { ["27", "7", "6"] }
+  expect board_box(tab) == "Kh 9h 4s"
+  tab.click("Clear board")
+  type_board(tab, board)
+  expect board_box(tab) == read_as
 }
 
 test "Back to mine doesn't lead back to a damaged link" {
