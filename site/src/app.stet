@@ -24,7 +24,7 @@ view Page() {
     <main>
       if session.is_visiting {
         <div class="notice-slot"><VisitNotice/></div>
-      } else if session.example_stands_in or session.began_with_stand_in {
+      } else if session.save_state != :fine {
         <div class="notice-slot"><DamagedSaveNotice/></div>
       }
       <div class="streets-slot"><StreetRow/></div>

@@ -1,7 +1,6 @@
 // The study that's open, which is the student's own or a visit to a link or an example. Other files
 // can change it only by the functions here.
 import router
-import storage
 import extra/undo { History }
 import ./board_text { BoardDraft }
 import ./cards { Card }
@@ -11,34 +10,24 @@ import ./examples { Example }
 import ./holdings { find_holdings }
 import ./known { Zone, flop_size }
 import ./links { write_link }
+import ./saving
 import ./street { Followed }
 import ./study { Study, Written }
 
-// This shows while there's no save that can be read.
-live first_example = Example.bare_calls.study()
-live saved = storage.slot("poker-range-study", @first_example, on.outside_change: follow_saved())
+live saved = saving.own_study(on.outside_change: follow_saved())
+pub live save_state = @saved.state
 
-// Undo can go back to the example that stood in for a damaged save. That saves it like any other
-// step, so this marks it as one that the student never chose.
-live is_stand_in_saved = storage.slot("poker-range-stand-in", false)
-
-pub live example_stands_in =
-  (@saved.is_unreadable or @is_stand_in_saved.value) and @saved.value == @first_example
-
-// Whether the first step of the student's history left such an example.
-pub var began_with_stand_in = false
-
-pub var study = @saved.value
+pub var study = @saved.study
 
 // The street that the page describes, and that's painted.
-pub var street_index = @saved.value.last()
+pub var street_index = @saved.study.last()
 
 // Goes up whenever another street or study opens. A stroke or a draft that began before that
 // has to stop, or it would land on the wrong chart.
 pub var openings = 0
 
 // The last step. That's behind `study` only in the middle of a stroke.
-var settled = @saved.value
+var settled = @saved.study
 var history = History<Study>.new(max_steps: 200)
 
 // A visit has a history of its own, and the student's waits here until the visit ends.
@@ -91,10 +80,7 @@ fn save() {
   // Nothing that's done during a visit changes the saved study.
   proved require not @is_visiting
 
-  if @example_stands_in { @began_with_stand_in = true }
-  is_stand_in = @began_with_stand_in and @study == @first_example and not @history.can_undo()
-  if is_stand_in != @is_stand_in_saved.value { @is_stand_in_saved.set(is_stand_in) }
-  @saved.set(@study)
+  @saved.write(@study, @history.can_undo())
 }
 
 // Where the open study can be visited. In a hole, the link's slashes and commas would be escaped.
@@ -104,12 +90,11 @@ pub fn address() -> Href {
 
 // The student's history goes too, or Undo would erase another tab's work.
 fn follow_saved() {
-  @began_with_stand_in = false
   if edit @own_history is some(waiting) {
     waiting.clear()
   } else {
     @history.clear()
-    show(@saved.value, min(@street_index, @saved.value.last()))
+    show(@saved.study, min(@street_index, @saved.study.last()))
   }
 }
 
@@ -121,7 +106,7 @@ pub fn visit(other: Study) {
 
 pub fn end_visit() {
   @history = @own_history.take() else return
-  switch_to(@saved.value)
+  switch_to(@saved.study)
 }
 
 // It's a step even if the two are the same, or one Undo would go back past the former study.

@@ -33,7 +33,7 @@ task follow_address {
   } else {
     end_visit()
     if router.fragment() != "" {
-      outcome = if session.example_stands_in { "" } else { ", so this is your own study" }
+      outcome = if session.save_state == :damaged { "" } else { ", so this is your own study" }
       toasts.show("That link is damaged{outcome}.", kind: :error)
     }
   }
@@ -86,9 +86,11 @@ pub view VisitNotice() {
 
 // It stays once the example has been changed, or the chart would jump between two clicks.
 pub view DamagedSaveNotice() {
+  live is_damaged = session.save_state == :damaged
+
   // A reload or Back may leave the page scrolled past it.
   task come_into_view {
-    run while session.example_stands_in
+    run while @is_damaged
 
     _ = await Window.next_frame()
     Window.scroll_into_view("damaged-save")
@@ -97,11 +99,11 @@ pub view DamagedSaveNotice() {
   <section
     id="damaged-save"
     class="alert notice damaged"
-    class.warning={session.example_stands_in}
+    class.warning={@is_damaged}
     aria-label="Saved study"
   >
     <p role="status">
-      if session.example_stands_in {
+      if @is_damaged {
         "Your saved study couldn't be read. This is an example."
       } else {
         "This is now your own study."
