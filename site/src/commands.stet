@@ -1,6 +1,7 @@
 // The keyboard's shortcuts.
 import widgets/shortcuts { Command }
 import ./brush { Tool }
+import ./edits
 import ./session
 import ./spotlight
 
@@ -24,7 +25,7 @@ pub fn press(event: KeyEvent) {
   shortcut = @listener.press(event, all) else return
   match shortcut {
     :pick(tool) => brush.pick(tool)
-    :deal => session.deal()
+    :deal => edits.deal()
     :unpin => spotlight.turn_off()
     :undo => session.step_back()
     :redo => session.step_forward()

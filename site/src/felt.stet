@@ -2,6 +2,7 @@
 import widgets/toasts
 import ./card_face { CardFace }
 import ./cards { Card, Suit, ace }
+import ./edits
 import ./keys { is_chord }
 import ./known { Zone }
 import ./session
@@ -20,19 +21,19 @@ fn pick(card: Card) {
   } else if session.face_up.is_full(@target) {
     toasts.show("There's no room for that card. Click one on the table to take it back.")
   } else {
-    session.add_card(@target, card)
+    edits.add_card(@target, card)
   }
 }
 
 // The next card that's picked goes to the zone that this one leaves.
 fn take_back(card: Card) {
   @asked_for = if session.face_up.board().has(card) { :board } else { :opponent }
-  session.remove_card(card)
+  edits.remove_card(card)
 }
 
 fn clear_board() {
   pick_for_board()
-  session.clear_board()
+  edits.clear_board()
 }
 
 table deal_label(next_place: Int) -> Str {
@@ -47,7 +48,7 @@ pub view Felt() {
     <div class="zones">
       <Slots zone={:board}/>
       <div class="dealer">
-        <button class="primary small" on.click={session.deal()}>
+        <button class="primary small" on.click={edits.deal()}>
           {deal_label(session.face_up.next_place(:board))}
         </button>
         <button

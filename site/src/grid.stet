@@ -4,6 +4,7 @@ import ./aim
 import ./brush
 import ./chart { Paint }
 import ./combos { Cell, chart_side }
+import ./edits
 import ./keys { is_chord }
 import ./paint_bar { PaintBar }
 import ./session
@@ -40,7 +41,7 @@ fn press(event: PointerEvent) {
   @chosen = point_of(event).cell() else return
   paint = brush.tool.paint else return
   @drag = Drag { pointer: event.id, paint, at: point_of(event), chart_top: chart_top(event) }
-  session.extend_stroke(@chosen.combos(), paint)
+  edits.extend_stroke(@chosen.combos(), paint)
 }
 
 fn move(event: PointerEvent) {
@@ -50,7 +51,7 @@ fn move(event: PointerEvent) {
     if (chart_top(event) - held.chart_top).abs() > 1.0 { return release(event) }
 
     crossed = cells_between(held.at, point_of(event))
-    session.extend_stroke(crossed.flat_map(cell => cell.combos()), held.paint)
+    edits.extend_stroke(crossed.flat_map(cell => cell.combos()), held.paint)
     @drag = Drag { ..held, at: point_of(event) }
   }
 }
@@ -74,7 +75,7 @@ fn keep_focus(event: PointerEvent) {
 // A key or a screen reader clicks with no pointer, so `press` never hears of it.
 fn activate(cell: Cell) {
   @chosen = cell
-  if brush.tool.paint is some(paint) { session.paint(cell.combos(), paint) }
+  if brush.tool.paint is some(paint) { edits.paint(cell.combos(), paint) }
 }
 
 fn step(event: KeyEvent) {

@@ -2,6 +2,7 @@
 import ./brush
 import ./card_face { CardFace }
 import ./combos { Cell, Combo }
+import ./edits
 import ./holdings { Holding }
 import ./session
 import ./spotlight
@@ -40,7 +41,7 @@ view ComboButton(combo: Combo, holding: Holding?) {
       if @mark == :out { "Out" } else { session.street.chart.paint_of(combo).label }
     }
     disabled={holding is none or @is_out}
-    on.click={if brush.tool.paint is some(color) { session.paint([combo], color) }}
+    on.click={if brush.tool.paint is some(color) { edits.paint([combo], color) }}
   >
     <span class="two-cards"><CardFace card={combo.high}/><CardFace card={combo.low}/></span>
     <span class="holds">

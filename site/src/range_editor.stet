@@ -3,6 +3,7 @@ import widgets/dialog
 import ./board_text { BoardDraft, UnknownCard }
 import ./chart { Chart, Paint }
 import ./combos { all_combos }
+import ./edits
 import ./known { Misfit }
 import ./notation { read_range }
 import ./session
@@ -20,7 +21,7 @@ pub view RangeEditor(on.close) {
   fn apply() {
     study = @edited else return
     if @objection is not none { return }
-    session.apply_text(@chart_at_first, study.chart, @board)
+    edits.apply_text(@chart_at_first, study.chart, @board)
     on.close()
   }
 

@@ -2,16 +2,10 @@
 // can change it only by the functions here.
 import router
 import extra/undo { History }
-import ./board_text { BoardDraft }
-import ./cards { Card }
-import ./chart { Chart, Paint }
-import ./combos { Combo, all_combos }
 import ./examples { Example }
 import ./holdings { find_holdings }
-import ./known { Zone, flop_size }
 import ./links { write_link }
 import ./saving
-import ./street { Followed }
 import ./study { Study, Written }
 
 live saved = saving.own_study(on.outside_change: follow_saved())
@@ -147,73 +141,19 @@ pub fn open(other: Study) {
 // The study is the same, so this isn't a step for Undo.
 pub fn open_street(index: Int) { take_step(@study, index) }
 
-// On the last street this opens the next one, and on another it changes what that one follows.
-pub fn follow(followed: Followed) {
-  var next = copy @study
-  if @street_index < next.last() {
-    next.set_followed(@street_index, followed)
-    take_step(next, @street_index)
-  } else {
-    next.follow(followed)
-    take_step(next, next.last())
-  }
+// Adds to the step that's under way, which the caller has to end.
+pub fn extend_step(make_change: fn(edit Study)) { make_change(edit @study) }
+
+// Makes one step of this change and whatever a held stroke has painted so far.
+pub fn change(make_change: fn(edit Study)) {
+  extend_step(make_change)
+  end_step()
 }
 
-pub fn drop_last_street() {
+// Makes a step of this change alone, or does nothing if it fails. The open street stays open if
+// it's still there.
+pub fn change_in_own_step<E>(make_change: fn(edit Study) fails E) fails E {
   var next = copy @study
-  next.drop_last()
+  make_change(edit next)
   take_step(next, min(@street_index, next.last()))
-}
-
-// The chart may have changed since `before` was copied from it, and that work has to stay. If the
-// board is refused, nothing changes.
-pub fn apply_text(before: Chart, after: Chart, board: BoardDraft) {
-  var next = copy @study
-  next.type_board(@street_index, board)
-  next.copy_changes(@street_index, before, after)
-  take_step(next, @street_index)
-}
-
-// The caller ends the step when the stroke is over.
-pub fn extend_stroke(combos: [Combo], color: Paint) {
-  if combos.any(combo => @street.arrives(combo) and @street.chart.paint_of(combo) != color) {
-    @study.paint(@street_index, combos, color)
-  }
-}
-
-pub fn paint(combos: [Combo], color: Paint) {
-  @study.paint(@street_index, combos, color)
-  end_step()
-}
-
-// This covers blocked combinations too, so that none shows up blank on another board.
-pub fn fold_the_rest() {
-  paint(all_combos().filter(combo => @street.chart.paint_of(combo) == :blank), :fold)
-}
-
-pub fn add_card(zone: Zone, card: Card) {
-  @study.known.add(zone, card)
-  end_step()
-}
-
-pub fn remove_card(card: Card) {
-  @study.known.remove(card)
-  end_step()
-}
-
-pub fn clear_board() {
-  @study.known.clear_board()
-  end_step()
-}
-
-// Fills the first of the flop, the turn and the river that lacks a card, or else deals a new flop.
-pub fn deal() {
-  if @face_up.is_full(:board) { @study.known.clear_board() }
-  street_end = max(flop_size, @face_up.next_place(:board) + 1)
-  while @face_up.next_place(:board) < street_end {
-    unseen = @face_up.unseen()
-    @study.known.add(:board, unseen[Random.below(unseen.size)])
-  }
-
-  end_step()
 }

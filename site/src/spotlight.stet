@@ -1,6 +1,7 @@
 // The total whose cells are lit on the chart. Pointing at a figure lights it, and a click pins it.
 import icons { Icon }
 import ./chart { Paint }
+import ./edits
 import ./session
 import ./totals { Tally, Total, tally, tally_by_cell }
 import ./wording { group_label, out_note }
@@ -28,7 +29,7 @@ fn name_of(total: Total) -> Text {
 }
 
 fn repaint(total: Total, paint: Paint) {
-  session.paint(total.combos(session.holdings, session.street), paint)
+  edits.paint(total.combos(session.holdings, session.street), paint)
   turn_off()
 }
 
@@ -92,7 +93,7 @@ pub view Caption() {
           " Striped hands are out."
         }
       </p>
-      <button class="small rest" on.click={session.fold_the_rest()}>"Fold the rest"</button>
+      <button class="small rest" on.click={edits.fold_the_rest()}>"Fold the rest"</button>
     }
   </div>
 }

@@ -1,5 +1,6 @@
 // The row that opens a street, and the buttons that follow or drop one.
 import widgets/tabs
+import ./edits
 import ./session
 import ./street { Followed }
 import ./study { Study }
@@ -45,7 +46,7 @@ pub view FollowBar() {
           aria-label="Follow {choice.name}"
           aria-pressed={@followed == choice}
           disabled={@is_barred}
-          on.click={session.follow(choice)}
+          on.click={edits.follow(choice)}
         >
           {button_label(choice)}
         </button>
@@ -57,7 +58,7 @@ pub view FollowBar() {
     <button
       class="ghost small"
       disabled={session.study.last() == 0}
-      on.click={session.drop_last_street()}
+      on.click={edits.drop_last_street()}
     >
       "Drop last street"
     </button>
