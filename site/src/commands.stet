@@ -27,7 +27,7 @@ pub fn press(event: KeyEvent) {
     :pick(tool) => brush.pick(tool)
     :deal => edits.deal()
     :unpin => spotlight.turn_off()
-    :undo => session.step_back()
-    :redo => session.step_forward()
+    :undo => session.undo()
+    :redo => session.redo()
   }
 }

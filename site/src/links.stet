@@ -16,6 +16,11 @@ pub fn write_link(written: Written) -> Text {
   prefix + parts.join("/").replace(" ", "")
 }
 
+// Where a study can be visited. In a hole, the link's slashes and commas would be escaped.
+pub fn address_of(study: Study) -> Href {
+  Href.on_this_site("/#{write_link(study.written())}") else panic("a link is always on this site")
+}
+
 pub fn read_link(fragment: Str) -> Study? {
   parts = (try fragment.strip_prefix(prefix)).split('/').list()
   streets = parts.chunks(parts_per_street).list()

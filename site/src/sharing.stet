@@ -3,7 +3,7 @@ import browser
 import router
 import widgets/toasts
 import ./felt
-import ./links { read_link, write_link }
+import ./links { address_of, read_link, write_link }
 import ./session
 import ./study { Study }
 
@@ -11,7 +11,7 @@ pub action copy_link() {
   skip if running
 
   (path, _) = router.url.cut('#')
-  link = "{window.origin}{path}#{write_link(session.written())}"
+  link = "{window.origin}{path}#{write_link(session.study.written())}"
   if await Clipboard.write(link) {
     toasts.show("Copied a link to this study.", kind: :success)
   } else {
@@ -44,12 +44,12 @@ task follow_address {
 fn visit_link(shared: Study) {
   comes_from_elsewhere = session.is_visiting or (router.arrival == :loaded and is_first_load())
   felt.pick_for_board()
-  session.visit(shared)
+  session.begin_visit(shared)
   if comes_from_elsewhere {
     // A test's tab can't go back to an entry that was made while its first page loaded.
     _ = await Window.next_frame()
     router.replace("/")
-    router.step(session.address())
+    router.step(address_of(session.study))
   }
 }
 

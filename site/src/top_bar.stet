@@ -28,15 +28,15 @@ pub view TopBar() {
         data-tip="Start over with one blank chart"
         on.click={
           start_over()
-          session.open(Study {})
+          session.replace_study(Study {})
         }
       >
         <Icon name={icons.file}/>
       </BarButton>
-      <BarButton label="Undo" disabled={not session.can_undo} on.click={session.step_back()}>
+      <BarButton label="Undo" disabled={not session.can_undo} on.click={session.undo()}>
         <Icon name={icons.undo_2}/>
       </BarButton>
-      <BarButton label="Redo" disabled={not session.can_redo} on.click={session.step_forward()}>
+      <BarButton label="Redo" disabled={not session.can_redo} on.click={session.redo()}>
         <Icon name={icons.redo_2}/>
       </BarButton>
       <BarButton
