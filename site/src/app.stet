@@ -8,8 +8,8 @@ import ./commands
 import ./felt { Felt }
 import ./grid { Grid }
 import ./inspector { Inspector }
+import ./notices { DamagedSaveNotice, VisitNotice }
 import ./session
-import ./sharing { DamagedSaveNotice, VisitNotice }
 import ./spotlight { Caption }
 import ./street_row { FollowBar, StreetRow }
 import ./top_bar { TopBar }

@@ -12,7 +12,6 @@ var asked_for = Zone.board
 // The zone that the next card goes to.
 live target = if session.face_up.is_full(@asked_for) { Zone.board } else { @asked_for }
 
-// A choice of the opponent mustn't outlast the study that it was made in.
 pub fn pick_for_board() { @asked_for = :board }
 
 fn pick(card: Card) {

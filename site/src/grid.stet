@@ -21,12 +21,7 @@ var hovered: Cell? = none
 
 pub live current = @hovered else @chosen
 
-// A stroke mustn't go on in another street, or in another study.
-task follow_openings {
-  restart on session.openings
-
-  @drag = none
-}
+pub fn drop_stroke() { @drag = none }
 
 fn point_of(event: PointerEvent) -> Point {
   side = F64(chart_side)

@@ -1,8 +1,8 @@
 import test_tabs { BrowserTab, css, open_tab }
 import ./examples { Example }
 import ./page_helpers {
-  board_box, board_places, deuces_save, one_flop, open_blank_study, open_example, open_own_study,
-  open_with_save, opponent, paint_cells, painted_cells, pick_cards, saved_text,
+  board_box, board_places, deuces_save, one_flop, open_blank_study, open_own_study, open_with_save,
+  opponent, paint_cells, painted_cells, pick_cards, saved_text,
 }
 
 with test_tabs
@@ -33,7 +33,7 @@ test "each way of opening a study resets its own choices, and never the tool or 
   make_choices(tab)
   match way {
     "link" => tab.visit("/#study=KK////Kd7c2s")
-    "example" => open_example(tab, Example.bluffs)
+    "example" => page_helpers.open_example(tab, Example.bluffs)
     button => tab.click(button)
   }
 
@@ -62,7 +62,7 @@ test "however the board starts over, the next pick goes to it" {
   // The opponent is left with no card, one, two, or one of two.
   pick_cards(tab, each("", "As", "AsKs", "AsKsKs"))
   match each("New", "Clear board", "example", "link") {
-    "example" => open_example(tab, Example.button)
+    "example" => page_helpers.open_example(tab, Example.button)
     "link" => tab.visit("/#study=AA////")
     button => tab.click(button)
   }
@@ -84,7 +84,7 @@ test "opening an example unpins" {
   tab = open_tab("/")
   tab.click("Chart: Set, 9")
   expect tab.count(css(".cell.lit")) == 3
-  open_example(tab, Example.bluffs)
+  page_helpers.open_example(tab, Example.bluffs)
   expect tab.count(css(".cell.lit, .cell.dim")) == 0
 }
 

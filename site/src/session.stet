@@ -1,7 +1,6 @@
 // The study and the street that are open. The study is the student's own, or a visit to a link or
 // an example. Other files can change it only by the functions here.
 import router
-import ./examples { Example }
 import ./holdings { find_holdings }
 import ./links { address_of }
 import ./saving
@@ -108,16 +107,6 @@ pub fn redo() {
 fn go_to_latest_step() {
   show_street(@steps.latest, @steps.latest.changed_street(@study, @street_index))
   store_study()
-}
-
-// During a visit, another example is just one more of its steps.
-pub fn open_example(example: Example) {
-  if @is_visiting {
-    replace_study(example.study())
-  } else {
-    begin_visit(example.study())
-    router.step(address_of(@study))
-  }
 }
 
 pub fn begin_visit(other: Study) {

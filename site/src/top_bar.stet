@@ -2,18 +2,11 @@
 import icons { Icon }
 import widgets/menus
 import ./examples { Example }
-import ./felt
 import ./guide { Guide }
+import ./opening
 import ./range_editor { RangeEditor }
 import ./session
 import ./sharing
-import ./spotlight
-import ./study { Study }
-
-fn start_over() {
-  spotlight.turn_off()
-  felt.pick_for_board()
-}
 
 pub view TopBar() {
   var is_editing_text = false
@@ -26,10 +19,7 @@ pub view TopBar() {
       <BarButton
         label="New"
         data-tip="Start over with one blank chart"
-        on.click={
-          start_over()
-          session.replace_study(Study {})
-        }
+        on.click={opening.open_blank()}
       >
         <Icon name={icons.file}/>
       </BarButton>
@@ -55,8 +45,7 @@ pub view TopBar() {
     </div>
   </header>
   if @is_editing_text {
-    // The key drops what was typed, if Back or another tab opens a different chart under it.
-    <RangeEditor key={session.openings} on.close={@is_editing_text = false}/>
+    <RangeEditor key={opening.text_draft_key} on.close={@is_editing_text = false}/>
   }
   if @shows_guide { <Guide on.close={@shows_guide = false}/> }
 }
@@ -72,12 +61,7 @@ view ExampleMenu() {
   <menus.Menu class="ghost">
     view label() { "Examples" <Icon name={icons.chevron_down}/> }
     for example in Example.all {
-      <menus.MenuItem
-        on.click={
-          start_over()
-          session.open_example(example)
-        }
-      >
+      <menus.MenuItem on.click={opening.open_example(example)}>
         <span class="example"><b>{example.title}</b><small>{example.lesson}</small></span>
       </menus.MenuItem>
     }
