@@ -1,5 +1,7 @@
 // A study as the part of a link after the "#", such as "study=QQ+,AKs/JJ-99///Kh9h4s". Each earlier
 // street puts five more parts in front of those, such as "preflop/both/QQ+/99/22/".
+import format { Flat }
+import ./chart_text { ChartText }
 import ./street { Followed, Stage }
 import ./study { Study, Written, WrittenPlan }
 
@@ -9,12 +11,16 @@ const parts_per_street = 5
 pub fn write_link(written: Written) -> Text {
   var parts = List<Text>()
   for plan in written.plans {
-    parts.extend([plan.stage.name, plan.followed.name, plan.raise, plan.call, plan.fold])
+    parts.extend([plan.stage.name, plan.followed.name])
+    parts.append(range_parts(plan.ranges.value))
   }
 
-  parts.extend([written.raise, written.call, written.fold, written.opponent, written.board])
+  parts.append(range_parts(written.ranges.value))
+  parts.extend([written.opponent, written.board])
   prefix + parts.join("/").replace(" ", "")
 }
+
+fn range_parts(ranges: ChartText) -> List<Text> { [ranges.raise, ranges.call, ranges.fold] }
 
 // Where a study can be visited. In a hole, the link's slashes and commas would be escaped.
 pub fn address_of(study: Study) -> Href {
@@ -28,7 +34,7 @@ pub fn read_link(fragment: Str) -> Study? {
   var plans = List<WrittenPlan>()
   for earlier in streets[..streets.size - 1] { plans.push(try read_plan(earlier)) }
 
-  Written { raise, call, fold, board, opponent, plans }.study()
+  Written { ranges: Flat(ChartText { raise, call, fold }), board, opponent, plans }.study()
 }
 
 fn read_plan(parts: [Str]) -> WrittenPlan? {
@@ -36,8 +42,6 @@ fn read_plan(parts: [Str]) -> WrittenPlan? {
   WrittenPlan {
     stage: try Stage.from_name(stage),
     followed: try Followed.from_name(followed),
-    raise,
-    call,
-    fold,
+    ranges: Flat(ChartText { raise, call, fold }),
   }
 }

@@ -7,9 +7,7 @@ import ./street { Plan }
 // Links that people have already sent depend on this order.
 test "a link has the raises, calls, folds, opponent and board" {
   written = Written {
-    raise: "QQ+, AKs",
-    call: "JJ-99",
-    fold: "7h2c",
+    ranges: Flat(ChartText { raise: "QQ+, AKs", call: "JJ-99", fold: "7h2c" }),
     board: "Kh9h4s",
     opponent: "AsKd",
   }
@@ -21,10 +19,14 @@ test "a link has the raises, calls, folds, opponent and board" {
 test "earlier streets come first in a link, and a gap keeps its place" {
   written = Written {
     plans: [
-      WrittenPlan { stage: :preflop, followed: :both, raise: "QQ+", call: "99", fold: "22" },
-      WrittenPlan { stage: :turn, followed: :calls, call: "AA" },
+      WrittenPlan {
+        stage: :preflop,
+        followed: :both,
+        ranges: Flat(ChartText { raise: "QQ+", call: "99", fold: "22" }),
+      },
+      WrittenPlan { stage: :turn, followed: :calls, ranges: Flat(ChartText { call: "AA" }) },
     ],
-    raise: "AA, 33",
+    ranges: Flat(ChartText { raise: "AA, 33" }),
     board: "Khxx4s",
   }
 

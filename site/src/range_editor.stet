@@ -2,6 +2,7 @@
 import widgets/dialog
 import ./board_text { BoardDraft, UnknownCard }
 import ./chart { Chart, Paint }
+import ./chart_text { read_chart, write_chart }
 import ./combos { all_combos }
 import ./edits
 import ./known { Misfit }
@@ -11,17 +12,17 @@ import ./study { Study }
 
 pub view RangeEditor(on.close) {
   var chart_at_first = session.street.without_out(session.street.chart)
-  var draft = Study { chart: @chart_at_first }.written()
+  var ranges = write_chart(@chart_at_first)
   var board = BoardDraft(session.known)
-  live edited = @draft.study()
-  live left_out = @edited.map(typed => count_left_out(typed.chart)) else 0
+  live typed_chart = read_chart(@ranges)
+  live left_out = @typed_chart.map(typed => count_left_out(typed)) else 0
   live board_room = session.study.board_room(session.street_index)
   live objection = objection_to(@board, session.study, session.street_index)
 
   fn apply() {
-    study = @edited else return
+    typed = @typed_chart else return
     if @objection is not none { return }
-    edits.apply_text(@chart_at_first, study.chart, @board)
+    edits.apply_text(@chart_at_first, typed, @board)
     on.close()
   }
 
@@ -39,9 +40,9 @@ pub view RangeEditor(on.close) {
           "raises both, so 76s+ is 76s, 87s and so on up to AKs. A hand that's in two boxes takes the "
           "upper one."
         </p>
-        <RangeField paint={:raise} text={edit @draft.raise}/>
-        <RangeField paint={:call} text={edit @draft.call}/>
-        <RangeField paint={:fold} text={edit @draft.fold}/>
+        <RangeField paint={:raise} text={edit @ranges.raise}/>
+        <RangeField paint={:call} text={edit @ranges.call}/>
+        <RangeField paint={:fold} text={edit @ranges.fold}/>
         if @board_room > 0 {
           <BoardField room={@board_room} objection={@objection} text={edit @board.text}/>
         }
@@ -54,7 +55,7 @@ pub view RangeEditor(on.close) {
           </small>
         }
         <button type="button" on.click={on.close()}>"Cancel"</button>
-        <button class="primary" disabled={@edited is none or @objection is not none}>
+        <button class="primary" disabled={@typed_chart is none or @objection is not none}>
           "Paint the chart"
         </button>
       </footer>

@@ -75,7 +75,7 @@ test "a hand takes its paint from the text if that was changed, and otherwise ke
   tab = open_with_save(json.encode(at_first))
   tab.click("Text")
   overwrite_save(tab, json.encode(newest))
-  text = typed.written()
+  text = write_chart(typed.chart)
   tab.type("Raise range", text.raise)
   tab.type("Call range", text.call)
   tab.type("Fold range", text.fold)

@@ -1,12 +1,11 @@
-// Everything that a student sets up, and the form in which it's saved.
-import json { Json }
+// Everything that a student sets up, and the rules for changing it.
 import ./board_text { BoardDraft, write_board }
-import ./cards { read_cards, read_places, write_cards, write_places }
 import ./chart { Chart, Paint }
 import ./combos { Combo }
 import ./known { Known, Zone }
-import ./notation { read_range, write_range }
 import ./street { Followed, Plan, Stage, Street }
+
+part saved_form
 
 // `plans` are the earlier streets, and `chart` is the last street's. They're numbered from 0.
 pub data Study { plans: List<Plan> = [], chart: Chart = Chart(), known: Known = Known() }
@@ -223,74 +222,4 @@ pub proof fn later_cards_change_nothing(study: Study, known: Known, earlier: Int
   }
 
   claim Study { ..study, known }.street(earlier) == study.street(earlier)
-}
-
-// The three ranges are the last street's, so what was saved before there were streets is one chart.
-pub data Written {
-  raise: Text = "",
-  call: Text = "",
-  fold: Text = "",
-  board: Text = "",
-  opponent: Text = "",
-  plans: List<WrittenPlan> = [],
-}
-
-pub data WrittenPlan {
-  stage: Stage,
-  followed: Followed,
-  raise: Text = "",
-  call: Text = "",
-  fold: Text = "",
-}
-
-pub fn Study.written(self) -> Written {
-  Written {
-    raise: range_text(@chart, :raise),
-    call: range_text(@chart, :call),
-    fold: range_text(@chart, :fold),
-    board: write_places(@known.dealt_places()),
-    opponent: write_cards(@known.opponent),
-    plans: @plans.map(plan => WrittenPlan {
-      stage: plan.stage,
-      followed: plan.followed,
-      raise: range_text(plan.chart, :raise),
-      call: range_text(plan.chart, :call),
-      fold: range_text(plan.chart, :fold),
-    }),
-  }
-}
-
-fn range_text(chart: Chart, paint: Paint) -> Text {
-  write_range(combo => chart.paint_of(combo) == paint)
-}
-
-// It's none if any part can't be read, or if the streets are out of order.
-pub fn Written.study(self) -> Study? {
-  var plans = List<Plan>()
-  for plan in @plans {
-    chart = try read_chart(plan.raise, plan.call, plan.fold)
-    plans.push(Plan { stage: plan.stage, followed: plan.followed, chart })
-  }
-
-  if not are_in_order(plans) { return none }
-  known = try Known.from_cards(try read_places(@board), try read_cards(@opponent))
-  Study { plans, chart: try read_chart(@raise, @call, @fold), known }
-}
-
-// A hand that's in two ranges takes the bolder action.
-fn read_chart(raise: Str, call: Str, fold: Str) -> Chart? {
-  var chart = Chart()
-  for (text, paint) in [(fold, Paint.fold), (call, Paint.call), (raise, Paint.raise)] {
-    combos = read_range(text) catch _ { return none }
-    chart.paint(combos, paint)
-  }
-
-  chart
-}
-
-pub Study is Json
-
-pub Study is StandIn {
-  fn stand_in(self) -> Written { @written() }
-  fn from_stand_in(take written: Written) -> Study? { written.study() }
 }

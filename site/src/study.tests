@@ -2,6 +2,7 @@ import ./board_text { UnknownCard }
 import ./combos { Cell }
 import ./helpers { cards_of, chart_of, known_of, study_of }
 import ./known { Misfit }
+import ./notation { read_range }
 
 test "a study reads back as it was saved" (
   cells: List<(Cell, Paint)>,
@@ -11,11 +12,6 @@ test "a study reads back as it was saved" (
   for (cell, paint) in cells { study.chart.paint(cell.combos(), paint) }
   for (combo, paint) in suits { study.chart.paint([combo], paint) }
   expect json.try_decode<Study>(json.encode(study)) == study
-}
-
-test "a hand in two ranges takes the bolder action" {
-  overlapping = Written { raise: "AA", call: "QQ+", fold: "JJ+" }
-  expect overlapping.study()?.written() == Written { raise: "AA", call: "KK-QQ", fold: "JJ" }
 }
 
 test "a study that was saved before there were streets is one chart" {

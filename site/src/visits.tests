@@ -6,7 +6,6 @@ import ./page_helpers {
   open_street, open_with_save, paint_cells, painted_cells, painted_counts, pick_cards, saved_study,
   saved_text, shown_street, three_streets, type_board,
 }
-import ./study { Written }
 
 with test_tabs
 
@@ -84,10 +83,10 @@ test "a visit outlasts a reload, and Keep as mine saves it until it's undone" {
   expect (tab.copied() else "").ends_with("/#study=AA/KK///Kh9h4s2c")
 
   tab.click("Keep as mine")
-  expect saved_study(tab).written() == Written { raise: "AA", call: "KK", board: "Kh9h4s2c" }
+  expect saved_study(tab) == study_of("AA/KK///Kh9h4s2c")
   expect tab.address() == "/" and not is_a_visit(tab) and painted_cells(other) == "AA KK"
   tab.click("Undo")
-  expect saved_study(tab).written() == Written { raise: "22" } and painted_cells(tab) == "22"
+  expect saved_study(tab) == study_of("22////") and painted_cells(tab) == "22"
 }
 
 test "Keep as mine stays on the open street, and one's own study comes back on its last" {
@@ -134,7 +133,7 @@ test "one Back ends a visit, and shows what another tab painted meanwhile" {
   expect painted_cells(tab) == "AA KK QQ JJ"
   tab.back()
   expect painted_cells(tab) == "33 22" and painted_counts(tab) == ["6", "0", "6"]
-  expect saved_study(tab).written() == Written { raise: "22", fold: "33" } and not is_a_visit(tab)
+  expect saved_study(tab) == study_of("22//33//") and not is_a_visit(tab)
 }
 
 test "after Back from a link, Undo can't erase what another tab did meanwhile" {
