@@ -1,5 +1,6 @@
-// A board as people type it, and as hand histories give it, such as "[Kh 9h 4s] [10d]".
-import ./cards { Card, gap_code, place_code, read_card }
+// A board as text, in two forms. The Board box takes what people type or paste from a hand history,
+// such as "[Kh 9h 4s] [10d]". A save or a link has only the page's own form, such as "Khxx4sTd".
+import ./cards { Card, read_card }
 import ./known { Known }
 
 part proofs/board_text
@@ -39,6 +40,10 @@ pub fn BoardDraft.new_board(self, room: Int) -> List<Card?>? {
   is_same = board.starts_with(@shown) and board[@shown.size..].all(place => place is none)
   if is_same and board.size <= max(room, @shown.size) { none } else { board }
 }
+
+const gap_code = "xx"
+
+fn place_code(place: Card?) -> Text { place?.code() else gap_code }
 
 pub fn write_board(places: [Card?]) -> Text {
   claim spells(result, places)
@@ -112,4 +117,17 @@ fn read_place(code: Str) -> Card? {
   if code.equals_no_case_ascii(gap_code) { return none }
   card = if code.strip_prefix("10") is some(suit) { read_card("T{suit}") } else { read_card(code) }
   some(card else fail UnknownCard { code })
+}
+
+pub fn write_saved_board(places: [Card?]) -> Text { places.map(place_code).join("") }
+
+// This is stricter than `read_board`, since nobody types it and anything else is a sign of damage.
+// A card may be in either case, but there are no separators, no "10" and no "XX".
+pub fn read_saved_board(text: Str) -> List<Card?>? {
+  var places = List<Card?>()
+  for code in text.bytes.chunks(2) {
+    places.push(if code == gap_code.bytes { none } else { some(try read_card(code)) })
+  }
+
+  places
 }

@@ -57,15 +57,15 @@ fn possible(groups: [Group]) -> List<Group> {
   groups.filter(group => session.holdings.any(holding => group.has(holding)))
 }
 
-// `place` is the row's place among the table's groups.
-data Row { place: Int, label: Text, tally: Tally }
+// `index` is the row's position among the table's groups.
+data Row { index: Int, label: Text, tally: Tally }
 Row is fields.Fields
 
 fn count_rows(groups: [Group]) -> List<Row> {
-  List.filled_by(groups.size, place => Row {
-    place,
-    label: group_label(groups[place], session.known.board()),
-    tally: tally(groups[place], session.holdings, session.street),
+  List.filled_by(groups.size, index => Row {
+    index,
+    label: group_label(groups[index], session.known.board()),
+    tally: tally(groups[index], session.holdings, session.street),
   })
 }
 
@@ -86,7 +86,7 @@ view Totals(title: Str, groups: List<Group>) {
 
   <data_table.Table table={@table} label={title} cards={false} class="totals">
     view cell(row, field) {
-      group = groups.get(row.place) else return
+      group = groups.get(row.index) else return
       if Scope.from_name(field) is some(scope) {
         <Figure total={Total { group, scope }} count={row.tally.count(scope)}/>
       } else if field == "share" {

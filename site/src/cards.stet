@@ -17,18 +17,18 @@ pub table Suit | letter: Str | symbol: Str {
 
 pub data Card { rank: Rank, suit: Suit }
 
-// A card's place in a sorted deck, from the two of clubs up to the ace of spades.
-pub type Place = Int where 0 <= it < deck_size
+// A card's position in a sorted deck, from the two of clubs up to the ace of spades.
+pub type CardIndex = Int where 0 <= it < deck_size
 
-pub fn Card.place(self) -> Place { (@rank - 2) * 4 + Int(@suit) }
+pub fn Card.index(self) -> CardIndex { (@rank - 2) * 4 + Int(@suit) }
 
-pub fn Card.at(place: Place) -> Card {
-  claim result.place() == place
+pub fn Card.at(index: CardIndex) -> Card {
+  claim result.index() == index
 
-  Card { rank: place / 4 + 2, suit: Suit.all[place % 4] }
+  Card { rank: index / 4 + 2, suit: Suit.all[index % 4] }
 }
 
-pub const deck: List<Card> = List.filled_by(deck_size, place => Card.at(place))
+pub const deck: List<Card> = List.filled_by(deck_size, index => Card.at(index))
 
 pub fn rank_letter(rank: Rank) -> Str { rank_letters[rank - 2..rank - 1] }
 
@@ -63,19 +63,3 @@ pub fn read_cards(text: Str) -> List<Card>? {
 }
 
 pub fn write_cards(cards: [Card]) -> Text { cards.map(card => card.code()).join("") }
-
-pub const gap_code = "xx"
-
-pub fn place_code(place: Card?) -> Text { place?.code() else gap_code }
-
-// A board may have gaps, as in "Khxx4s".
-pub fn read_places(text: Str) -> List<Card?>? {
-  var places = List<Card?>()
-  for code in text.bytes.chunks(2) {
-    places.push(if code == gap_code.bytes { none } else { some(try read_card(code)) })
-  }
-
-  places
-}
-
-pub fn write_places(places: [Card?]) -> Text { places.map(place_code).join("") }

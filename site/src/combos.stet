@@ -5,12 +5,12 @@ pub const chart_side = 13
 pub const cell_count = chart_side * chart_side
 
 // The higher card comes first, so that two cards make only one Combo.
-pub data Combo { high: Card, low: Card } where low.place() < high.place()
+pub data Combo { high: Card, low: Card } where low.index() < high.index()
 
 // Returns none if the two cards are the same one.
 pub fn Combo.from_cards(a: Card, b: Card) -> Combo? {
-  if a.place() > b.place() { return Combo { high: a, low: b } }
-  if b.place() > a.place() { return Combo { high: b, low: a } }
+  if a.index() > b.index() { return Combo { high: a, low: b } }
+  if b.index() > a.index() { return Combo { high: b, low: a } }
   none
 }
 
@@ -19,7 +19,7 @@ pub const id_limit = deck_size * deck_size
 pub type ComboId = Int where 0 <= it < id_limit
 
 // No two combinations share an id, though some ids belong to none.
-pub fn Combo.id(self) -> ComboId { @high.place() * deck_size + @low.place() }
+pub fn Combo.id(self) -> ComboId { @high.index() * deck_size + @low.index() }
 
 pub fn Combo.and_board(self, board: [Card]) -> List<Card> {
   // The claims about hands and draws all start from these cards.
@@ -109,7 +109,7 @@ pub fn Cell.combos(self) -> List<Combo> {
   for high_suit in reverse cards.Suit.all {
     for low_suit in reverse cards.Suit.all {
       (high, low) = (Card { rank: @high(), suit: high_suit }, Card { rank: @low(), suit: low_suit })
-      if low.place() < high.place() and (high_suit == low_suit) == (@shape() == :suited) {
+      if low.index() < high.index() and (high_suit == low_suit) == (@shape() == :suited) {
         combos.push(Combo { high, low })
       }
     }

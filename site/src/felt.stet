@@ -45,7 +45,7 @@ table deal_label(next_place: Int) -> Str {
 pub view Felt() {
   <section class="felt" aria-label="Known cards">
     <div class="zones">
-      <Slots zone={:board}/>
+      <Places zone={:board}/>
       <div class="dealer">
         <button class="primary small" on.click={edits.deal()}>
           {deal_label(session.face_up.next_place(:board))}
@@ -58,13 +58,13 @@ pub view Felt() {
           "Clear board"
         </button>
       </div>
-      <Slots zone={:opponent}/>
+      <Places zone={:opponent}/>
     </div>
     <Deck/>
   </section>
 }
 
-view Slots(zone: Zone) {
+view Places(zone: Zone) {
   <div class="zone zone-{zone.name}">
     <h2>{zone.label}</h2>
     <div class="slots" tabindex="-1">
@@ -72,7 +72,7 @@ view Slots(zone: Zone) {
         if session.face_up.card_at(zone, place) is some(card) {
           is_later = not session.known.has(card)
           <button
-            key={card.place()}
+            key={card.index()}
             class="plain slot"
             class.later={is_later}
             aria-label="Take back the {card.name()}"
@@ -88,7 +88,7 @@ view Slots(zone: Zone) {
             aria-label="Pick {zone.name} card {place + 1}"
             on.click={@asked_for = zone}
           >
-            {slot_label(zone, place)}
+            {place_label(zone, place)}
           </button>
         }
       }
@@ -96,7 +96,7 @@ view Slots(zone: Zone) {
   </div>
 }
 
-table slot_label(zone: Zone, place: Int) -> Str {
+table place_label(zone: Zone, place: Int) -> Str {
   :opponent | _ => "+"
   :board    | 3 => "turn"
   :board    | 4 => "river"
@@ -111,7 +111,7 @@ view Deck() {
     if is_chord(event) { return }
     @focused = card_after_key(@focused, event.key) else return
     event.prevent_default()
-    Window.focus("card-{@focused.place()}")
+    Window.focus("card-{@focused.index()}")
   }
 
   <div
@@ -124,7 +124,7 @@ view Deck() {
       for rank in reverse 2..=ace {
         card = Card { rank, suit }
         <button
-          id="card-{card.place()}"
+          id="card-{card.index()}"
           class="plain"
           tabindex={if card == @focused { 0 } else { -1 }}
           aria-label={card.name()}

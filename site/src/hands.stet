@@ -212,7 +212,7 @@ pub fn one_card_threat(board: [Card]) -> Category? {
       none
     }
 
-  prove every card: Card { deck[card.place()] == card }
+  prove every card: Card { deck[card.index()] == card }
   if Suit.all.any(suit => board.count(card => card.suit == suit) >= 4) { return :flush }
   if deck.any(card => completes_straight(card, board)) { return :straight }
   none

@@ -1,4 +1,5 @@
-import ./cards { Card, read_cards, read_places }
+import ./board_text { read_saved_board }
+import ./cards { Card, read_cards }
 import ./chart { Chart }
 import ./combos { Combo }
 import ./known { Known }
@@ -8,7 +9,9 @@ import ./study { Study }
 
 pub fn cards_of(text: Str) -> List<Card> { read_cards(text) else panic("those aren't cards") }
 
-pub fn places_of(text: Str) -> List<Card?> { read_places(text) else panic("that isn't a board") }
+pub fn places_of(text: Str) -> List<Card?> {
+  read_saved_board(text) else panic("that isn't a board")
+}
 
 pub fn combo_of(text: Str) -> Combo {
   [a, b] = cards_of(text) else panic("those aren't two cards")

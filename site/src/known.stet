@@ -117,7 +117,7 @@ pub fn Known.unseen(self) -> List<Card> {
     result.has(card) == not (@places.has(card) or @opponent.has(card))
   }
 
-  prove every card: Card { deck[card.place()] == card }
+  prove every card: Card { deck[card.index()] == card }
   deck.filter(card => not @has(card))
 }
 

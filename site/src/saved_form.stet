@@ -3,7 +3,7 @@ part of study
 
 import format { Flat }
 import json { Json }
-import ./cards { read_cards, read_places, write_cards, write_places }
+import ./cards { read_cards, write_cards }
 import ./chart_text { ChartText, read_chart, write_chart }
 
 // `ranges` are the last street's. They're flat in the JSON, so that what was saved before there
@@ -20,7 +20,7 @@ pub data WrittenPlan { stage: Stage, followed: Followed, ranges: Flat<ChartText>
 pub fn Study.written(self) -> Written {
   Written {
     ranges: Flat(write_chart(@chart)),
-    board: write_places(@known.dealt_places()),
+    board: board_text.write_saved_board(@known.dealt_places()),
     opponent: write_cards(@known.opponent),
     plans: @plans.map(plan => WrittenPlan {
       stage: plan.stage,
@@ -39,7 +39,7 @@ pub fn Written.study(self) -> Study? {
   }
 
   if not are_in_order(plans) { return none }
-  known = try Known.from_cards(try read_places(@board), try read_cards(@opponent))
+  known = try Known.from_cards(try board_text.read_saved_board(@board), try read_cards(@opponent))
   Study { plans, chart: try read_chart(@ranges.value), known }
 }
 
