@@ -3,7 +3,7 @@ import widgets/toasts
 import ./card_face { CardFace }
 import ./cards { Card, Suit, ace }
 import ./edits
-import ./keys { is_chord }
+import ./keys { card_after_key, is_chord }
 import ./known { Zone }
 import ./session
 
@@ -137,14 +137,4 @@ view Deck() {
       }
     }
   </div>
-}
-
-fn card_after_key(card: Card, key: Str) -> Card? {
-  match key {
-    "ArrowLeft" => Card { ..card, rank: min(card.rank + 1, ace) }
-    "ArrowRight" => Card { ..card, rank: max(card.rank - 1, 2) }
-    "ArrowUp" => Card { ..card, suit: Suit.all[min(Int(card.suit) + 1, 3)] }
-    "ArrowDown" => Card { ..card, suit: Suit.all[max(Int(card.suit) - 1, 0)] }
-    else => none
-  }
 }

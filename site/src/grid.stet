@@ -5,11 +5,11 @@ import ./brush
 import ./chart { Paint }
 import ./combos { Cell, chart_side }
 import ./edits
-import ./keys { is_chord }
+import ./keys { cell_after_key, is_chord }
 import ./paint_bar { PaintBar }
 import ./session
 import ./spotlight
-import ./stroke { Point, cell_after_key, cells_between }
+import ./stroke { Point, cells_between }
 import ./totals { Tally, Total, tally_by_cell }
 import ./wording { out_note }
 

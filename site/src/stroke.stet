@@ -1,5 +1,5 @@
 // Where a pointer is on the chart, and which cells it has crossed.
-import ./combos { Cell, Line, chart_side }
+import ./combos { Cell, Line }
 
 // Measured in cells, from the chart's top left corner.
 pub data Point { x: F64, y: F64 }
@@ -22,18 +22,4 @@ pub fn cells_between(from: Point, to: Point) -> List<Cell> {
   }
 
   cells
-}
-
-// The cell that a key moves to, which stops at the chart's edge. It's none for any other key.
-pub fn cell_after_key(cell: Cell, key: Str) -> Cell? {
-  last = chart_side - 1
-  match key {
-    "ArrowUp" => Cell { ..cell, row: max(cell.row - 1, 0) }
-    "ArrowDown" => Cell { ..cell, row: min(cell.row + 1, last) }
-    "ArrowLeft" => Cell { ..cell, column: max(cell.column - 1, 0) }
-    "ArrowRight" => Cell { ..cell, column: min(cell.column + 1, last) }
-    "Home" => Cell { ..cell, column: 0 }
-    "End" => Cell { ..cell, column: last }
-    else => none
-  }
 }
