@@ -6,7 +6,7 @@ import ./edits
 import ./holdings { Holding }
 import ./session
 import ./spotlight
-import ./wording { hand_label, out_note }
+import ./wording { out_note, short_hand_label }
 
 pub view Inspector(cell: Cell) {
   live left = session.holdings.filter(holding => holding.combo.cell() == cell)
@@ -48,8 +48,7 @@ view ComboButton(combo: Combo, holding: Holding?) {
       if @is_out {
         "Out"
       } else if holding is some(held) {
-        // There's no room for " + board pair", which everyone has anyway.
-        <b>{hand_label(held.hand, session.known.board()).replace(" + board pair", "")}</b>
+        <b>{short_hand_label(held.hand, session.known.board())}</b>
         if held.draws.first() is some(best) { <span>{best.short_label}</span> }
       } else {
         "Blocked"

@@ -12,6 +12,19 @@ pub fn hand_label(hand: Hand, board: [Card]) -> Text {
   }
 }
 
+// For where there's no room to name the board's pair, which everyone has anyway.
+pub fn short_hand_label(hand: Hand, board: [Card]) -> Text {
+  hand_label(without_board_pair(hand), board)
+}
+
+table without_board_pair(hand: Hand) -> Hand {
+  :overpair_and_board    => :overpair
+  :top_pair_and_board    => :top_pair
+  :second_pair_and_board => :second_pair
+  :low_pair_and_board    => :low_pair
+  else                   => hand
+}
+
 pub fn group_label(group: Group, board: [Card]) -> Text {
   match group {
     :everything => "All hands"

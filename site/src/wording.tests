@@ -13,3 +13,8 @@ test "a hand that's all on the board is called by the board's category" {
   )
   expect hand_label(:on_board, cards_of(board)) == "Board's {name}"
 }
+
+test "a hand's short name leaves out the board's pair, and nothing else" {
+  (hand, board) = (each(Hand.all), cards_of(each("", "9s9dKc")))
+  expect short_hand_label(hand, board) == hand_label(hand, board).replace(" + board pair", "")
+}
