@@ -139,7 +139,7 @@ These are only tested:
 - Range text, saving, links, undo and dealing. Any range that the page writes, as text or in a link, reads back as the same combinations.
 - Visits. Generated runs of links, examples, changes, typed boards, following, dropping, Undo, Redo, reloads, damaged saves, Back in and out of a visit, the notice's buttons and another tab's painting are compared with a plain model. That includes when the page says that a save couldn't be read.
 - What the page draws, and its handlers. Page tests read back the tables, verdicts, warnings, lit cells and bars, and compare them with counts that were worked out by hand.
-- Share says "Copied" only if the browser copied the link, and a context menu is held back only in mid-stroke. A page test can't reach those, so test/in_chromium.py drives the built site. It also opens a link of 26 KB, with every combination listed singly on four streets, and pastes a board there.
+- Share says "Copied" only if the browser copied the link, and a context menu is held back only in mid-stroke. A page test can't reach those, so test/links.py and test/context_menu.py drive the built site. The first also opens a link of 26 KB, with every combination listed singly on four streets, and pastes a board there.
 - All of "Screens and pointers", by the other scripts in test/. They swipe, press buttons twice, measure the page at many widths, and read its pixels with forced colors. Touch and forced colors are Chromium's emulation, and no real phone has been tried.
 
 ## Stet's parts

@@ -133,6 +133,9 @@ class Browser:
         tools = "[...document.querySelectorAll('.tools small')]"
         return self.evaluate(f"{tools}.map(count => count.textContent).join(' ')")
 
+    def expect_counts(self, expected, after):
+        assert self.counts() == expected, f"after {after}, the tools read {self.counts()}"
+
     def saved(self):
         return self.evaluate(f"localStorage['{KEY}']")
 

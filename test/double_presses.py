@@ -14,43 +14,39 @@ def press_twice(browser, element):
     browser.press(browser.middle(element), browser.middle(element))
 
 
-def expect_counts(browser, expected, after):
-    assert browser.counts() == expected, f"after {after}, the tools read {browser.counts()}"
-
-
 def test_text_buttons(browser):
     for screen in [{"size": (860, 800)}, PHONE]:
         for name in ["Cancel", "Paint the chart"]:
             browser.open(saved=CALLS, **screen)
             browser.activate(labeled("Text"))
             press_twice(browser, button(name))
-            expect_counts(browser, "0 78 0", f"{name} on {screen}")
+            browser.expect_counts("0 78 0", f"{name} on {screen}")
             time.sleep(1)
             browser.press(browser.middle(labeled("64o")))
-            expect_counts(browser, "12 78 0", "a later press on 64o")
+            browser.expect_counts("12 78 0", "a later press on 64o")
 
 
 def test_pinned_bar(browser):
     browser.open(size=(800, 700), saved=MY_STUDY)
     browser.activate(MEDIUM_RAISES)
     press_twice(browser, labeled("Make these Call"))
-    expect_counts(browser, "21 13 6", "Call")
+    browser.expect_counts("21 13 6", "Call")
     browser.activate(labeled("Undo"))
-    expect_counts(browser, "27 7 6", "Undo")
+    browser.expect_counts("27 7 6", "Undo")
 
     browser.open(saved=MY_STUDY, **PHONE)
     browser.activate(MEDIUM_RAISES)
     press_twice(browser, labeled("Unpin"))
-    expect_counts(browser, "27 7 6", "Unpin")
+    browser.expect_counts("27 7 6", "Unpin")
 
 
 def test_quick_presses_on_the_chart(browser):
     for screen in [{}, PHONE]:
         browser.open(saved=MY_STUDY, **screen)
         browser.press(browser.middle(labeled("JJ")), browser.middle(labeled("TT")))
-        expect_counts(browser, "39 7 6", "JJ and TT")
+        browser.expect_counts("39 7 6", "JJ and TT")
         press_twice(browser, labeled("JTs"))
-        expect_counts(browser, "43 7 6", "JTs")
+        browser.expect_counts("43 7 6", "JTs")
 
 
 def test_quick_press_after_a_button(browser):
@@ -60,11 +56,11 @@ def test_quick_press_after_a_button(browser):
         tool, cell = browser.box(labeled("Call tool")), browser.box(labeled("A9s"))
         x = cell["x"] + cell["width"] / 2
         browser.press((x, tool["bottom"] - 4), (x, cell["top"] + 8))
-        expect_counts(browser, "27 10 6", "Call and A9s")
+        browser.expect_counts("27 10 6", "Call and A9s")
 
         browser.activate(labeled("Text"))
         browser.press(browser.middle(button("Cancel")), browser.middle(labeled("JJ")))
-        expect_counts(browser, "27 16 6", "Cancel and JJ")
+        browser.expect_counts("27 16 6", "Cancel and JJ")
 
 
 # Each is an address, the button that brings another up, and that other, which goes when it's pressed.
@@ -86,9 +82,8 @@ IN_THE_PAGE = [
     ("/", None, labeled("Text")),
 ]
 
-# All that a press could change.
+# All that a press could change, apart from the save.
 STATE = """[
-  localStorage['poker-range-study'],
   location.hash,
   document.querySelectorAll('dialog[open], .pinned').length,
   [...document.querySelectorAll('[aria-pressed=true], [aria-current=true], [aria-selected=true], .next')]
@@ -108,7 +103,7 @@ def outcome(browser, screen, case, beneath, drifts):
     browser.settle()
     x, y = browser.middle(target)
     browser.press(*[(x + drift, y - drift) for drift in drifts])
-    return browser.evaluate(STATE)
+    return browser.saved(), browser.evaluate(STATE)
 
 
 def test_every_button_that_goes(browser):

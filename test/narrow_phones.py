@@ -10,6 +10,22 @@ FOUR_STREETS = (
 # One tool has four digits and the others three, which is the most that there can be.
 WIDEST_COUNTS = "/#study=A5+/K5+/22+,A2+,K2+,Q2+,J2+,T2+,92+,82+,72+,62+,52+,42+,32//"
 
+# A part is most cramped at the first width of a layout. With a mouse, a scrollbar takes 15 pixels,
+# so the tools' layouts in brush.css begin that much later.
+LAYOUT_STARTS = [
+    408,  # Each count is beside its tool's name, by touch.
+    423,  # The same, by mouse.
+    516,  # Erase and Inspect have their names, by touch.
+    520,  # The top buttons, the streets and the verdicts lose their phone's layout.
+    531,  # Erase and Inspect have their names, by mouse.
+    556,  # The tools have their full padding, by touch.
+    900,  # The page has two columns.
+    1002,  # In two columns, Erase and Inspect have their names, by touch.
+    1031,  # The same, on a touch screen where the chart's column has a scrollbar.
+    1079,  # In two columns, the tools have their full padding, by touch.
+    1100,  # In two columns, the Follow buttons and their hint share a row.
+]
+
 
 def expect_fit(browser):
     width = browser.width
@@ -32,7 +48,7 @@ def expect_fit(browser):
 def test_tools_at_320(browser):
     browser.open(size=(320, 568), touch=True, saved=MY_STUDY)
     browser.press(browser.middle(button("Fold the rest")))
-    assert browser.counts() == "27 7 1,142", browser.counts()
+    browser.expect_counts("27 7 1,142", "Fold the rest")
     expect_fit(browser)
     for address in ["/", FOUR_STREETS]:
         browser.open(address, size=(320, 568), touch=True)
@@ -40,14 +56,12 @@ def test_tools_at_320(browser):
 
 
 def test_every_width(browser):
-    # A part is most cramped at the first width of a layout, so those are all here.
-    layouts = [408, 423, 516, 520, 531, 556, 900, 1002, 1031, 1100]
     for touch in [True, False]:
         for address in [FOUR_STREETS, WIDEST_COUNTS, "/#study=22+,A2+///AsKs/Qh9h8h7h"]:
             browser.open(address, touch=touch)
             if address == WIDEST_COUNTS:
                 browser.activate(css(".hands .figure"))
-            for width in [*range(320, 400, 5), *range(400, 900, 40), *layouts]:
+            for width in [*range(320, 400, 5), *range(400, 900, 40), *LAYOUT_STARTS]:
                 browser.resize(width, 568)
                 expect_fit(browser)
 

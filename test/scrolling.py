@@ -119,9 +119,10 @@ def test_drag_paints(browser):
         browser.settle()
         top = chart_top(browser)
         drag(browser, browser.middle(labeled("AQo")), browser.middle(labeled("ATo")))
-        assert (browser.counts(), chart_top(browser)) == ("63 7 6", top), browser.counts()
+        browser.expect_counts("63 7 6", f"a drag at {size}")
+        assert chart_top(browser) == top, f"at {size}, a drag scrolled the chart"
         browser.activate(labeled("Undo"))
-        assert browser.counts() == "27 7 6", browser.counts()
+        browser.expect_counts("27 7 6", "Undo")
 
 
 def catch_gliding_chart(browser):
@@ -149,10 +150,10 @@ def catch_gliding_chart(browser):
 def test_finger_on_a_gliding_chart(browser):
     # A busy machine may be too late with the second finger.
     assert any(catch_gliding_chart(browser) for _ in range(10)), "the chart was never caught"
-    assert browser.counts() == "27 7 6", f"stopping the page painted {browser.counts()}"
+    browser.expect_counts("27 7 6", "stopping the page")
 
     browser.press(browser.middle(labeled("33")))
-    assert browser.counts() == "33 7 6", f"a tap on the resting chart gave {browser.counts()}"
+    browser.expect_counts("33 7 6", "a tap on the resting chart")
 
 
 def test_wheel_during_a_press(browser):
@@ -167,9 +168,9 @@ def test_wheel_during_a_press(browser):
             browser.mouse("mouseMoved", (point[0] + nudge, point[1]), buttons=1)
         browser.mouse("mouseReleased", point)
         browser.settle()
-        assert browser.counts() == "31 7 6", f"at {size}, the wheel painted {browser.counts()}"
+        browser.expect_counts("31 7 6", f"the wheel at {size}")
         browser.activate(labeled("Undo"))
-        assert browser.counts() == "27 7 6", browser.counts()
+        browser.expect_counts("27 7 6", "Undo")
 
 
 def start_in_a_lane(browser, direction):

@@ -1,26 +1,8 @@
 #!/usr/bin/env python3
-"""Tests the built site on its longest link, and for two things that a page test can't reach.
-
-A page test's browser never refuses to copy, and doesn't say whether a context menu was held back.
-So this drives Chromium itself, over the DevTools pipe.
-"""
+"""Tests the longest link, and what Share says. A page test's browser never refuses to copy."""
 import itertools
 
-from chromium import labeled, run
-
-
-def test_context_menu(browser):
-    def menu_opens():
-        # dispatchEvent gives false if a handler prevented the default, which is to open the menu.
-        event = "new PointerEvent('contextmenu', { bubbles: true, cancelable: true })"
-        return browser.evaluate(f"{labeled('AA')}.dispatchEvent({event})")
-
-    browser.open()
-    assert menu_opens(), "a menu was held back before any stroke"
-    browser.mouse("mousePressed", browser.middle(labeled("AA")))
-    assert not menu_opens(), "a menu opened in mid-stroke"
-    browser.mouse("mouseReleased", browser.middle(labeled("AA")))
-    assert menu_opens(), "a menu was held back after the stroke"
+from chromium import css, labeled, run
 
 
 def test_share(browser):
@@ -34,9 +16,8 @@ def test_share(browser):
             browser.call(
                 "Browser.setPermission", permission=permission, setting=setting, **browser.context
             )
-        browser.mouse("mousePressed", browser.middle(labeled("Share")))
-        browser.mouse("mouseReleased", browser.middle(labeled("Share")))
-        said = browser.wait_for("document.querySelector('.toast')?.textContent").rstrip("× ")
+        browser.press(browser.middle(labeled("Share")))
+        said = browser.wait_for(f"{css('.toast')}?.textContent").rstrip("× ")
         assert said == expected, f"with copying {setting}, Share said: {said}"
 
 
@@ -55,7 +36,7 @@ def test_longest_link(browser):
     browser.open(f"/#study={plans}{chart}//Kh9h4sAh")
     wait_for_streets("1,326 1,176 1,128 1,128")
 
-    browser.evaluate("""document.querySelector('[aria-label="2 of clubs"]').click()""")
+    browser.activate(labeled("2 of clubs"))
     browser.wait_for("location.hash.endsWith('2c') && location.hash.length > 26000")
     browser.open("/" + browser.evaluate("location.hash"))
     wait_for_streets("1,326 1,176 1,128 1,081")
@@ -64,14 +45,14 @@ def test_longest_link(browser):
         browser.evaluate(f"{labeled('Board')}.select()")
         browser.call("Input.insertText", text=text)
 
-    browser.evaluate(f"{labeled('Text')}.click()")
+    browser.activate(labeled("Text"))
     browser.wait_for(f"{labeled('Board')}?.value == 'Kh 9h 4s Ah 2c'")
     paste_board("[Qd 7c 2s] " * 10_000)
-    browser.wait_for("document.querySelector('.objection').textContent.includes('only 5 places')")
+    browser.wait_for(f"{css('.objection')}.textContent.includes('only 5 places')")
     paste_board("[Qd 7c] xx [10s]")
     browser.call("Input.dispatchKeyEvent", type="keyDown", key="Enter", text="\r")
     wait_for_streets("1,326 1,225 1,176 1,176")
     browser.wait_for("location.hash.endsWith('/Qd7cxxTs') && location.hash.length > 26000")
 
 
-run(test_context_menu, test_share, test_longest_link)
+run(test_share, test_longest_link)
