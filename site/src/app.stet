@@ -30,7 +30,7 @@ view Page() {
       <div class="streets-slot"><StreetRow/></div>
       <section class="easel" aria-label="Chart">
         <Tools/>
-        <tabs.Panel id="streets" class="street" tabindex="-1"><Grid/></tabs.Panel>
+        <tabs.Panel id="streets" class="chart-slot" tabindex="-1"><Grid/></tabs.Panel>
         <div class="caption-slot"><Caption/></div>
         <Inspector cell={grid.current}/>
       </section>

@@ -30,7 +30,8 @@ strong { display: block; overflow: hidden; color: var(--gold); text-overflow: el
 .thumbnail i { background: var(--edge) }
 .thumbnail .on { background: var(--gold) }
 
-@media (width < 900px), (any-pointer: coarse) and (height < 520px) {
+/* This must agree with the query for one column in app.css, which leaves room at the foot for the bar. */
+@media (width < 900px) or ((any-pointer: coarse) and (height < 520px)) {
   .caption.pinned {
     position: fixed;
     inset: auto 0 0;
