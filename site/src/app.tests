@@ -1,7 +1,30 @@
 import test_tabs { BrowserTab, css, open_tab }
-import ./page_helpers { open_blank_study, three_streets }
+import ./page_helpers { open_blank_study, painted_counts, three_streets }
 
 with test_tabs
+
+test "the example in README.md runs as it's shown" {
+  set_time_limit(120s)
+  tab = open_tab("/")
+  tab.click("New")
+  tab.click("Text")
+  tab.type("Raise range", "KK+, AK, 99")
+  tab.type("Call range", "QQ-TT, QJs")
+  tab.type("Fold range", "22")
+  tab.type("Board", "Kh 9h 4s")
+  tab.click("Paint the chart")
+  expect tab.texts(css(".verdicts article")) == [
+    "Raise 24 Only strong hands Strong 24 Medium 0 Weak, drawing 0 Weak, no draw 0",
+    "Call 22 Nothing strong Strong 0 Medium 18 Weak, drawing 4 Weak, no draw 0",
+    "Fold 6 Only weak hands Strong 0 Medium 0 Weak, drawing 0 Weak, no draw 6",
+  ]
+  expect tab.texts(css(".exposed h2")) == ["Call 22"]
+
+  tab.click("Call tool")
+  tab.click("99")
+  expect painted_counts(tab) == ["21", "25", "6"] and tab.count(css(".exposed")) == 0
+  expect tab.texts(css(".verdict"))[1] == "Mixed"
+}
 
 test "the chart and the deck leave the browser's own chords alone" {
   tab = open_blank_study()
